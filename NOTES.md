@@ -1,0 +1,24 @@
+# Notes
+
+## Open questions about the spec
+1. **When a finished operation is later included in a new one, is the new one cut?** It isn't. Both
+   are billed in full, or the spec's exception would make no difference to the total.
+2. **Which change does "finished before the change" mean?** The one that added the including
+   operation. Work that's finished while it's already included stays included.
+3. **What if the approved estimate disagrees with the tables?** It stands as approved, and the first
+   supplement corrects it, line by line. So a negotiated time has to go in the tables to last.
+4. **What does the owner pay besides the deductible?** Only betterment, which is a percentage that
+   the shop may set on a part. Return fees count as part of the insured repair.
+5. **When is a total loss likely?** When the whole repair reaches a given percentage of the car's
+   value, or the repair and the salvage together reach that value. It's a flag, and stops nothing.
+
+## Rules that must always hold
+1. An operation that's included in another is never billed separately, unless it was finished
+   before the change.
+2. The owner pays the deductible once, however many supplements there are.
+3. The original estimate plus its supplements equals the current total to the cent, and so does
+   each payer's share.
+4. Every cent is paid by the insurer or by the owner, and a supplement's lines explain all of it.
+5. Finished work is never taken off the estimate.
+6. A change that's refused leaves the repair as it was, and an earlier supplement is never rewritten.
+7. A repair that reaches the total loss threshold is always flagged.
