@@ -1,0 +1,31 @@
+// The front of a car, as the tests of several modules use it.
+import ./tables { Listing, Operation, Overlap, Tables, Trade }
+import ./units { Hours }
+
+pub fn row(id: Str, hours: Hours, includes: List<Text> = [], trade: Trade = :body) -> Operation {
+  Operation { id, description: id, trade, hours, includes }
+}
+
+pub fn front_end() -> Listing {
+  Listing {
+    operations: [
+      row("grille", 0.3),
+      row("bumper", 1.2, ["grille"]),
+      row("lamp", 0.5),
+      row("fender", 2.0, ["lamp"]),
+      row("support", 6.0, ["bumper", "lamp"]),
+      row("apron", 4.0, trade: :frame),
+      row("radiator", 1.5, trade: :mechanical),
+      row("paint-hood", 3.0, trade: :paint),
+      row("paint-fender", 2.0, trade: :paint),
+      row("paint-door", 2.5, trade: :paint),
+    ],
+    overlaps: [
+      Overlap { between: ("support", "apron"), hours: 1.0 },
+      Overlap { between: ("bumper", "radiator"), hours: 0.4 },
+    ],
+    neighbors: [("paint-hood", "paint-fender"), ("paint-fender", "paint-door")],
+  }
+}
+
+pub fn front_end_tables() -> Tables { Tables(front_end()) }

@@ -1,0 +1,48 @@
+import ./samples { front_end, front_end_tables, row }
+
+test "an operation includes whatever its parts include" {
+  tables = front_end_tables()
+  expect tables.included_in("support") == Set.of<Text>(["bumper", "grille", "lamp"])
+  expect tables.included_in("grille").is_empty()
+}
+
+test "overlaps and neighbors go both ways" {
+  tables = front_end_tables()
+  expect tables.overlaps_of("support").get("apron") == 1.0
+  expect tables.overlaps_of("apron").get("support") == 1.0
+  expect tables.neighbors_of("paint-fender") == ["paint-hood", "paint-door"]
+}
+
+fn with_operations(operations: List<Operation>) -> Tables { Tables(Listing { operations }) }
+
+test "an operation that's repeated, missing or inside itself is refused" {
+  expect with_operations([row("a", 1), row("a", 2)]) fails :listed_twice("a")
+  expect with_operations([row("a", 1, ["b"])]) fails :unknown_operation("b")
+  expect with_operations([row("a", 1, ["a"])]) fails :includes_itself("a")
+  expect with_operations([row("a", 1, ["b"]), row("b", 1, ["a"])]) fails :includes_itself(_)
+}
+
+fn with_overlap(a: Str, b: Str, hours: Hours) -> Tables {
+  var listing = front_end()
+  listing.overlaps.push(Overlap { between: (a, b), hours })
+  Tables(listing)
+}
+
+test "an overlap that can't be right is refused" {
+  expect with_overlap("lamp", "roof", 0.1) fails :unknown_operation("roof")
+  expect with_overlap("apron", "support", 0.1) fails :overlap_listed_twice("apron", "support")
+  expect with_overlap("lamp", "lamp", 0.1) fails :overlap_is_included("lamp", "lamp")
+  expect with_overlap("grille", "support", 0.1) fails :overlap_is_included("grille", "support")
+  expect with_overlap("apron", "lamp", 0.51) fails :overlap_too_long("apron", "lamp")
+  expect with_overlap("apron", "lamp", 0.5).overlaps_of("lamp").size == 1
+}
+
+test "only paint operations have neighbors" {
+  expect Tables(Listing { ..front_end(), neighbors: [("paint-hood", "fender")] }) fails :not_paint(
+    "fender"
+  )
+  expect Tables(Listing {
+    ..front_end(),
+    neighbors: [("paint-hood", "roof")],
+  }) fails :unknown_operation("roof")
+}
