@@ -1,0 +1,31 @@
+import ./samples { front_end_tables }
+
+fn Plan.then(self, add: List<Text> = [], done: List<Text> = [], drop: List<Text> = []) -> Plan {
+  @revised(front_end_tables(), add, done, drop)
+}
+
+fn Plan.history(self) -> List<(Text, Int, Int?)> {
+  @tasks.map(task => (task.operation.id, task.added_by, task.done_by))
+}
+
+fn approved() -> Plan { Plan(front_end_tables(), ["bumper", "fender"]) }
+
+test "a plan remembers which change added each task, and which first reported it done" {
+  plan = approved()
+    .then(add: ["support", "lamp"], done: ["bumper", "lamp"])
+    .then(done: ["bumper"], drop: ["fender"])
+  expect plan.history() == [("bumper", 0, 1), ("support", 1, none), ("lamp", 1, 1)]
+}
+
+test "finished work can't be dropped, even by the change that reports it" {
+  expect approved().then(done: ["bumper"]).then(drop: ["bumper"]) fails :already_finished("bumper")
+  expect approved().then(done: ["bumper"], drop: ["bumper"]) fails :already_finished("bumper")
+}
+
+test "a change has to name the right operations" {
+  expect approved().then(add: ["roof"]) fails :not_in_tables("roof")
+  expect approved().then(add: ["lamp", "lamp"]) fails :already_on_estimate("lamp")
+  expect approved().then(add: ["bumper"], drop: ["bumper"]) fails :already_on_estimate("bumper")
+  expect approved().then(done: ["lamp"]) fails :not_on_estimate("lamp")
+  expect approved().then(drop: ["lamp"]) fails :not_on_estimate("lamp")
+}
