@@ -22,3 +22,13 @@
 5. Finished work is never taken off the estimate.
 6. A change that's refused leaves the repair as it was, and an earlier supplement is never rewritten.
 7. A repair that reaches the total loss threshold is always flagged.
+
+## Other rules
+- Operations that one change reports as done count as done together, so one that's included in
+  another of them isn't billed, even if that change also adds the other.
+- A change may report as done an operation that it adds. Reporting one again does nothing.
+- One change can't drop an operation and add it back.
+- Shared time comes off the line that was added later, at that line's rate, and never below zero.
+- An overlap also applies to any operation that includes one of its sides.
+- An operation that two billed operations both include is paid for once.
+- An overlap that's listed for two assemblies replaces whatever their parts share.

@@ -1,21 +1,49 @@
 // Works out how many hours each operation on an estimate is billed for.
+import ./overlaps { BilledWork }
 import ./plan { Task }
+import ./tables { Tables }
 import ./units { Hours }
 
-// Why an operation is billed for less time than the tables give it.
-pub type Reduction = | included_in(Text)
+// Why an operation is billed for less time than the tables give it. Each names another operation.
+pub type Reason =
+  | included_in(Text)
+  | repeats(Text)  // An earlier line includes it too.
+  | overlaps(Text)
 
+pub data Reduction { reason: Reason, hours: Hours }
 pub data Time { hours: Hours, reductions: List<Reduction> = [] }
 
-// Returns the time of each task, in the same order.
-pub fn billed_times(tasks: [Task]) -> List<Time> {
-  tasks.map(task => {
+// Several overlaps can add up to more than the operation takes, and it's then billed for no time.
+fn Time.reduce(edit self, take reason: Reason, hours: Hours) {
+  removed = min(hours, @hours)
+  @hours -= removed
+  @reductions.push(Reduction { reason, hours: removed })
+}
+
+// Returns the time of each task, in the same order. Shared time comes off the later of two lines,
+// so that a new finding leaves the approved lines alone where it can.
+pub fn billed_times(tables: Tables, tasks: [Task]) -> List<Time> {
+  var times = List<Time>(), earlier = BilledWork()
+  for task in tasks {
+    var time = Time { hours: task.operation.hours }
     if covering_task(tasks, task) is some(outer) {
-      Time { hours: 0, reductions: [:included_in(outer.operation.id)] }
+      time.reduce(:included_in(outer.operation.id), task.operation.hours)
     } else {
-      Time { hours: task.operation.hours }
+      for share in earlier.shared_with(tables, task) {
+        is_repeat = share.own == share.earlier
+        time.reduce(
+          if is_repeat { :repeats(share.own) } else { :overlaps(share.earlier) },
+          share.hours,
+        )
+      }
+
+      earlier.add(task)
     }
-  })
+
+    times.push(time)
+  }
+
+  times
 }
 
 // Returns a task whose time pays for this one, if there is one.

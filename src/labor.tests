@@ -1,6 +1,6 @@
 import ./plan { Plan }
-import ./samples { front_end_tables }
-import ./tables { Tables }
+import ./samples { front_end, front_end_tables, row }
+import ./tables { Listing, Overlap }
 
 data Step { add: List<Text> = [], done: List<Text> = [], drop: List<Text> = [] }
 
@@ -10,7 +10,7 @@ fn times_after(tables: Tables, approved: List<Text>, steps: List<Step>) -> List<
     current = current.revised(tables, step.add, step.done, step.drop)
   }
 
-  billed_times(current.tasks)
+  billed_times(tables, current.tasks)
 }
 
 fn hours(approved: List<Text>, steps: List<Step> = []) -> List<Hours> {
@@ -21,13 +21,13 @@ test "an included operation isn't billed, however deep it is and whichever came 
   expect hours(["bumper"], [Step { add: ["support"] }]) == [0, 6.0]
   expect hours(["support"], [Step { add: ["grille"] }]) == [6.0, 0]
   expect times_after(front_end_tables(), ["grille", "bumper"], [])[0].reductions
-    == [:included_in("bumper")]
+    == [Reduction { reason: :included_in("bumper"), hours: 0.3 }]
 }
 
 test "an operation that was finished before the change stays billed" {
   expect hours(["bumper"], [Step { done: ["bumper"], add: ["support"] }]) == [1.2, 6.0]
   expect hours(["bumper"], [Step { done: ["bumper"] }, Step { add: ["support"] }]) == [1.2, 6.0]
-  expect hours([], [Step { done: ["bumper"], add: ["support", "bumper"] }]) == [6.0, 1.2]
+  expect hours([], [Step { done: ["bumper"], add: ["support", "bumper"] }]) == [1.2, 6.0]
 }
 
 test "finishing an operation that's already included doesn't get it billed" {
@@ -41,4 +41,50 @@ test "operations that are reported done together aren't both billed" {
 
 test "an operation is billed again when the one that included it is dropped" {
   expect hours(["bumper", "support"], [Step { drop: ["support"] }]) == [1.2]
+}
+
+test "an overlap comes off the later line, and returns if the earlier one is dropped" {
+  expect hours(["apron", "support"]) == [4.0, 5.0]
+  expect hours(["support"], [Step { done: ["support"], add: ["apron"] }]) == [6.0, 3.0]
+  expect hours(["support", "apron"], [Step { drop: ["support"] }]) == [4.0]
+}
+
+test "an overlap is still taken once when one side is included in something larger" {
+  expect hours(["bumper", "radiator"]) == [1.2, 1.1]
+  expect hours(["bumper", "radiator", "support"]) == [0, 1.5, 5.6]
+  expect hours(["bumper", "radiator"], [Step { done: ["bumper"], add: ["support"] }])
+    == [1.2, 1.1, 6.0]
+}
+
+test "an operation that two others include is paid for once" {
+  expect hours(["fender", "support"]) == [2.0, 5.5]
+  expect hours(["lamp", "support", "fender"]) == [0, 6.0, 1.5]
+  expect hours(["lamp"], [Step { done: ["lamp"], add: ["support", "fender"] }]) == [0.5, 6.0, 1.5]
+}
+
+fn hours_with(listing: Listing, approved: List<Text>) -> List<Hours> {
+  times_after(Tables(listing), approved, []).map(time => time.hours)
+}
+
+test "what two assemblies share isn't taken again for their parts" {
+  var listing = front_end()
+  listing.operations.push(row("absorber", 2.0, ["bumper"]))
+  listing.overlaps.push(Overlap { between: ("fender", "support"), hours: 0.8 })
+  listing.overlaps.push(Overlap { between: ("radiator", "support"), hours: 0.7 })
+
+  expect hours_with(listing, ["support", "absorber"]) == [6.0, 0.8]  // not the grille as well
+  expect hours_with(listing, ["support", "fender"]) == [6.0, 1.2]    // not the lamp as well
+  expect hours_with(listing, ["support", "radiator"]) == [6.0, 0.8]  // not the bumper's 0.4 as well
+}
+
+test "overlaps never take a line below zero" {
+  listing = Listing {
+    operations: [row("a", 1), row("b", 1), row("c", 1)],
+    overlaps: [
+      Overlap { between: ("a", "c"), hours: 0.7 },
+      Overlap { between: ("b", "c"), hours: 0.7 },
+    ],
+  }
+
+  expect hours_with(listing, ["a", "b", "c"]) == [1, 1, 0]
 }

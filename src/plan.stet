@@ -44,13 +44,13 @@ pub fn Plan.new(tables: Tables, ids: [Text]) -> Plan {
 pub fn Plan.has(self, id: Str) -> Bool { @tasks.any(task => task.operation.id == id) }
 
 // Returns the plan after one more change. `done` may name an operation that the change adds, for
-// work that the shop did before it was on the estimate.
+// work that the shop did before it was on the estimate. Such work goes ahead of the new findings.
 pub fn Plan.revised(self, tables: Tables, add: [Text], done: [Text], drop: [Text]) -> Plan {
   var next = Plan { tasks: @tasks, change_count: @change_count + 1 }
 
   // Adding comes before dropping, so one change can't renew an operation to make it look newer
   // than the finished work that it includes.
-  for id in add { next.add(tables, id) }
+  for id in add.sorted_by(id => not done.has(id)) { next.add(tables, id) }
   for id in done { next.finish(id) }
   for id in drop { next.drop(id) }
   next

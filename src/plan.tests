@@ -14,7 +14,7 @@ test "a plan remembers which change added each task, and which first reported it
   plan = approved()
     .then(add: ["support", "lamp"], done: ["bumper", "lamp"])
     .then(done: ["bumper"], drop: ["fender"])
-  expect plan.history() == [("bumper", 0, 1), ("support", 1, none), ("lamp", 1, 1)]
+  expect plan.history() == [("bumper", 0, 1), ("lamp", 1, 1), ("support", 1, none)]
 }
 
 test "finished work can't be dropped, even by the change that reports it" {
