@@ -32,3 +32,6 @@
 - An overlap also applies to any operation that includes one of its sides.
 - An operation that two billed operations both include is paid for once.
 - An overlap that's listed for two assemblies replaces whatever their parts share.
+- In a run of touching panels, the first on the estimate takes its full paint time, and each other
+  takes the saving once. A panel saves nothing beside one that was painted before it was added.
+- Only paint operations that are billed on their own line count as neighbors.

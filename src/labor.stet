@@ -1,5 +1,6 @@
 // Works out how many hours each operation on an estimate is billed for.
 import ./overlaps { BilledWork }
+import ./paint
 import ./plan { Task }
 import ./tables { Tables }
 import ./units { Hours }
@@ -9,6 +10,7 @@ pub type Reason =
   | included_in(Text)
   | repeats(Text)  // An earlier line includes it too.
   | overlaps(Text)
+  | painted_with(Text)
 
 pub data Reduction { reason: Reason, hours: Hours }
 pub data Time { hours: Hours, reductions: List<Reduction> = [] }
@@ -23,6 +25,7 @@ fn Time.reduce(edit self, take reason: Reason, hours: Hours) {
 // Returns the time of each task, in the same order. Shared time comes off the later of two lines,
 // so that a new finding leaves the approved lines alone where it can.
 pub fn billed_times(tables: Tables, tasks: [Task]) -> List<Time> {
+  panels = billed_panels(tasks)
   var times = List<Time>(), earlier = BilledWork()
   for task in tasks {
     var time = Time { hours: task.operation.hours }
@@ -35,6 +38,10 @@ pub fn billed_times(tables: Tables, tasks: [Task]) -> List<Time> {
           if is_repeat { :repeats(share.own) } else { :overlaps(share.earlier) },
           share.hours,
         )
+      }
+
+      if paint.painted_with(tables, panels, task) is some(first) {
+        time.reduce(:painted_with(first), tables.neighbor_saving)
       }
 
       earlier.add(task)
@@ -51,4 +58,10 @@ fn covering_task(tasks: [Task], task: Task) -> read Task? {
   tasks.first_where(outer => {
     outer.includes.has(task.operation.id) and not task.was_finished_before(outer)
   })
+}
+
+fn billed_panels(tasks: [Task]) -> Map<Text, Task> {
+  billed =
+    tasks.filter(task => task.operation.trade is :paint and covering_task(tasks, task) is none)
+  Map.of(billed, task => (task.operation.id, task))
 }

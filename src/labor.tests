@@ -88,3 +88,30 @@ test "overlaps never take a line below zero" {
 
   expect hours_with(listing, ["a", "b", "c"]) == [1, 1, 0]
 }
+
+test "each panel but the first in a run of neighbors takes less time" {
+  expect hours(["paint-hood", "paint-door"]) == [3.0, 2.5]
+  expect hours(["paint-hood", "paint-fender", "paint-door"]) == [3.0, 1.6, 2.1]
+}
+
+test "a panel that joins or splits a run changes its neighbors' time" {
+  expect hours(["paint-hood", "paint-door"], [Step { add: ["paint-fender"] }]) == [3.0, 2.1, 1.6]
+  expect hours(["paint-hood", "paint-fender", "paint-door"], [Step { drop: ["paint-fender"] }])
+    == [3.0, 2.5]
+}
+
+test "a panel saves nothing beside one that was painted before it was added" {
+  expect hours(["paint-hood"], [Step { done: ["paint-hood"], add: ["paint-fender"] }]) == [3.0, 2.0]
+  expect hours(["paint-hood", "paint-door"], [Step { done: ["paint-door"], add: ["paint-fender"] }])
+    == [3.0, 2.5, 1.6]
+}
+
+test "finishing a panel doesn't undo its neighbor's saving" {
+  expect hours(["paint-hood", "paint-fender"], [Step { done: ["paint-hood"] }]) == [3.0, 1.6]
+}
+
+test "a panel whose paint is included in another operation saves its neighbor nothing" {
+  var listing = front_end()
+  listing.operations.push(row("new-hood", 5.0, ["paint-hood"]))
+  expect hours_with(listing, ["paint-hood", "paint-fender", "new-hood"]) == [0, 2.0, 5.0]
+}
