@@ -35,3 +35,6 @@
 - In a run of touching panels, the first on the estimate takes its full paint time, and each other
   takes the saving once. A panel saves nothing beside one that was painted before it was added.
 - Only paint operations that are billed on their own line count as neighbors.
+- A part that leaves the estimate and is added back by the same change costs no fee. That's how to
+  give it a new price, or move it to another operation.
+- A part stays on the estimate when its operation becomes included in another.
