@@ -1,0 +1,69 @@
+// A priced estimate, and the difference between two of them.
+import ./labor { Reduction }
+import ./units { Amount, Hours, HoursChange, Money, plus }
+
+pub type Kind = operation | part | returned_part | materials | tax
+
+pub data Line {
+  kind: Kind,
+  id: Text = "",  // of the operation or the part
+  description: Text,
+  hours: Hours = 0,
+  amount: Amount,
+  betterment: Amount = 0,  // the part of the amount that only the owner pays
+  reductions: List<Reduction> = [],
+} where betterment <= amount
+
+pub type Bill {
+  pub readonly lines: List<Line> = [],
+  pub readonly total: Amount = 0,
+  pub readonly betterment: Amount = 0,
+}
+  claim @total.units == @lines.sum(line => line.amount.units)
+  claim @betterment.units == @lines.sum(line => line.betterment.units)
+  claim @betterment <= @total
+
+pub fn Bill.new() -> Bill { Bill {} }
+
+pub fn Bill.add(edit self, take line: Line) {
+  claim if succeeds { @lines == old @lines + [old line] }
+
+  @total = plus(@total, line.amount)
+  @betterment += line.betterment
+  @lines.push(line)
+}
+
+pub type Action = added | changed | removed
+
+// One line of a supplement. `line` is as it now stands, or as it last stood if it was removed.
+pub data Difference { action: Action, hours: HoursChange, amount: Money, line: Line }
+
+// Returns the lines that were added or changed, and then those that were removed.
+pub fn differences(before: Bill, after: Bill) -> List<Difference> {
+  // The lines explain every cent of the change in the total.
+  claim result.sum(each => each.amount.units) == after.total.units - before.total.units
+
+  var found = List<Difference>(), unmatched = copy before.lines
+  for done, line in after.lines {
+    invariant found.sum(each => each.amount.units) - unmatched.sum(each => each.amount.units)
+      == after.lines[..done].sum(each => each.amount.units) - before.total.units
+
+    if unmatched.find_where(each => each.kind == line.kind and each.id == line.id) is some(at) {
+      was = unmatched.remove(at)
+      if (was.hours, was.amount, was.betterment) == (line.hours, line.amount, line.betterment) {
+        continue
+      }
+
+      hours = line.hours - was.hours
+      found.push(Difference { action: :changed, hours, amount: line.amount - was.amount, line })
+    } else {
+      found.push(Difference { action: :added, hours: line.hours, amount: line.amount, line })
+    }
+  }
+
+  for line in unmatched {
+    found.push(Difference { action: :removed, hours: -line.hours, amount: -line.amount, line })
+  }
+
+  found
+}
