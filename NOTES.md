@@ -38,3 +38,5 @@
 - A part that leaves the estimate and is added back by the same change costs no fee. That's how to
   give it a new price, or move it to another operation.
 - A part stays on the estimate when its operation becomes included in another.
+- Each line is rounded to the cent, with a half going up. Tax is worked out once, on the sum of the
+  parts and materials. Labor and return fees aren't taxed, and betterment leaves out the tax.

@@ -1,4 +1,5 @@
 // The front of a car, as the tests of several modules use it.
+import ./pricing { Rates }
 import ./tables { Listing, Operation, Overlap, Tables, Trade }
 import ./units { Hours }
 
@@ -29,3 +30,13 @@ pub fn front_end() -> Listing {
 }
 
 pub fn front_end_tables() -> Tables { Tables(front_end()) }
+
+pub const shop_rates = Rates {
+  body: 60,
+  frame: 80,
+  mechanical: 110,
+  paint: 65,
+  materials: 40,
+  tax_percent: 8.25,
+  restocking_percent: 15,
+}
