@@ -1,0 +1,146 @@
+// The library's front door: open a Repair with the approved estimate, and revise it for each
+// change.
+import ./bill { Bill, Difference, Line, differences }
+import ./coverage { Policy, Split, TotalLoss }
+import ./parts { Part, Parts }
+import ./plan { Plan }
+import ./pricing { Rates }
+import ./tables { Tables }
+import ./units { Amount, Hours }
+
+// The estimate with the figures that were approved, which needn't be the ones in the tables.
+pub data Estimate {
+  operations: List<ApprovedOperation> = [],
+  parts: List<Part> = [],
+  materials: Amount = 0,
+  tax: Amount = 0,
+  total: Amount,
+}
+
+pub data ApprovedOperation { id: Text, hours: Hours, amount: Amount }
+
+// What the shop has done so far, and what it has found.
+pub data Change {
+  description: Text = "",
+  done: List<Text> = [],     // operations that were finished before this change
+  ordered: List<Text> = [],  // parts that were bought before it
+  add_operations: List<Text> = [],
+  drop_operations: List<Text> = [],
+  add_parts: List<Part> = [],
+  drop_parts: List<Text> = [],
+}
+
+// Where the whole repair stands.
+pub data Standing { split: Split, total_loss: TotalLoss? }
+
+pub data Supplement {
+  description: Text,
+  lines: List<Difference>,
+  split: Split,  // of this supplement alone
+  to_date: Standing,
+}
+
+pub data WrongTotal { stated: Amount, sum: Amount }
+
+pub WrongTotal is Shown {
+  fn text(self) -> Text { "the total is {@stated}, but the lines add up to {@sum}" }
+}
+
+pub type Repair {
+  tables: Tables,
+  rates: Rates,
+  pub readonly policy: Policy,
+  plan: Plan,
+  parts: Parts,
+  pub readonly approved: Bill,
+  pub readonly original: Standing,
+  pub readonly supplements: List<Supplement> = [],
+  pub readonly current: Bill,
+}
+  // The original plus its supplements is the current total, and the same goes for each share.
+  claim @approved.total.units + @supplements.sum(each => each.split.total.units)
+    == @current.total.units
+  claim @original.split.insurer.units + @supplements.sum(each => each.split.insurer.units)
+    == @policy.split(@current).insurer.units
+  claim @original.split.owner.units + @supplements.sum(each => each.split.owner.units)
+    == @policy.split(@current).owner.units
+
+  // The deductible is charged once over all the supplements.
+  claim @original.split.deductible.units + @supplements.sum(each => each.split.deductible.units)
+    == min(@policy.deductible.units, @current.total.units - @current.betterment.units)
+
+  // However it's labeled, the owner never pays more than one deductible and the betterment.
+  claim @original.split.owner.units + @supplements.sum(each => each.split.owner.units)
+    <= @policy.deductible.units + @current.betterment.units
+
+pub fn Repair.new(take tables: Tables, rates: Rates, policy: Policy, estimate: Estimate) -> Repair {
+  claim if succeeds { result.original.split.total == estimate.total }
+  claim if succeeds {
+    (result.original.total_loss is not none) == policy.is_total_loss(estimate.total.units)
+  }
+
+  plan = Plan(tables, estimate.operations.map(operation => operation.id))
+  parts = Parts(plan, estimate.parts, rates.restocking_percent)
+  approved = approved_bill(plan, estimate)
+  if approved.total != estimate.total {
+    fail WrongTotal { stated: estimate.total, sum: approved.total }
+  }
+
+  original = standing(policy, approved)
+  Repair { tables, rates, policy, plan, parts, approved, original, current: approved }
+}
+
+// Rebuilds the estimate with a change, and returns the supplement that brings it up to date.
+pub fn Repair.revise(edit self, change: Change) -> Supplement {
+  claim if fails { identical(self, old self) }
+  claim if succeeds { @supplements == old @supplements + [result] }
+  claim @approved == old @approved and @original == old @original and @policy == old @policy
+  claim if succeeds {
+    result.split.insurer.units + result.split.owner.units == result.split.total.units
+      and result.lines.sum(line => line.amount.units) == result.split.total.units
+  }
+
+  claim if succeeds { result.to_date.split == @policy.split(@current) }
+  claim if succeeds {
+    (result.to_date.total_loss is not none) == @policy.is_total_loss(@current.total.units)
+  }
+
+  plan = @plan.revised(@tables, change.add_operations, change.done, change.drop_operations)
+  parts = @parts.revised(plan, change.add_parts, change.ordered, change.drop_parts)
+  rebuilt = pricing.rebuild(@tables, @rates, plan, parts)
+  to_date = standing(@policy, rebuilt)
+  supplement = Supplement {
+    description: change.description,
+    lines: differences(@current, rebuilt),
+    split: to_date.split.minus(@policy.split(@current)),
+    to_date,
+  }
+
+  @plan = plan
+  @parts = parts
+  @current = rebuilt
+  @supplements.push(supplement)
+  supplement
+}
+
+fn standing(policy: Policy, bill: Bill) -> Standing {
+  Standing { split: policy.split(bill), total_loss: policy.total_loss(bill.total) }
+}
+
+// `plan` has a task for each of the estimate's operations, in the same order.
+fn approved_bill(plan: Plan, estimate: Estimate) -> Bill {
+  var bill = Bill()
+  for at, operation in estimate.operations {
+    bill.add(Line {
+      kind: :operation,
+      id: operation.id,
+      description: plan.tasks[at].operation.description,
+      hours: operation.hours,
+      amount: operation.amount,
+    })
+  }
+
+  for part in estimate.parts { bill.add(pricing.part_line(part)) }
+  pricing.add_materials_and_tax(edit bill, estimate.materials, estimate.tax)
+  bill
+}

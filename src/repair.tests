@@ -1,0 +1,75 @@
+import ./coverage
+import ./samples { front_end_tables, shop_rates }
+import ./units { Money, TooLarge }
+
+const policy = Policy { deductible: 500, vehicle_value: 2000, total_loss_percent: 75 }
+const cover = Part { id: "cover", description: "Cover", price: 200, operation: "bumper" }
+const bumper = ApprovedOperation { id: "bumper", hours: 1.2, amount: 72 }
+const estimate = Estimate { operations: [bumper], parts: [cover], tax: 16.50, total: 288.50 }
+
+fn open(approved: Estimate = estimate) -> Repair {
+  Repair(front_end_tables(), shop_rates, policy, approved)
+}
+
+fn Supplement.amounts(self) -> List<Text> {
+  @lines.map(each => "{each.line.description} {each.amount}")
+}
+
+fn Supplement.shares(self) -> (Money, Money) { (@split.insurer, @split.owner) }
+
+test "the deductible is used up across supplements, and comes back if the repair shrinks" {
+  var repair = open()
+  expect repair.original.split.owner == 288.50
+  expect repair.revise(Change { add_operations: ["fender"] }).shares() == (0, 120.00)
+  expect repair.revise(Change { add_operations: ["apron"] }).shares() == (228.50, 91.50)
+  expect repair.revise(Change { add_operations: ["paint-hood"] }).shares() == (324.90, 0)
+  expect repair.revise(Change { drop_operations: ["paint-hood", "apron"] }).shares()
+    == (-553.40, -91.50)
+  expect repair.current.total == 408.50
+}
+
+test "an operation that becomes included is credited, unless it was already done" {
+  var repair = open()
+  expect repair.revise(Change { add_operations: ["support"] }).amounts()
+    == ["bumper -72.00", "support 360.00"]
+
+  repair = open()
+  expect repair.revise(Change { done: ["bumper"], add_operations: ["support"] }).amounts()
+    == ["support 360.00"]
+}
+
+test "a returned part is credited with its tax, less the fee" {
+  var repair = open()
+  expect repair.revise(Change { ordered: ["cover"], drop_operations: ["bumper"] }).amounts()
+    == ["Return fee: Cover 30.00", "Tax -16.50", "bumper -72.00", "Cover -200.00"]
+  expect repair.revise(Change {}).amounts() == []
+}
+
+test "the first supplement removes labor that the approved estimate billed twice" {
+  grille = ApprovedOperation { id: "grille", hours: 0.3, amount: 18 }
+  var repair = open(Estimate { ..estimate, operations: [bumper, grille], total: 306.50 })
+  expect repair.original.split.total == 306.50
+  expect repair.revise(Change { done: ["grille"] }).amounts() == ["grille -18.00"]
+}
+
+test "a total loss is flagged while the repair costs too much" {
+  var repair = open()
+  engine = Part { id: "engine", description: "Engine", price: 1200 }
+  expect repair.original.total_loss is none
+  expect repair.revise(Change { add_parts: [engine] }).to_date.total_loss == :reaches_threshold
+  expect repair.revise(Change { drop_parts: ["engine"] }).to_date.total_loss is none
+}
+
+test "an estimate whose lines don't add up is refused" {
+  expect open(Estimate { ..estimate, total: 288.51 }) fails WrongTotal {
+    stated: 288.51,
+    sum: 288.50,
+  }
+}
+
+test "a change that's refused part of the way through leaves no trace" {
+  var repair = open()
+  gold = Part { id: "gold", description: "Gold", price: Money.units(Int.max_value()) }
+  expect repair.revise(Change { add_operations: ["fender"], add_parts: [gold] }) fails TooLarge {}
+  expect repair == open()
+}
