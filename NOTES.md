@@ -40,3 +40,8 @@
 - A part stays on the estimate when its operation becomes included in another.
 - Each line is rounded to the cent, with a half going up. Tax is worked out once, on the sum of the
   parts and materials. Labor and return fees aren't taxed, and betterment leaves out the tax.
+- An approved estimate whose total isn't the sum of its lines is refused.
+- A supplement can be a credit. If the repair shrinks below the deductible, the owner gets the
+  difference back.
+- The total loss check counts the whole repair, including betterment and work that's already done.
+- An amount that doesn't fit in 64 bits of cents is refused, and so is a fraction of a cent.

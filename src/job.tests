@@ -1,0 +1,40 @@
+import ./samples { example_job }
+
+fn refusal_with(from: Str, to: Str) -> Text {
+  _ = run(example_job.replace(from, to)) catch refusal { return refusal.message }
+  "accepted"
+}
+
+test "the example's figures are the ones worked out by hand" {
+  results = json.decode<Results>(results_as_json(run(example_job)))
+  expect results.original.split.total == 859.90
+  expect results.supplements.map(each => (each.split.insurer, each.split.owner))
+    == [(1235.61, 60.00), (900.32, 0)]
+  expect results.supplements.map(each => each.to_date.total_loss) == [none, :reaches_threshold]
+  expect results.lines.sum(line => line.amount.units) == 3055_83
+}
+
+test "a refusal says where the mistake is" {
+  expect refusal_with(`["grille"]`, `["support"]`)
+    == "tables: bumper includes itself, directly or through other operations"
+  expect refusal_with("859.90", "859.91")
+    == "estimate: the total is 859.91, but the lines add up to 859.90"
+  expect refusal_with(`["apron"]`, `["roof"]`) == "change 2: operation roof isn't in the tables"
+}
+
+test "a misspelled field, or a figure that's out of range or too fine, is refused" {
+  expect refusal_with(`"done"`, `"dnoe"`)
+    == `"changes[0]": line 42: dnoe isn't allowed here. Did you mean done?`
+  expect refusal_with("540.00", "-540.00") == `"changes[0].add_parts[0].price": must be at least 0`
+  expect refusal_with("540.00", "540.001")
+    == `"changes[0].add_parts[0].price": must have at most 2 digits after the point`
+  expect refusal_with(`_percent": 40`, `_percent": 101`)
+    == `"changes[0].add_parts[1].betterment_percent": must be 0 to 100`
+}
+
+test "a damaged job is priced or refused, and never panics" (position: u16, new_byte: u8?) {
+  var source = copy example_job.bytes
+  at = Int(position) % source.size
+  if new_byte is some(byte) { source[at] = byte } else { source.truncate(at) }
+  _ = run(source) catch refusal { expect refusal.message != "" }
+}
