@@ -7,11 +7,16 @@ fn with_tool(scene: fn()) {
 }
 
 test "a job is read from a file, or from standard input" with scenarios {
-  expected = CommandResult { stdout: job.results_as_json(job.run(example_job)) }
+  expected = CommandResult { stdout: report.text(job.run(example_job)) }
   with_tool(() => {
     expect run_command("job.json") == expected
     expect run_command("", input: example_job) == expected
   })
+}
+
+test "--json prints the results as JSON" with scenarios {
+  expected = CommandResult { stdout: job.results_as_json(job.run(example_job)) }
+  with_tool(() => { expect run_command("--json job.json") == expected })
 }
 
 test "a job with a refused change prints no supplements" with scenarios {

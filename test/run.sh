@@ -2,7 +2,8 @@
 # Tests the output and exit codes of the built program, $PROGRAM. It runs in an empty folder.
 set -eu
 
-example="$(dirname "$0")/../examples/front-end.json"
+examples="$(dirname "$0")/../examples"
+example="$examples/front-end.json"
 
 # Runs a command, saves what it prints in the files out and err, and checks its exit code.
 expect_exit() {
@@ -21,6 +22,9 @@ expect_text() {
 }
 
 expect_exit 0 "$PROGRAM" "$example"
+diff "$examples/front-end.txt" out
+
+expect_exit 0 "$PROGRAM" --json "$example"
 expect_text out '"total": 3055.83'
 
 sed 's/859.90/859.91/' "$example" > wrong.json

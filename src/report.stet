@@ -1,0 +1,94 @@
+// A repair as text for people: the original estimate, and then each supplement.
+import printf
+import unicode { format_table }
+import ./bill { Line }
+import ./coverage { Split, TotalLoss }
+import ./labor { Reduction }
+import ./repair { Repair, Supplement }
+import ./units { HoursChange, Money }
+
+pub fn text(repair: Repair) -> Text {
+  var report = original_section(repair)
+  for at, supplement in repair.supplements {
+    report += "\n" + supplement_section(at + 1, supplement)
+  }
+
+  report
+}
+
+fn original_section(repair: Repair) -> Text {
+  rows = repair.approved.lines.map(line => line_row("approved", line, line.hours, line.amount))
+  "ORIGINAL ESTIMATE\n"
+    + lines_table(rows)
+    + splits_table([split_row("Approved", repair.original.split)])
+    + warning(repair.original.total_loss)
+}
+
+fn supplement_section(number: Int, supplement: Supplement) -> Text {
+  description = printf.replace_control_chars(supplement.description)
+  rows = supplement.lines.map(each => {
+    line_row(each.action.name, each.line, each.hours, each.amount)
+  })
+
+  "SUPPLEMENT {number}{if description == "" { "" } else { ": " }}{description}\n"
+    + lines_table(rows)
+    + splits_table([
+      split_row("Supplement", supplement.split),
+      split_row("To date", supplement.to_date.split),
+    ])
+    + warning(supplement.to_date.total_loss)
+}
+
+fn lines_table(rows: List<List<Text>>) -> Text {
+  if rows.is_empty() { return "No line has changed.\n\n" }
+  heading: List<Text> = ["", "", "Hours", "Amount"]
+  format_table([heading] + rows, [:left, :left, :right, :right]) + "\n"
+}
+
+fn line_row(action: Str, line: Line, hours: HoursChange, amount: Money) -> List<Text> {
+  var notes = line.reductions.map(explanation)
+  if line.betterment > 0 { notes.push("betterment of {line.betterment}") }
+  [
+    action,
+    if line.kind is :part { "Part: {line.description}" } else { line.description },
+    if line.kind is :operation { "{hours}" } else { "" },
+    "{amount}",
+    notes.join("; "),
+  ]
+}
+
+fn explanation(reduction: Reduction) -> Text {
+  why = match reduction.reason {
+    :included_in(id) => "included in {id}"
+    :repeats(id) => "{id} is already paid for"
+    :overlaps(id) => "overlaps {id}"
+    :painted_with(id) => "painted with {id}"
+  }
+
+  "{reduction.hours} h off, {why}"
+}
+
+fn splits_table(rows: List<List<Text>>) -> Text {
+  heading: List<Text> = ["", "Total", "Insurer", "Owner", "Deductible", "Betterment"]
+  format_table([heading] + rows, [:left, :right, :right, :right, :right, :right])
+}
+
+fn split_row(title: Str, split: Split) -> List<Text> {
+  [
+    title,
+    "{split.total}",
+    "{split.insurer}",
+    "{split.owner}",
+    "{split.deductible}",
+    "{split.betterment}",
+  ]
+}
+
+fn warning(total_loss: TotalLoss?) -> Text {
+  why = match total_loss else return "" {
+    :reaches_threshold => "the repair reaches the policy's share of the car's value"
+    :reaches_value_less_salvage => "the repair and the salvage together reach the car's value"
+  }
+
+  "\nLIKELY TOTAL LOSS: {why}.\n"
+}

@@ -1,0 +1,28 @@
+import ./job
+import ./samples { example_job }
+
+const example_report: Str = embed "../examples/front-end.txt"
+
+fn report_with(from: Str, to: Str) -> Text { text(job.run(example_job.replace(from, to))) }
+
+test "the example's report" { expect text(job.run(example_job)) == example_report }
+
+test "labor that an earlier line also includes is explained" {
+  report = report_with(`"hours": 2.0 },`, `"hours": 2.0, "includes": ["lamp"] },`)
+  expect report.contains("1.50   90.00  0.50 h off, lamp is already paid for\n")
+}
+
+test "a supplement with nothing in it says so" {
+  report = report_with(`"changes": [`, `"changes": [{},`)
+  expect report.contains("SUPPLEMENT 1\nNo line has changed.\n")
+}
+
+test "an original estimate can be a likely total loss too" {
+  report = report_with(`"salvage_value": 600`, `"salvage_value": 3200`)
+  expect report.contains("salvage together reach the car's value.\n\nSUPPLEMENT 1")
+}
+
+test "a description can't forge a line of the report" {
+  report = report_with("Apron", `Apron\nTo date 0.00`)
+  expect report.lines().count(line => line.starts_with("To date")) == 2
+}
