@@ -25,6 +25,18 @@ fn Time.reduce(edit self, take reason: Reason, hours: Hours) {
 // Returns the time of each task, in the same order. Shared time comes off the later of two lines,
 // so that a new finding leaves the approved lines alone where it can.
 pub fn billed_times(tables: Tables, tasks: [Task]) -> List<Time> {
+  claim result.size == tasks.size
+  claim every at, task in tasks {
+    if is_covered(tasks, task) {
+      result[at].hours == 0
+    } else {
+      every each in result[at].reductions { each.reason is not :included_in(_) }
+    }
+  }
+
+  // Nothing is billed for more than the tables give it, and every cut is listed with its reason.
+  claim every at, task in tasks { accounts_for(result[at], task) }
+
   panels = billed_panels(tasks)
   var times = List<Time>(), earlier = BilledWork()
   for task in tasks {
@@ -53,8 +65,22 @@ pub fn billed_times(tables: Tables, tasks: [Task]) -> List<Time> {
   times
 }
 
+// Whether another task includes this one, which wasn't finished before the change that added it.
+pub spec fn is_covered(tasks: [Task], task: Task) -> Bool {
+  any outer in tasks {
+    outer.includes.has(task.operation.id)
+      and (task.done_by is not some(change) or change > outer.added_by or outer.done_by == change)
+  }
+}
+
+pub spec fn accounts_for(time: Time, task: Task) -> Bool {
+  time.hours.units + time.reductions.sum(each => each.hours.units) == task.operation.hours.units
+}
+
 // Returns a task whose time pays for this one, if there is one.
 fn covering_task(tasks: [Task], task: Task) -> read Task? {
+  claim (result is not none) == is_covered(tasks, task)
+
   tasks.first_where(outer => {
     outer.includes.has(task.operation.id) and not task.was_finished_before(outer)
   })

@@ -2,7 +2,7 @@
 import ./bill { Bill, Line }
 import ./labor
 import ./parts { Part, Parts }
-import ./plan { Plan }
+import ./plan { Plan, Task }
 import ./tables { Tables, Trade }
 import ./units { Amount, Hours, Percent, TooLarge, cost_of, percent_of, plus }
 
@@ -28,8 +28,13 @@ fn Rates.hourly(self, trade: Trade) -> Amount {
 
 // Prices the whole repair afresh.
 pub fn rebuild(tables: Tables, rates: Rates, plan: Plan, parts: Parts) -> Bill {
+  claim if succeeds { bills_each_task(result.lines, plan.tasks) }
+
   var bill = Bill(), paint_hours: Hours = 0
   for at, time in labor.billed_times(tables, plan.tasks) {
+    invariant bill.lines.size == at
+    invariant every i in 0..at { is_line_for(bill.lines[i], plan.tasks[i], plan.tasks) }
+
     operation = plan.tasks[at].operation
     if operation.trade is :paint {
       paint_hours = paint_hours.checked_add(time.hours) else fail TooLarge {}
@@ -48,17 +53,33 @@ pub fn rebuild(tables: Tables, rates: Rates, plan: Plan, parts: Parts) -> Bill {
   materials = cost_of(paint_hours, rates.materials)
   var taxable = materials
   for _, part in parts.needed {
+    invariant bills_each_task(bill.lines, plan.tasks)
+
     bill.add(part_line(part))
     taxable = plus(taxable, part.price)
   }
 
   for returned in parts.returns {
+    invariant bills_each_task(bill.lines, plan.tasks)
+
     description = "Return fee: {returned.description}"
     bill.add(Line { kind: :returned_part, id: returned.id, description, amount: returned.fee })
   }
 
   add_materials_and_tax(edit bill, materials, percent_of(taxable, rates.tax_percent))
   bill
+}
+
+pub spec fn bills_each_task(lines: [Line], tasks: [Task]) -> Bool {
+  lines.size >= tasks.size and every at, task in tasks { is_line_for(lines[at], task, tasks) }
+}
+
+// A task's line is never for more time than the tables give, and is free if another covers it.
+spec fn is_line_for(line: Line, task: Task, tasks: [Task]) -> Bool {
+  line.kind is :operation
+    and line.id == task.operation.id
+    and line.hours <= task.operation.hours
+    and if labor.is_covered(tasks, task) { line.hours == 0 and line.amount == 0 }
 }
 
 pub fn part_line(part: Part) -> Line {

@@ -100,6 +100,7 @@ pub fn Repair.revise(edit self, change: Change) -> Supplement {
       and result.lines.sum(line => line.amount.units) == result.split.total.units
   }
 
+  claim if succeeds { pricing.bills_each_task(@current.lines, @plan.tasks) }
   claim if succeeds { result.to_date.split == @policy.split(@current) }
   claim if succeeds {
     (result.to_date.total_loss is not none) == @policy.is_total_loss(@current.total.units)
