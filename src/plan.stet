@@ -46,6 +46,12 @@ pub fn Plan.has(self, id: Str) -> Bool { @tasks.any(task => task.operation.id ==
 // Returns the plan after one more change. `done` may name an operation that the change adds, for
 // work that the shop did before it was on the estimate. Such work goes ahead of the new findings.
 pub fn Plan.revised(self, tables: Tables, add: [Text], done: [Text], drop: [Text]) -> Plan {
+  // Finished work is never taken off the estimate.
+  claim if succeeds { result.keeps_finished_work_of(self) }
+  claim if succeeds {
+    every id in done { result.has_finished(id) }
+  }
+
   var next = Plan { tasks: @tasks, change_count: @change_count + 1 }
 
   // Adding comes before dropping, so one change can't renew an operation to make it look newer
@@ -54,6 +60,16 @@ pub fn Plan.revised(self, tables: Tables, add: [Text], done: [Text], drop: [Text
   for id in done { next.finish(id) }
   for id in drop { next.drop(id) }
   next
+}
+
+pub spec fn Plan.has_finished(self, id: Str) -> Bool {
+  any task in @tasks { task.operation.id == id and task.done_by is not none }
+}
+
+pub spec fn Plan.keeps_finished_work_of(self, before: Plan) -> Bool {
+  every id: Text {
+    if before.has_finished(id) { @has_finished(id) }
+  }
 }
 
 fn Plan.position_of(self, id: Str) -> Int {

@@ -100,7 +100,14 @@ pub fn Repair.revise(edit self, change: Change) -> Supplement {
       and result.lines.sum(line => line.amount.units) == result.split.total.units
   }
 
+  // Finished work stays in the plan, and everything in the plan has its line.
+  claim @plan.keeps_finished_work_of(old @plan)
+  claim if succeeds {
+    every id in change.done { @plan.has_finished(id) }
+  }
+
   claim if succeeds { pricing.bills_each_task(@current.lines, @plan.tasks) }
+
   claim if succeeds { result.to_date.split == @policy.split(@current) }
   claim if succeeds {
     (result.to_date.total_loss is not none) == @policy.is_total_loss(@current.total.units)
