@@ -44,10 +44,9 @@ pub fn billed_times(tables: Tables, tasks: [Task]) -> List<Time> {
     if covering_task(tasks, task) is some(outer) {
       time.reduce(:included_in(outer.operation.id), task.operation.hours)
     } else {
-      for share in earlier.shared_with(tables, task) {
-        is_repeat = share.own == share.earlier
+      for share in earlier.shared_with(tables, task.operation.id) {
         time.reduce(
-          if is_repeat { :repeats(share.own) } else { :overlaps(share.earlier) },
+          if share.is_repeat() { :repeats(share.own) } else { :overlaps(share.earlier) },
           share.hours,
         )
       }
@@ -56,7 +55,7 @@ pub fn billed_times(tables: Tables, tasks: [Task]) -> List<Time> {
         time.reduce(:painted_with(first), tables.neighbor_saving)
       }
 
-      earlier.add(task)
+      earlier.add(tables, task.operation.id)
     }
 
     times.push(time)

@@ -77,6 +77,17 @@ test "what two assemblies share isn't taken again for their parts" {
   expect hours_with(listing, ["support", "radiator"]) == [6.0, 0.8]  // not the bumper's 0.4 as well
 }
 
+test "time that two repeated operations share with each other comes off once" {
+  var listing = front_end()
+  listing.operations.push(row("front-clip", 9.0, ["bumper", "radiator"]))
+  listing.operations.push(row("engine", 12.0, ["bumper", "radiator"]))
+  listing.operations.push(row("left-rail", 10.0, ["support", "fender"]))
+  listing.operations.push(row("right-rail", 10.0, ["support", "fender"]))
+
+  expect hours_with(listing, ["front-clip", "engine"]) == [9.0, 9.7]      // 1.2 + 1.5, less 0.4
+  expect hours_with(listing, ["left-rail", "right-rail"]) == [10.0, 2.5]  // 6 + 2, less the lamp
+}
+
 test "overlaps never take a line below zero" {
   listing = Listing {
     operations: [row("a", 1), row("b", 1), row("c", 1)],

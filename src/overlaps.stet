@@ -1,11 +1,12 @@
 // Finds the labor that an operation would repeat from the lines billed before it.
-import ./plan { Task }
 import ./tables { Tables }
 import ./units { Hours }
 
 // Time that's in `own`, a part of one line's work, and also in `earlier`, a part of an earlier
 // line's. They're the same operation if both lines include it.
 pub data Share { own: Text, earlier: Text, hours: Hours }
+
+pub fn Share.is_repeat(self) -> Bool { @own == @earlier }
 
 // The work that the lines so far are billed for.
 pub type BilledWork {
@@ -15,43 +16,54 @@ pub type BilledWork {
 
 pub fn BilledWork.new() -> BilledWork { BilledWork {} }
 
-pub fn BilledWork.add(edit self, task: Task) {
-  for id in contents(task) { @containers.get_or_insert(id, []).push(task.operation.id) }
+pub fn BilledWork.add(edit self, tables: Tables, id: Str) {
+  @containers.get_or_insert(id, []).push(id)
+  for inner in tables.included_in(id) { @containers.get_or_insert(inner, []).push(id) }
 }
 
-// Returns the time that this task shares with the work so far, counting nothing twice.
-pub fn BilledWork.shared_with(self, tables: Tables, task: Task) -> List<Share> {
-  shares = @repeated_operations(tables, task) + @listed_overlaps(tables, task)
-  var counted = List.filled(shares.size, true)
+// Returns the time that this operation shares with the work so far, counting nothing twice.
+pub fn BilledWork.shared_with(self, tables: Tables, id: Str) -> List<Share> {
+  includes = tables.included_in(id)
+  found = @repeated_operations(tables, includes) + @listed_overlaps(tables, id, includes)
+  var shares = outermost(tables, found)
+
+  // Two repeated operations may share time themselves, which this one's time has only once.
+  var repeated = BilledWork()
+  for edit share in shares {
+    if not share.is_repeat() { continue }
+    for inner in repeated.shared_with(tables, share.own) {
+      share.hours -= min(inner.hours, share.hours)
+    }
+
+    repeated.add(tables, share.own)
+  }
+
+  shares
+}
+
+// What two assemblies share already counts whatever their parts share.
+fn outermost(tables: Tables, shares: [Share]) -> List<Share> {
+  var kept = copy shares
   for outer in shares {
     inside_own = tables.included_in(outer.own)
     inside_earlier = tables.included_in(outer.earlier)
-
-    // What two assemblies share already counts whatever their parts share.
-    for at, share in shares {
-      if share != outer
-          and (share.own == outer.own or inside_own.has(share.own))
-          and (share.earlier == outer.earlier or inside_earlier.has(share.earlier)) {
-        counted[at] = false
-      }
-    }
+    kept.retain(share => {
+      is_inside = (share.own == outer.own or inside_own.has(share.own))
+        and (share.earlier == outer.earlier or inside_earlier.has(share.earlier))
+      share == outer or not is_inside
+    })
   }
 
-  var largest = List<Share>()
-  for at, share in shares {
-    if counted[at] { largest.push(share) }
-  }
-
-  largest
+  kept
 }
 
-// Returns the operations that both this task and an earlier line include. A line that the task
-// itself includes doesn't count: that's finished work, which is billed on top of the task.
-fn BilledWork.repeated_operations(self, tables: Tables, task: Task) -> List<Share> {
+// Returns those of an operation's `includes` that an earlier line includes too. A line that's among
+// them doesn't count: that's finished work, which is billed on top of the operation.
+fn BilledWork.repeated_operations(self, tables: Tables, includes: Set<Text>) -> List<Share> {
   var shares = List<Share>()
-  for id in task.includes {
+  for id in includes {
     containers = @containers.get(id) else continue
-    if containers.all(container => task.includes.has(container)) { continue }
+    if containers.all(container => includes.has(container)) { continue }
     operation = tables.operation(id) else panic("the tables list every included operation")
     shares.push(Share { own: id, earlier: id, hours: operation.hours })
   }
@@ -60,12 +72,12 @@ fn BilledWork.repeated_operations(self, tables: Tables, task: Task) -> List<Shar
 }
 
 // An overlap is taken once, by the line that brings in the second of its operations.
-fn BilledWork.listed_overlaps(self, tables: Tables, task: Task) -> List<Share> {
+fn BilledWork.listed_overlaps(self, tables: Tables, id: Str, includes: Set<Text>) -> List<Share> {
   var shares = List<Share>()
-  for own in contents(task) {
+  for own in includes.keys() + [id] {
     if @containers.has(own) { continue }
     for earlier, hours in tables.overlaps_of(own) {
-      if @containers.has(earlier) and not task.includes.has(earlier) {
+      if @containers.has(earlier) and not includes.has(earlier) {
         shares.push(Share { own, earlier, hours })
       }
     }
@@ -73,5 +85,3 @@ fn BilledWork.listed_overlaps(self, tables: Tables, task: Task) -> List<Share> {
 
   shares
 }
-
-fn contents(task: Task) -> List<Text> { task.includes.keys() + [task.operation.id] }
