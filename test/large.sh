@@ -1,0 +1,45 @@
+#!/bin/sh
+# Runs a job far larger than any real repair through the built program, $PROGRAM: tables of 30,000
+# operations, and 100 changes that bring the estimate to 900 operations and 300 parts.
+set -eu
+
+# The tables have groups of three: a panel, the trim that it includes, and its paint. Each panel
+# overlaps the one before it, and each is painted beside the one before it.
+awk -v groups=10000 -v changes=100 '
+function comma(n) { return n > 0 ? "," : "" }
+BEGIN {
+  print "{\"tables\": {\"operations\": ["
+  for (n = 0; n < groups; n++) {
+    printf "%s{\"id\": \"trim%d\", \"description\": \"Trim\", \"hours\": 0.5},", comma(n), n
+    printf "{\"id\": \"panel%d\", \"description\": \"Panel\", \"hours\": 2,", n
+    printf " \"includes\": [\"trim%d\"]},", n
+    printf "{\"id\": \"paint%d\", \"description\": \"Paint\", \"hours\": 3,", n
+    print " \"trade\": \"paint\"}"
+  }
+  print "], \"overlaps\": ["
+  for (n = 1; n < groups; n++)
+    printf "%s{\"between\": [\"panel%d\", \"panel%d\"], \"hours\": 0.5}\n", comma(n - 1), n - 1, n
+  print "], \"neighbors\": ["
+  for (n = 1; n < groups; n++) printf "%s[\"paint%d\", \"paint%d\"]\n", comma(n - 1), n - 1, n
+  print "]}, \"rates\": {\"body\": 60, \"frame\": 80, \"mechanical\": 110, \"paint\": 65,"
+  print "\"materials\": 40, \"tax_percent\": 10, \"restocking_percent\": 15},"
+  print "\"policy\": {\"deductible\": 500, \"vehicle_value\": 90000, \"total_loss_percent\": 75},"
+  print "\"estimate\": {\"total\": 0}, \"changes\": ["
+  for (change = 0; change < changes; change++) {
+    operations = parts = ""
+    for (k = 0; k < 3; k++) {
+      n = change * 3 + k
+      operations = operations sprintf("%s\"trim%d\", \"panel%d\", \"paint%d\"", comma(k), n, n, n)
+      parts = parts sprintf("%s{\"id\": \"%d\", \"description\": \"\", \"price\": 9}", comma(k), n)
+    }
+    printf "%s{\"add_operations\": [%s], \"add_parts\": [%s]}\n", comma(change), operations, parts
+  }
+  print "]}"
+}' > job.json
+
+"$PROGRAM" job.json > report
+
+# Body labor is 2 + 299 * 1.5 hours, or 27,030. Paint is 3 + 299 * 2.6 hours, or 50,726, with
+# materials of 31,216. The parts are 2,700, and the tax is 3,391.60.
+grep '^To date' report | tail -n 1 | tr -s ' ' > last
+echo 'To date 115063.60 114563.60 500.00 500.00 0.00' | diff - last
