@@ -74,6 +74,10 @@ pub type Repair {
     <= @policy.deductible.units + @current.betterment.units
 
 pub fn Repair.new(take tables: Tables, rates: Rates, policy: Policy, estimate: Estimate) -> Repair {
+  claim if succeeds {
+    result.policy == policy and result.approved.total == estimate.total
+  }
+
   claim if succeeds { result.original.split.total == estimate.total }
   claim if succeeds {
     (result.original.total_loss is not none) == policy.is_total_loss(estimate.total.units)
