@@ -45,3 +45,4 @@
   difference back.
 - The total loss check counts the whole repair, including betterment and work that's already done.
 - An amount that doesn't fit in 64 bits of cents is refused, and so is a fraction of a cent.
+- A job with an unknown field is refused, and one with any refused change prints no supplements.
