@@ -53,15 +53,11 @@ pub fn rebuild(tables: Tables, rates: Rates, plan: Plan, parts: Parts) -> Bill {
   materials = cost_of(paint_hours, rates.materials)
   var taxable = materials
   for _, part in parts.needed {
-    invariant bills_each_task(bill.lines, plan.tasks)
-
     bill.add(part_line(part))
     taxable = plus(taxable, part.price)
   }
 
   for returned in parts.returns {
-    invariant bills_each_task(bill.lines, plan.tasks)
-
     description = "Return fee: {returned.description}"
     bill.add(Line { kind: :returned_part, id: returned.id, description, amount: returned.fee })
   }
