@@ -105,6 +105,13 @@ test "each panel but the first in a run of neighbors takes less time" {
   expect hours(["paint-hood", "paint-fender", "paint-door"]) == [3.0, 1.6, 2.1]
 }
 
+test "a neighbor saves the time that the tables give, but never more than the panel takes" {
+  panels: List<Text> = ["paint-hood", "paint-fender", "paint-door"]
+  expect hours_with(Listing { ..front_end(), neighbor_saving: 0.25 }, panels) == [3.0, 1.75, 2.25]
+  expect hours_with(Listing { ..front_end(), neighbor_saving: 0 }, panels) == [3.0, 2.0, 2.5]
+  expect hours_with(Listing { ..front_end(), neighbor_saving: 2.2 }, panels) == [3.0, 0, 0.3]
+}
+
 test "a panel that joins or splits a run changes its neighbors' time" {
   expect hours(["paint-hood", "paint-door"], [Step { add: ["paint-fender"] }]) == [3.0, 2.1, 1.6]
   expect hours(["paint-hood", "paint-fender", "paint-door"], [Step { drop: ["paint-fender"] }])

@@ -52,6 +52,28 @@ test "the first supplement removes labor that the approved estimate billed twice
   expect repair.revise(Change { done: ["grille"] }).amounts() == ["grille -18.00"]
 }
 
+test "a negotiated time stands as approved, until the first supplement corrects it" {
+  negotiated = ApprovedOperation { id: "bumper", hours: 2.0, amount: 110 }
+  var repair = open(Estimate { ..estimate, operations: [negotiated], total: 326.50 })
+  expect (repair.approved.lines[0].hours, repair.approved.lines[0].amount) == (2.0, 110)
+  expect repair.revise(Change {}).lines.map(each => (each.action, each.hours, each.amount))
+    == [(:changed, -0.8, -38)]
+}
+
+test "a part that's ordered by the change that adds it costs a fee when it goes back" {
+  var repair = open()
+  hose = Part { id: "hose", description: "Hose", price: 40 }
+  _ = repair.revise(Change { add_parts: [hose], ordered: ["hose"] })
+  expect repair.revise(Change { drop_parts: ["hose"] }).amounts()
+    == ["Return fee: Hose 6.00", "Tax -3.30", "Hose -40.00"]
+}
+
+test "a second report of finished work doesn't change when it was finished" {
+  var repair = open()
+  _ = repair.revise(Change { done: ["bumper"], add_operations: ["support"] })
+  expect repair.revise(Change { done: ["bumper"] }).amounts() == []
+}
+
 test "a total loss is flagged while the repair costs too much" {
   var repair = open()
   engine = Part { id: "engine", description: "Engine", price: 1200 }
