@@ -33,7 +33,8 @@
 - An operation that two billed operations both include is paid for once.
 - An overlap that's listed for two assemblies replaces whatever their parts share.
 - In a run of touching panels, the first on the estimate takes its full paint time, and each other
-  takes the saving once. A panel saves nothing beside one that was painted before it was added.
+  takes the saving once. A panel saves nothing beside one that was painted before it was added,
+  and no run passes between those two.
 - Only paint operations that are billed on their own line count as neighbors.
 - A part that leaves the estimate and is added back by the same change costs no fee. That's how to
   give it a new price, or move it to another operation.

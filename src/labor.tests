@@ -124,6 +124,11 @@ test "a panel saves nothing beside one that was painted before it was added" {
     == [3.0, 2.5, 1.6]
 }
 
+test "a new panel doesn't join its neighbor to one that's already painted" {
+  expect hours(["paint-hood", "paint-door"], [Step { done: ["paint-hood"], add: ["paint-fender"] }])
+    == [3.0, 2.5, 1.6]
+}
+
 test "finishing a panel doesn't undo its neighbor's saving" {
   expect hours(["paint-hood", "paint-fender"], [Step { done: ["paint-hood"] }]) == [3.0, 1.6]
 }
