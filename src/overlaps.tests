@@ -59,3 +59,91 @@ test "each piece of work is paid for exactly once, in any order" (car: Car, foun
   times = billed_times(tables, Plan(tables, ids).tasks)
   expect times.sum(time => time.hours.units) == car.hours_for(found).units
 }
+
+// What a shop does between two supplements. Whatever couldn't happen is left out.
+data Visit { found: List<Name>, finished: List<Name>, dropped: List<Name> }
+
+data Garage {
+  car: Car,
+  lines: List<Name> = [],  // oldest first
+  finished: List<Name> = [],
+  finished_before: List<(Name, Name)> = [],  // The first was finished before the second was found.
+}
+
+fn ids_of(names: [Name]) -> List<Text> { names.map(name => copy name.name) }
+
+// Takes a visit in both the model and the plan.
+fn Garage.receive(edit self, visit: Visit, edit work: Plan) {
+  var found = List<Name>()
+  for name in visit.found {
+    if not @lines.has(name) { found.push_unique(name) }
+  }
+
+  @lines += found.filter(name => visit.finished.has(name))
+  @lines += found.filter(name => not visit.finished.has(name))
+
+  done = visit.finished.filter(name => @lines.has(name))
+  for name in found {
+    before = if done.has(name) { copy @finished } else { @finished + done }
+    @finished_before += before.map(each => (each, name))
+  }
+
+  @finished += done
+  dropped = @lines.filter(name => visit.dropped.has(name) and not @finished.has(name))
+  @lines.retain(name => not dropped.has(name))
+  @finished_before.retain(((_, later)) => not dropped.has(later))
+  work = work.revised(@car.tables(), ids_of(found), ids_of(done), ids_of(dropped))
+}
+
+fn Garage.is_inside(self, inner: Name, outer: Name) -> Bool {
+  inner != outer and @car.work_for([outer]).has(inner)
+}
+
+fn Garage.billed(self) -> List<Name> {
+  @lines.filter(name => {
+    @lines.all(outer => not @is_inside(name, outer) or @finished_before.has((name, outer)))
+  })
+}
+
+// A line pays for its work, less what other lines before it have paid for, and less each overlap
+// that it completes. Finished work inside it isn't another line, since that's done over again.
+fn Garage.hours_for(self, name: Name) -> Hours {
+  billed = @billed()
+  earlier = billed[..billed.find(name) else return 0]
+  own = @car.work_for([name])
+  so_far = @car.work_for(earlier)
+  paid = @car.work_for(earlier.filter(other => not own.has(other))).filter(each => own.has(each))
+  completed = @car.overlapping_pairs(Name.all).count(((x, y)) => {
+    [(x, y), (y, x)].any(((new, other)) => {
+      own.has(new) and not so_far.has(new) and so_far.has(other) and not own.has(other)
+    })
+  })
+
+  Hours.units(@car.hours_for([name]).units - @car.hours_for(paid).units - 100 * completed)
+}
+
+type Visits = List<Visit> where it.size <= 6
+
+test "each line agrees with the model as work is finished and dropped" (car: Car, visits: Visits) {
+  tables = car.tables()
+  var garage = Garage { car }, work = Plan(tables, [])
+  for visit in visits {
+    garage.receive(visit, edit work)
+    expect work.tasks.map(task => task.operation.id) == ids_of(garage.lines)
+    expect billed_times(tables, work.tasks).map(time => time.hours)
+      == garage.lines.map(name => garage.hours_for(name))
+  }
+}
+
+test "the shop is paid for all work, and twice only if it's redone" (car: Car, visits: Visits) {
+  tables = car.tables()
+  var garage = Garage { car }, work = Plan(tables, [])
+  for visit in visits {
+    garage.receive(visit, edit work)
+    billed = billed_times(tables, work.tasks).sum(time => time.hours.units)
+    redone =
+      garage.billed().filter(name => garage.lines.any(outer => garage.is_inside(name, outer)))
+    once = car.hours_for(garage.lines).units
+    expect once <= billed <= once + redone.sum(name => car.hours_for([name]).units)
+  }
+}
