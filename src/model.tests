@@ -1,10 +1,12 @@
 // Compares whole repairs with a plain model, which works in cents and tenths of an hour. The model
 // decides what's included when it's added, where the library works that out afresh each time.
+import ./bill { Kind }
 import ./coverage { Policy }
 import ./parts { Part }
-import ./repair { Change, Estimate, Repair }
-import ./samples { front_end_tables, shop_rates }
-import ./units { Money, Percent }
+import ./repair { ApprovedOperation, Change, Estimate, Repair }
+import ./samples { front_end, shop_rates }
+import ./tables { Listing, Tables }
+import ./units { Hours, Money, Percent }
 
 table Work | id: Str        | tenths: Int | cents_per_tenth: Int {
   grille   | "grille"       | 3           | 600
@@ -13,6 +15,7 @@ table Work | id: Str        | tenths: Int | cents_per_tenth: Int {
   apron    | "apron"        | 40          | 800
   hood     | "paint-hood"   | 30          | 650
   fender   | "paint-fender" | 20          | 650
+  door     | "paint-door"   | 25          | 650
 }
 
 const inclusions: List<(Work, Work)> = [
@@ -21,25 +24,66 @@ const inclusions: List<(Work, Work)> = [
   (:support, :grille),
 ]
 
-table Item | cents: Int | betterment_percent: Int {
-  cover    | 320_10     | 0
-  battery  | 149_99     | 40
-  engine   | 1100_00    | 5
+const panels: List<Work> = [:hood, :fender, :door]  // The fender touches the other two.
+
+table Item | cents: Int | betterment_percent: Int | work: Work? | fee_percent: Int? {
+  cover    | 320_10     | 0                       | :bumper     | none
+  rail     | 210_55     | 0                       | :apron      | 100
+  battery  | 149_99     | 40                      | none        | none
+  engine   | 1100_00    | 5                       | none        | 25
 }
 
 // A change is each run of steps up to a `submit`. A step that couldn't happen is left out.
-type Step = add(Work) | finish(Work) | drop(Work) | need(Item) | order(Item) | cancel(Item) | submit
+type Step =
+  | add(Work)
+  | add_finished(Work)
+  | finish(Work)
+  | drop(Work)
+  | need(Item)
+  | order(Item)
+  | reprice(Item)
+  | cancel(Item)
+  | submit
+
+// What the insurer approved, whose figures have nothing to do with the tables.
+data Approval { work: List<(Work, u8, u16)>, items: List<Item>, materials: u16, tax: u16 }
+
+// The tenths of an hour and the cents on each line. A part's return fees count as one line.
+type Ledger { lines: Map<(Kind, Text), (Int, Int)> = Map() }
+
+fn Ledger.post(edit self, kind: Kind, id: Str, tenths: Int, cents: Int) {
+  (had_tenths, had_cents) = @lines.get((kind, copy id)) else (0, 0)
+  @lines[(kind, copy id)] = (had_tenths + tenths, had_cents + cents)
+  @lines.retain((_, figures) => figures != (0, 0))
+}
+
+fn Ledger.total(self) -> Int { @lines.values().sum(((_, cents)) => cents) }
 
 data Shop {
+  saving: Int,
   work: List<Work> = [],  // oldest first
   finished: List<Work> = [],
   finished_before: List<(Work, Work)> = [],  // The first was finished before the second was added.
-  items: List<Item> = [],
+  prices: Map<Item, Int> = Map(),
   ordered: List<Item> = [],
-  fees: Int = 0,
+  fees: List<(Item, Int)> = [],
 }
 
 fn percent(cents: Int, rate: Int) -> Int { (cents * rate + 50) / 100 }
+
+fn Shop.are_painted_together(self, a: Work, b: Work) -> Bool {
+  @work.has(a)
+    and @work.has(b)
+    and not @finished_before.has((a, b))
+    and not @finished_before.has((b, a))
+}
+
+fn Shop.are_in_one_run(self, a: Work, b: Work) -> Bool {
+  panels.has(a)
+    and panels.has(b)
+    and @are_painted_together(a, b)
+    and [a, b].all(panel => panel is :fender or @are_painted_together(panel, :fender))
+}
 
 fn Shop.tenths(self, work: Work) -> Int {
   for outer in @work {
@@ -50,23 +94,31 @@ fn Shop.tenths(self, work: Work) -> Int {
   match work {
     :support if earlier.has(:apron) => work.tenths - 10
     :apron if earlier.has(:support) => work.tenths - 10
-    :hood if earlier.has(:fender) and not @finished_before.has((:fender, :hood)) => work.tenths - 4
-    :fender if earlier.has(:hood) and not @finished_before.has((:hood, :fender)) => work.tenths - 4
+    _ if earlier.any(other => @are_in_one_run(work, other)) => work.tenths - @saving
     else => work.tenths
   }
 }
 
-fn Shop.total(self) -> Int {
-  labor = @work.sum(work => @tenths(work) * work.cents_per_tenth)
-  materials = @work.sum(work => if work is :hood | :fender { @tenths(work) * 400 } else { 0 })
-  goods = materials + @items.sum(item => item.cents)
-  labor + goods + (goods * 825 + 5000) / 10_000 + @fees
+fn Shop.ledger(self) -> Ledger {
+  var ledger = Ledger {}
+  for work in @work {
+    ledger.post(:operation, work.id, @tenths(work), @tenths(work) * work.cents_per_tenth)
+  }
+
+  for item, cents in @prices { ledger.post(:part, item.name, 0, cents) }
+  for (item, cents) in @fees { ledger.post(:returned_part, item.name, 0, cents) }
+  materials = @work.sum(work => if panels.has(work) { @tenths(work) * 400 } else { 0 })
+  ledger.post(:materials, "", 0, materials)
+  ledger.post(:tax, "", 0, ((materials + @prices.values().sum()) * 825 + 5000) / 10_000)
+  ledger
 }
 
-fn Shop.owner(self) -> Int {
-  betterment = @items.sum(item => percent(item.cents, item.betterment_percent))
-  min(@total(), betterment + 500_00)
+fn Shop.owner(self, total: Int) -> Int {
+  betterment = @prices.map((item, cents) => percent(cents, item.betterment_percent)).sum()
+  min(total, betterment + 500_00)
 }
+
+fn Shop.has_work_for(self, item: Item) -> Bool { @work.has(item.work else return true) }
 
 fn Shop.finish(edit self, work: Work, edit change: Change) {
   if not @work.has(work) { return }
@@ -74,16 +126,10 @@ fn Shop.finish(edit self, work: Work, edit change: Change) {
   change.done.push(work.id)
 }
 
-fn Shop.order(edit self, item: Item, edit change: Change) {
-  if not @items.has(item) { return }
-  @ordered.push_unique(item)
-  change.ordered.push(item.name)
-}
-
-fn Shop.add(edit self, work: Work, edit change: Change) {
+fn Shop.add(edit self, work: Work, already_finished: [Work], edit change: Change) {
   if @work.has(work) { return }
   @work.push(work)
-  for done in @finished { @finished_before.push((done, work)) }
+  for done in already_finished { @finished_before.push((done, work)) }
   change.add_operations.push(work.id)
 }
 
@@ -94,58 +140,151 @@ fn Shop.drop(edit self, work: Work, edit change: Change) {
   change.drop_operations.push(work.id)
 }
 
-fn Shop.need(edit self, item: Item, edit change: Change) {
-  if @items.has(item) { return }
-  @items.push(item)
+fn Shop.need(edit self, item: Item, cents: Int, edit change: Change) {
+  if @prices.has(item) or not @has_work_for(item) { return }
+  @prices[item] = cents
   change.add_parts.push(Part {
     id: item.name,
     description: item.name,
-    price: Money.units(item.cents),
+    price: Money.units(cents),
+    operation: item.work.map(work => copy work.id),
     betterment_percent: Percent.units(item.betterment_percent * 1000),
+    restocking_percent: item.fee_percent.map(fee => Percent.units(fee * 1000)),
   })
 }
 
+fn Shop.order(edit self, item: Item, edit change: Change) {
+  if not @prices.has(item) { return }
+  @ordered.push_unique(item)
+  change.ordered.push(item.name)
+}
+
+// Whether a part was on the estimate before this change, and still is.
+fn Shop.can_drop(self, item: Item, change: Change) -> Bool {
+  @prices.has(item) and not change.add_parts.any(part => part.id == item.name)
+}
+
+fn Shop.reprice(edit self, item: Item, edit change: Change) {
+  if not @can_drop(item, change) { return }
+  cents = @prices.swap_remove(item) else panic("it's on the estimate")
+  change.drop_parts.push(item.name)
+  @need(item, cents + 10_01, edit change)
+}
+
 fn Shop.cancel(edit self, item: Item, edit change: Change) {
-  if not @items.has(item) or change.add_parts.any(part => part.id == item.name) { return }
-  @items.retain(each => each != item)
-  if @ordered.has(item) { @fees += percent(item.cents, 15) }
-  @ordered.retain(each => each != item)
+  if not @can_drop(item, change) { return }
+  @send_back(item)
   change.drop_parts.push(item.name)
 }
 
+fn Shop.send_back(edit self, item: Item) {
+  cents = @prices.swap_remove(item) else return
+  if @ordered.has(item) { @fees.push((item, percent(cents, item.fee_percent else 15))) }
+  @ordered.retain(each => each != item)
+}
+
 // Takes what was already done first, then what was found, and then what's no longer needed.
-fn Shop.make_change(edit self, steps: [Step]) -> Change {
-  var change = Change {}
+fn Shop.change_work(edit self, steps: [Step], edit change: Change) {
+  finished_earlier = copy @finished
   for step in steps {
-    if step is :finish(work) { @finish(work, edit change) }
-    if step is :order(item) { @order(item, edit change) }
+    if step is :add_finished(work) { @add(work, finished_earlier, edit change) }
+    if step is :add_finished(work) | :finish(work) { @finish(work, edit change) }
   }
 
   for step in steps {
-    if step is :add(work) { @add(work, edit change) }
-    if step is :need(item) { @need(item, edit change) }
+    if step is :add(work) { @add(work, @finished, edit change) }
   }
 
   for step in steps {
     if step is :drop(work) { @drop(work, edit change) }
+  }
+}
+
+fn Shop.make_change(edit self, steps: [Step]) -> Change {
+  var change = Change {}
+  @change_work(steps, edit change)
+  for step in steps {
+    if step is :need(item) { @need(item, item.cents, edit change) }
+  }
+
+  for step in steps {
+    if step is :order(item) { @order(item, edit change) }
+  }
+
+  for item in Item.all {
+    if not @has_work_for(item) { @send_back(item) }
+  }
+
+  for step in steps {
+    if step is :reprice(item) { @reprice(item, edit change) }
     if step is :cancel(item) { @cancel(item, edit change) }
   }
 
   change
 }
 
-test "each supplement, and who pays it, agrees with the model" (steps: List<Step>) {
+// Returns the estimate to open the repair with, and its lines.
+fn Shop.approve(edit self, approval: Approval) -> (Estimate, Ledger) {
+  var ledger = Ledger {}, operations = List<ApprovedOperation>(), listed = Change {}
+  for (work, tenths, cents) in approval.work {
+    if @work.has(work) { continue }
+    @work.push(work)
+    ledger.post(:operation, work.id, tenths, cents)
+    hours = Hours.units(Int(tenths) * 10)
+    operations.push(ApprovedOperation { id: work.id, hours, amount: Money.units(cents) })
+  }
+
+  for item in approval.items { @need(item, item.cents, edit listed) }
+  for item, cents in @prices { ledger.post(:part, item.name, 0, cents) }
+  ledger.post(:materials, "", 0, approval.materials)
+  ledger.post(:tax, "", 0, approval.tax)
+  estimate = Estimate {
+    operations,
+    parts: listed.add_parts,
+    materials: Money.units(approval.materials),
+    tax: Money.units(approval.tax),
+    total: Money.units(ledger.total()),
+  }
+
+  (estimate, ledger)
+}
+
+type Saving = Int where 0 <= it <= 20  // in tenths, up to the whole time of the smallest panel
+
+test "each supplement, and who pays it, agrees with the model" (
+  saving: Saving,
+  approval: Approval,
+  steps: List<Step>,
+) {
+  var shop = Shop { saving }
+  (estimate, approved) = shop.approve(approval)
+  tables = Tables(Listing { ..front_end(), neighbor_saving: Hours.units(saving * 10) })
   policy = Policy { deductible: 500, vehicle_value: 2400, total_loss_percent: 75 }
-  var repair = Repair(front_end_tables(), shop_rates, policy, Estimate { total: 0 })
-  var shop = Shop {}
+  var repair = Repair(tables, shop_rates, policy, estimate)
+
+  // This is what a reader knows, who has only the approved lines and those of the supplements.
+  var ledger = Ledger {}
+  for line in repair.approved.lines {
+    ledger.post(line.kind, line.id, line.hours.units / 10, line.amount.units)
+  }
+
+  expect ledger == approved
+  expect repair.original.split.owner.units == shop.owner(approved.total())
+
   for run in steps.split_where(step => step is :submit) {
-    before = copy shop
+    total_before = ledger.total()
+    owner_before = shop.owner(total_before)
     supplement = repair.revise(shop.make_change(run))
-    total = shop.total() - before.total()
-    owner = shop.owner() - before.owner()
+    for each in supplement.lines {
+      ledger.post(each.line.kind, each.line.id, each.hours.units / 10, each.amount.units)
+    }
+
+    expect ledger == shop.ledger()
+    total = ledger.total() - total_before
+    owner = shop.owner(ledger.total()) - owner_before
     expect supplement.split.total.units == total
     expect supplement.split.owner.units == owner
     expect supplement.split.insurer.units == total - owner
-    expect (supplement.to_date.total_loss is not none) == (shop.total() >= 1800_00)
+    expect (supplement.to_date.total_loss is not none) == (ledger.total() >= 1800_00)
   }
 }
