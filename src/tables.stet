@@ -1,4 +1,6 @@
 // The shop's tables of labor times: how long each operation takes, and how operations relate.
+part proofs/tables
+
 import graph
 import ./units { Hours }
 
@@ -55,8 +57,25 @@ pub type Tables {
   neighbors: Map<Text, List<Text>> = Map(),
   pub readonly neighbor_saving: Hours,
 }
+  claim every id, operation in @operations { operation.id == id }
+  claim every a: Text, b: Text, hours: Hours { @share(a, b, hours) == @share(b, a, hours) }
 
 pub fn Tables.new(listing: Listing) -> Tables {
+  // The tables say all that the shop listed, and nothing else.
+  claim if succeeds { result.neighbor_saving == listing.neighbor_saving }
+  claim if succeeds {
+    every row in listing.operations { result.operation(row.id) == row }
+  }
+
+  claim if succeeds {
+    every id: Text {
+      if result.operation(id) is some(row) { listing.operations.has(row) }
+    }
+  }
+
+  claim if succeeds { result.has_overlaps(listing.overlaps) }
+  claim if succeeds { result.has_neighbors(listing.neighbors) }
+
   var tables = Tables { neighbor_saving: listing.neighbor_saving }
   for operation in listing.operations {
     if tables.operations.has(operation.id) { fail TablesError.listed_twice(operation.id) }
@@ -64,8 +83,16 @@ pub fn Tables.new(listing: Listing) -> Tables {
   }
 
   tables.check_includes()
-  for overlap in listing.overlaps { tables.add_overlap(overlap) }
-  for (a, b) in listing.neighbors {
+  for at, overlap in listing.overlaps {
+    invariant tables.has_overlaps(listing.overlaps[..at])
+
+    tables.add_overlap(overlap)
+  }
+
+  for at, (a, b) in listing.neighbors {
+    invariant tables.has_overlaps(listing.overlaps)
+    invariant tables.has_neighbors(listing.neighbors[..at])
+
     tables.add_neighbor(a, b)
     tables.add_neighbor(b, a)
   }
@@ -77,7 +104,64 @@ pub fn Tables.operation(self, id: Str) -> read Operation? { @operations.get(id) 
 
 // Returns every operation that this one includes, directly or through others.
 pub fn Tables.included_in(self, id: Str) -> Set<Text> {
-  graph.reachable(@directly_included_in(id), inner => @directly_included_in(inner))
+  claim every inner: Text { result.has(inner) == @includes(id, inner) }
+
+  found = graph.reachable(@directly_included_in(id), inner => @directly_included_in(inner))
+  prove every inner: Text, depth: Depth {
+    if @includes_within(id, inner, depth.levels) { found.has(inner) }
+  } by {
+    search_misses_nothing(self, id, found, depth.levels)
+  }
+
+  prove every at, inner in found.keys() {
+    @includes_within(id, inner, Depth { levels: at }.levels)
+  } by {
+    search_adds_nothing(self, id, found.keys(), at)
+  }
+
+  found
+}
+
+// Whether the rows' `includes` lead from one operation to the other, in any number of steps.
+pub spec fn Tables.includes(self, outer: Str, inner: Str) -> Bool {
+  any depth: Depth { @includes_within(outer, inner, depth.levels) }
+}
+
+spec data Depth { levels: Int }
+
+spec fn Tables.includes_within(self, outer: Str, inner: Str, levels: Int) -> Bool {
+  decreases levels
+
+  @directly_includes(outer, inner)
+    or levels > 0 and any middle: Text {
+      @includes_within(outer, middle, levels - 1) and @directly_includes(middle, inner)
+    }
+}
+
+spec fn Tables.directly_includes(self, outer: Str, inner: Str) -> Bool {
+  @operations.get(outer) is some(row) and any id in row.includes { id == inner }
+}
+
+pub spec fn Tables.share(self, a: Str, b: Str, hours: Hours) -> Bool {
+  @overlaps.get(a) is some(others) and others.get(b) == hours
+}
+
+pub spec fn Tables.touch(self, a: Str, b: Str) -> Bool {
+  @neighbors.get(a) is some(others) and any id in others { id == b }
+}
+
+spec fn Tables.has_overlaps(self, rows: [Overlap]) -> Bool {
+  every a: Text, b: Text, hours: Hours {
+    @share(a, b, hours) == any row in rows { row.says(a, b, hours) }
+  }
+}
+
+spec fn Tables.has_neighbors(self, rows: [(Text, Text)]) -> Bool {
+  every a: Text, b: Text { @touch(a, b) == (rows.has((a, b)) or rows.has((b, a))) }
+}
+
+spec fn Overlap.says(self, a: Str, b: Str, hours: Hours) -> Bool {
+  @hours == hours and (@between.0 == a and @between.1 == b or @between.0 == b and @between.1 == a)
 }
 
 // Returns each operation that's listed as overlapping this one, with the time that they share.
@@ -107,6 +191,12 @@ fn Tables.check_includes(self) {
 }
 
 fn Tables.add_overlap(edit self, overlap: Overlap) {
+  claim if succeeds {
+    every x: Text, y: Text, hours: Hours {
+      @share(x, y, hours) == ((old self).share(x, y, hours) or overlap.says(x, y, hours))
+    }
+  }
+
   (a, b) = overlap.between
   if overlap.hours > min(@listed(a).hours, @listed(b).hours) {
     fail TablesError.overlap_too_long(a, b)
@@ -122,6 +212,12 @@ fn Tables.add_overlap(edit self, overlap: Overlap) {
 }
 
 fn Tables.add_neighbor(edit self, id: Str, neighbor: Str) {
+  claim if succeeds {
+    every a: Text, b: Text {
+      @touch(a, b) == ((old self).touch(a, b) or a == id and b == neighbor)
+    }
+  }
+
   if @listed(id).trade is not :paint { fail TablesError.not_paint(id) }
   @neighbors.get_or_insert(id, []).push(neighbor)
 }
