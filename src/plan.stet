@@ -32,12 +32,31 @@ pub PlanError is Shown {
   }
 }
 
-// The tasks are in the order that they were added.
-pub type Plan { pub readonly tasks: List<Task> = [], change_count: Int = 0 }
+pub type Plan { pub readonly tasks: List<Task> = [], pub readonly change_count: Int = 0 }
+  // No operation has two tasks, and the tasks are in the order that they were added.
+  claim every later, task in @tasks {
+    task.added_by <= @change_count and every earlier in 0..later {
+      @tasks[earlier].operation.id != task.operation.id
+        and @tasks[earlier].added_by <= task.added_by
+    }
+  }
 
 pub fn Plan.new(tables: Tables, ids: [Text]) -> Plan {
+  claim succeeds
+    == (ids.all_distinct(id => id) and every id in ids { tables.operation(id) is not none })
+  claim if succeeds { result.change_count == 0 and result.tasks.size == ids.size }
+  claim if succeeds {
+    every at, task in result.tasks { task.operation.id == ids[at] and task.is_new(tables, 0) }
+  }
+
   var plan = Plan {}
-  for id in ids { plan.add(tables, id) }
+  for at, id in ids {
+    invariant plan.change_count == 0 and plan.tasks.size == at
+    invariant every i, task in plan.tasks { task.operation.id == ids[i] and task.is_new(tables, 0) }
+
+    plan.add(tables, id)
+  }
+
   plan
 }
 
@@ -52,14 +71,121 @@ pub fn Plan.revised(self, tables: Tables, add: [Text], done: [Text], drop: [Text
     every id in done { result.has_finished(id) }
   }
 
+  // The plan gains and loses just what the change says, and each task records just what it says.
+  claim if succeeds { result.change_count == @change_count + 1 }
+  claim if succeeds {
+    every id: Text {
+      result.has(id) == ((@has(id) or add.has(id)) and not drop.has(id))
+    }
+  }
+
+  claim if succeeds {
+    every task in result.tasks { task.follows(self, tables, add, done) }
+  }
+
+  // A change is refused only if it names the wrong operations.
+  claim succeeds == @allows(tables, add, done, drop)
+
   var next = Plan { tasks: @tasks, change_count: @change_count + 1 }
 
   // Adding comes before dropping, so one change can't renew an operation to make it look newer
   // than the finished work that it includes.
-  for id in add.sorted_by(id => not done.has(id)) { next.add(tables, id) }
-  for id in done { next.finish(id) }
-  for id in drop { next.drop(id) }
+  to_add = add.sorted_by(id => not done.has(id))
+  prove every id: Text { to_add.has(id) == add.has(id) }
+  prove to_add.all_distinct(id => id) == add.all_distinct(id => id)
+  for at, id in to_add {
+    invariant next.change_count == @change_count + 1
+    invariant every each: Text { next.has(each) == (@has(each) or to_add[..at].has(each)) }
+    invariant every each: Text { next.has_finished(each) == @has_finished(each) }
+    invariant every each in to_add[..at] { tables.operation(each) is not none and not @has(each) }
+    invariant to_add[..at].all_distinct(each => each)
+    invariant every task in next.tasks { task.follows(self, tables, to_add[..at], []) }
+
+    next.add(tables, id)
+  }
+
+  for at, id in done {
+    invariant next.change_count == @change_count + 1
+    invariant every each: Text { next.has(each) == (@has(each) or add.has(each)) }
+    invariant every each: Text {
+      next.has_finished(each) == (@has_finished(each) or done[..at].has(each))
+    }
+
+    invariant every task in next.tasks { task.follows(self, tables, add, done[..at]) }
+
+    next.finish(id)
+  }
+
+  for at, id in drop {
+    invariant next.change_count == @change_count + 1
+    invariant every each: Text {
+      next.has(each) == ((@has(each) or add.has(each)) and not drop[..at].has(each))
+    }
+
+    invariant every each: Text {
+      next.has_finished(each) == (@has_finished(each) or done.has(each))
+    }
+
+    invariant every each in drop[..at] {
+      (@has(each) or add.has(each)) and not @has_finished(each) and not done.has(each)
+    }
+
+    invariant drop[..at].all_distinct(each => each)
+    invariant every task in next.tasks { task.follows(self, tables, add, done) }
+
+    next.drop(id)
+  }
+
   next
+}
+
+pub spec fn Plan.allows(self, tables: Tables, add: [Text], done: [Text], drop: [Text]) -> Bool {
+  add.all_distinct(id => id)
+    and drop.all_distinct(id => id)
+    and (every id in add { tables.operation(id) is not none and not @has(id) })
+    and (every id in done { @has(id) or add.has(id) })
+    and every id in drop {
+      (@has(id) or add.has(id)) and not @has_finished(id) and not done.has(id)
+    }
+}
+
+// Whether this task is as it should be after the next change to `before`. Only the first report of
+// finished work counts.
+pub spec fn Task.follows(self, before: Plan, tables: Tables, add: [Text], done: [Text]) -> Bool {
+  change = before.change_count + 1
+  if add.has(@operation.id) {
+    @is_from(tables) and @added_by == change and @is_done_as_reported(done, change)
+  } else {
+    any was in before.tasks {
+      @operation == was.operation
+        and identical(@includes, was.includes)
+        and @added_by == was.added_by
+        and if was.done_by is none {
+          @is_done_as_reported(done, change)
+        } else {
+          @done_by == was.done_by
+        }
+    }
+  }
+}
+
+spec fn Task.is_done_as_reported(self, done: [Text], change: Int) -> Bool {
+  if done.has(@operation.id) {
+    @done_by is some(number) and number == change
+  } else {
+    @done_by is none
+  }
+}
+
+pub spec fn Task.is_new(self, tables: Tables, change: Int) -> Bool {
+  @is_from(tables) and @added_by == change and @done_by is none
+}
+
+// Whether this task has the tables' row for its operation, and includes what they say it does.
+pub spec fn Task.is_from(self, tables: Tables) -> Bool {
+  tables.operation(@operation.id) == @operation and every inner: Text {
+    @includes.has(inner) == tables.includes(@operation.id, inner)
+  }
 }
 
 pub spec fn Plan.has_finished(self, id: Str) -> Bool {
