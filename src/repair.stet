@@ -2,6 +2,7 @@
 // change.
 import ./bill { Bill, Difference, Line, differences }
 import ./coverage { Policy, Split, TotalLoss }
+import ./history { History }
 import ./parts { Part, Parts }
 import ./plan { Plan }
 import ./pricing { Rates }
@@ -56,7 +57,11 @@ pub type Repair {
   pub readonly original: Standing,
   pub readonly supplements: List<Supplement> = [],
   pub readonly current: Bill,
+  history: ProofOnly<History>,
 }
+  // The plan is what the tables, the approved estimate and the accepted changes say it is.
+  claim @history.is_recorded_in(@plan, @tables)
+
   // The original plus its supplements is the current total, and the same goes for each share.
   claim @approved.total.units + @supplements.sum(each => each.split.total.units)
     == @current.total.units
@@ -78,12 +83,22 @@ pub fn Repair.new(take tables: Tables, rates: Rates, policy: Policy, estimate: E
     result.policy == policy and result.approved.total == estimate.total
   }
 
+  claim if succeeds {
+    identical(result.tables, old tables) and result.rates == rates
+  }
+
+  claim if succeeds {
+    result.history.approved == estimate.operations.map(operation => operation.id)
+      and result.history.changes.is_empty()
+  }
+
   claim if succeeds { result.original.split.total == estimate.total }
   claim if succeeds {
     (result.original.total_loss is not none) == policy.is_total_loss(estimate.total.units)
   }
 
-  plan = Plan(tables, estimate.operations.map(operation => operation.id))
+  ids = estimate.operations.map(operation => operation.id)
+  plan = Plan(tables, ids)
   parts = Parts(plan, estimate.parts, rates.restocking_percent)
   approved = approved_bill(plan, estimate)
   if approved.total != estimate.total {
@@ -91,13 +106,25 @@ pub fn Repair.new(take tables: Tables, rates: Rates, policy: Policy, estimate: E
   }
 
   original = standing(policy, approved)
-  Repair { tables, rates, policy, plan, parts, approved, original, current: approved }
+  Repair {
+    tables,
+    rates,
+    policy,
+    plan,
+    parts,
+    approved,
+    original,
+    current: approved,
+    history: proof_only(History { approved: ids, changes: [] }),
+  }
 }
 
 // Rebuilds the estimate with a change, and returns the supplement that brings it up to date.
 pub fn Repair.revise(edit self, change: Change) -> Supplement {
   claim if fails { identical(self, old self) }
   claim if succeeds { @supplements == old @supplements + [result] }
+  claim if succeeds { @history == (old @history).then(change) }
+  claim identical(@tables, old @tables) and @rates == old @rates
   claim @approved == old @approved and @original == old @original and @policy == old @policy
   claim if succeeds {
     result.split.insurer.units + result.split.owner.units == result.split.total.units
@@ -128,6 +155,7 @@ pub fn Repair.revise(edit self, change: Change) -> Supplement {
     to_date,
   }
 
+  @history = proof_only(@history.then(change))
   @plan = plan
   @parts = parts
   @current = rebuilt

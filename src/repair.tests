@@ -93,5 +93,10 @@ test "a change that's refused part of the way through leaves no trace" {
   var repair = open()
   gold = Part { id: "gold", description: "Gold", price: Money.units(Int.max_value()) }
   expect repair.revise(Change { add_operations: ["fender"], add_parts: [gold] }) fails TooLarge {}
-  expect repair == open()
+
+  fresh = open()
+  expect (repair.tables, repair.rates, repair.policy) == (fresh.tables, fresh.rates, fresh.policy)
+  expect (repair.plan, repair.parts, repair.current) == (fresh.plan, fresh.parts, fresh.current)
+  expect (repair.approved, repair.original) == (fresh.approved, fresh.original)
+  expect repair.supplements == []
 }

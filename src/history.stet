@@ -1,0 +1,62 @@
+// What the shop has said about a repair's operations. Claims use this to state the rules without
+// relying on what the library recorded.
+import ./plan { Plan }
+import ./repair { Change }
+import ./tables { Tables }
+
+// Changes are numbered from 1, and the approved estimate is 0.
+pub spec data History { approved: List<Text>, changes: List<Change> }
+
+pub spec fn History.then(self, change: Change) -> History {
+  History { approved: @approved, changes: @changes + [change] }
+}
+
+// Whether an operation was approved or added, and hasn't been dropped since.
+pub spec fn History.lists(self, id: Str) -> Bool { is_listed(@approved, @changes, id) }
+
+// Whether a change reported an operation as done.
+pub spec fn History.has_finished(self, id: Str) -> Bool { first_report(@changes, id) > 0 }
+
+// Whether `id` was first reported done no later than the change that added `other`, and the two
+// weren't reported done together.
+pub spec fn History.finished_before(self, id: Str, other: Str) -> Bool {
+  done_by = first_report(@changes, id)
+  0 < done_by <= last_addition(@changes, other) and done_by != first_report(@changes, other)
+}
+
+// Whether a plan's tasks are the operations that are listed, with the facts that the shop gave.
+pub spec fn History.is_recorded_in(self, plan: Plan, tables: Tables) -> Bool {
+  plan.change_count == @changes.size
+    and (every id: Text { plan.has(id) == @lists(id) })
+    and (every id: Text {
+      if @has_finished(id) { @lists(id) }
+    })
+    and every task in plan.tasks {
+      task.is_from(tables)
+        and task.added_by == last_addition(@changes, task.operation.id)
+        and task.done_by != 0
+        and (task.done_by else 0) == first_report(@changes, task.operation.id)
+    }
+}
+
+spec fn is_listed(approved: [Text], changes: [Change], id: Str) -> Bool {
+  last = changes.last() else return approved.has(id)
+  (last.add_operations.has(id) or is_listed(approved, changes[..changes.size - 1], id))
+    and not last.drop_operations.has(id)
+}
+
+// The last change that added an operation, or 0 if none did.
+spec fn last_addition(changes: [Change], id: Str) -> Int {
+  last = changes.last() else return 0
+  if last.add_operations.has(id) { return changes.size }
+  last_addition(changes[..changes.size - 1], id)
+}
+
+// The first change that reported an operation as done, or 0 if none did.
+spec fn first_report(changes: [Change], id: Str) -> Int {
+  claim result >= 0
+
+  last = changes.last() else return 0
+  earlier = first_report(changes[..changes.size - 1], id)
+  if earlier == 0 and last.done.has(id) { changes.size } else { earlier }
+}
