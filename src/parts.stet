@@ -28,13 +28,27 @@ pub PartsError is Shown {
 pub type Parts {
   pub readonly needed: Map<Text, Part> = Map(),
   pub readonly returns: List<Return> = [],  // oldest first
-  ordered: Set<Text> = Set(),
-  restocking_percent: Percent,
+  pub readonly ordered: Set<Text> = Set(),
+  pub readonly restocking_percent: Percent,
 }
+  claim every id, part in @needed { part.id == id }
 
 pub fn Parts.new(plan: Plan, approved: [Part], restocking_percent: Percent) -> Parts {
+  claim succeeds
+    == (approved.all_distinct(part => part.id) and every part in approved { is_wanted(plan, part) })
+  claim if succeeds {
+    result.needed.values() == approved and result.restocking_percent == restocking_percent
+  }
+
+  claim if succeeds { result.ordered.is_empty() and result.returns.is_empty() }
+
   var parts = Parts { restocking_percent }
-  for part in approved { parts.add(plan, part) }
+  for at, part in approved {
+    invariant parts.needed.values() == approved[..at]
+
+    parts.add(plan, part)
+  }
+
   parts
 }
 
@@ -42,25 +56,128 @@ pub fn Parts.new(plan: Plan, approved: [Part], restocking_percent: Percent) -> P
 // added back by the same change stays in the shop, so that it can move to another operation or
 // take a new price without a fee.
 pub fn Parts.revised(self, plan: Plan, add: [Part], ordered: [Text], drop: [Text]) -> Parts {
+  proved require @orders_are_needed()
+  claim if succeeds { result.follows(self, plan, add, ordered, drop) }
+
+  // A change is refused only if it names the wrong parts.
+  claim succeeds == @allows(plan, add, ordered, drop)
+
   for id in drop {
     if not @needed.has(id) { fail PartsError.not_on_estimate(id) }
   }
 
   var next = copy self
   next.needed.retain((id, part) => not drop.has(id) and has_its_operation(plan, part))
-  for part in add { next.add(plan, part) }
+  prove every id: Text {
+    next.needed.get(id) == if @keeps(plan, drop, id) { @needed.get(id) } else { none }
+  }
 
-  for id in ordered {
+  for at, part in add {
+    invariant every each in add[..at] { next.needed.get(each.id) == each }
+    invariant every each in add[..at] { is_wanted(plan, each) and not @keeps(plan, drop, each.id) }
+    invariant add[..at].all_distinct(each => each.id)
+    invariant every id: Text {
+      if not add[..at].any(each => each.id == id) {
+        next.needed.get(id) == if @keeps(plan, drop, id) { @needed.get(id) } else { none }
+      }
+    }
+
+    next.add(plan, part)
+  }
+
+  for at, id in ordered {
+    invariant every each: Text {
+      next.ordered.has(each) == (@ordered.has(each) or ordered[..at].has(each))
+    }
+
     if not @needed.has(id) and not next.needed.has(id) { fail PartsError.not_on_estimate(id) }
     next.ordered.add(id)
   }
 
   for id, part in @needed {
+    invariant every each: Text {
+      next.ordered.has(each)
+        == ((@ordered.has(each) or ordered.has(each))
+          and (next.needed.has(each) or _rest.has(each)))
+    }
+
+    invariant next.has_charged_for(
+      self,
+      @needed.values()[..@needed.size - _rest.size()]
+        .filter(each => next.sends_back(self, ordered, each)),
+    )
+
     if not next.needed.has(id) and next.ordered.swap_remove(id) { next.send_back(part) }
   }
 
   next
 }
+
+pub spec fn Parts.orders_are_needed(self) -> Bool {
+  every id in @ordered { @needed.has(id) }
+}
+
+// Whether these are the parts that a change to `before` should leave.
+pub spec fn Parts.follows(
+  self,
+  before: Parts,
+  plan: Plan,
+  add: [Part],
+  ordered: [Text],
+  drop: [Text],
+) -> Bool {
+  @restocking_percent == before.restocking_percent
+    and @needs_just(before, plan, add, drop)
+    and (every id: Text {
+      @ordered.has(id) == (@needed.has(id) and (before.ordered.has(id) or ordered.has(id)))
+    })
+    and @has_charged_for(
+      before,
+      before.needed.values().filter(part => @sends_back(before, ordered, part)),
+    )
+}
+
+spec fn Parts.needs_just(self, before: Parts, plan: Plan, add: [Part], drop: [Text]) -> Bool {
+  (every part in add { @needed.get(part.id) == part }) and every id: Text {
+    if not add.any(part => part.id == id) {
+      @needed.get(id) == if before.keeps(plan, drop, id) { before.needed.get(id) } else { none }
+    }
+  }
+}
+
+spec fn Parts.sends_back(self, before: Parts, ordered: [Text], part: Part) -> Bool {
+  not @needed.has(part.id) and (before.ordered.has(part.id) or ordered.has(part.id))
+}
+
+// Whether the returns are those of `before`, and then one for each of these parts.
+spec fn Parts.has_charged_for(self, before: Parts, sent_back: [Part]) -> Bool {
+  before.returns.is_prefix_of(@returns)
+    and @returns.size == before.returns.size + sent_back.size
+    and every at, part in sent_back {
+      @returns[before.returns.size + at].is_for(part, before.restocking_percent)
+    }
+}
+
+spec fn Return.is_for(self, part: Part, usual: Percent) -> Bool {
+  @id == part.id
+    and @description == part.description
+    and @fee.units
+      == (part.price.units * (part.restocking_percent else usual).units + 50_000) / 100_000
+    and @fee <= part.price
+}
+
+pub spec fn Parts.allows(self, plan: Plan, add: [Part], ordered: [Text], drop: [Text]) -> Bool {
+  (every id in drop { @needed.has(id) })
+    and add.all_distinct(part => part.id)
+    and (every part in add { is_wanted(plan, part) and not @keeps(plan, drop, part.id) })
+    and every id in ordered { @needed.has(id) or add.any(part => part.id == id) }
+}
+
+spec fn Parts.keeps(self, plan: Plan, drop: [Text], id: Text) -> Bool {
+  @needed.get(id) is some(part) and not drop.has(id) and is_wanted(plan, part)
+}
+
+spec fn is_wanted(plan: Plan, part: Part) -> Bool { part.operation is not some(id) or plan.has(id) }
 
 fn Parts.add(edit self, plan: Plan, part: Part) {
   if @needed.has(part.id) { fail PartsError.already_on_estimate(part.id) }

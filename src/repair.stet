@@ -61,6 +61,7 @@ pub type Repair {
 }
   // The plan is what the tables, the approved estimate and the accepted changes say it is.
   claim @history.is_recorded_in(@plan, @tables)
+  claim @parts.orders_are_needed() and @parts.restocking_percent == @rates.restocking_percent
 
   // The original plus its supplements is the current total, and the same goes for each share.
   claim @approved.total.units + @supplements.sum(each => each.split.total.units)
@@ -90,6 +91,12 @@ pub fn Repair.new(take tables: Tables, rates: Rates, policy: Policy, estimate: E
   claim if succeeds {
     result.history.approved == estimate.operations.map(operation => operation.id)
       and result.history.changes.is_empty()
+  }
+
+  claim if succeeds {
+    result.parts.needed.values() == estimate.parts
+      and result.parts.ordered.is_empty()
+      and result.parts.returns.is_empty()
   }
 
   claim if succeeds { result.original.split.total == estimate.total }
@@ -135,6 +142,11 @@ pub fn Repair.revise(edit self, change: Change) -> Supplement {
   claim @plan.keeps_finished_work_of(old @plan)
   claim if succeeds {
     every id in change.done { @plan.has_finished(id) }
+  }
+
+  // Each ordered part that leaves the estimate costs its fee, once, and no other part does.
+  claim if succeeds {
+    @parts.follows(old @parts, @plan, change.add_parts, change.ordered, change.drop_parts)
   }
 
   claim if succeeds { pricing.bills_each_task(@current.lines, @plan.tasks) }
