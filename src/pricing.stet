@@ -1,7 +1,7 @@
 // Builds a bill from the work and the parts that a repair needs.
-import ./bill { Bill, Line }
+import ./bill { Bill, Kind, Line }
 import ./labor
-import ./parts { Part, Parts }
+import ./parts { Part, Parts, Return }
 import ./plan { Plan, Task }
 import ./tables { Tables, Trade }
 import ./units { Amount, Hours, Percent, TooLarge, cost_of, percent_of, plus }
@@ -28,12 +28,14 @@ fn Rates.hourly(self, trade: Trade) -> Amount {
 
 // Prices the whole repair afresh.
 pub fn rebuild(tables: Tables, rates: Rates, plan: Plan, parts: Parts) -> Bill {
-  claim if succeeds { bills_each_task(result.lines, plan.tasks) }
+  proved require every task in plan.tasks { task.is_from(tables) }
+  claim if succeeds { is_bill_for(result.lines, tables, rates, plan.tasks, parts) }
 
   var bill = Bill(), paint_hours: Hours = 0
   for at, time in labor.billed_times(tables, plan.tasks) {
     invariant bill.lines.size == at
-    invariant every i in 0..at { is_line_for(bill.lines[i], plan.tasks[i], plan.tasks) }
+    invariant every i in 0..at { is_line_for(bill.lines[i], rates, plan.tasks[i], plan.tasks) }
+    invariant paint_hours.units == paint_time(bill.lines, tables) and taxable_cents(bill.lines) == 0
 
     operation = plan.tasks[at].operation
     if operation.trade is :paint {
@@ -52,12 +54,27 @@ pub fn rebuild(tables: Tables, rates: Rates, plan: Plan, parts: Parts) -> Bill {
 
   materials = cost_of(paint_hours, rates.materials)
   var taxable = materials
+  spec labor_lines = bill.lines
   for _, part in parts.needed {
+    invariant labor_lines.is_prefix_of(bill.lines)
+    invariant are_part_lines(
+      bill.lines[labor_lines.size..],
+      parts.needed.values()[..parts.needed.size - _rest.size()],
+    )
+    invariant paint_hours.units == paint_time(bill.lines, tables)
+    invariant taxable.units == materials.units + taxable_cents(bill.lines)
+
     bill.add(part_line(part))
     taxable = plus(taxable, part.price)
   }
 
-  for returned in parts.returns {
+  spec earlier_lines = bill.lines
+  for at, returned in parts.returns {
+    invariant earlier_lines.is_prefix_of(bill.lines)
+    invariant are_fee_lines(bill.lines[earlier_lines.size..], parts.returns[..at])
+    invariant paint_hours.units == paint_time(bill.lines, tables)
+    invariant taxable.units == materials.units + taxable_cents(bill.lines)
+
     description = "Return fee: {returned.description}"
     bill.add(Line { kind: :returned_part, id: returned.id, description, amount: returned.fee })
   }
@@ -66,17 +83,83 @@ pub fn rebuild(tables: Tables, rates: Rates, plan: Plan, parts: Parts) -> Bill {
   bill
 }
 
-pub spec fn bills_each_task(lines: [Line], tasks: [Task]) -> Bool {
-  lines.size >= tasks.size and every at, task in tasks { is_line_for(lines[at], task, tasks) }
+// Whether these are the lines for each task, part and return, and then for materials and tax, with
+// the right amount on each and no others.
+pub spec fn is_bill_for(
+  lines: [Line],
+  tables: Tables,
+  rates: Rates,
+  tasks: [Task],
+  parts: Parts,
+) -> Bool {
+  parts_end = tasks.size + parts.needed.size
+  fees_end = parts_end + parts.returns.size
+  lines.size == fees_end + 2
+    and (every at, task in tasks { is_line_for(lines[at], rates, task, tasks) })
+    and are_part_lines(lines[tasks.size..parts_end], parts.needed.values())
+    and are_fee_lines(lines[parts_end..fees_end], parts.returns)
+    and charges(lines[fees_end], :materials, cents_for(paint_time(lines, tables), rates.materials))
+    and charges(lines[fees_end + 1], :tax, cents_at(taxable_cents(lines), rates.tax_percent))
 }
 
-// A task's line is never for more time than the tables give, and is free if another covers it.
-spec fn is_line_for(line: Line, task: Task, tasks: [Task]) -> Bool {
-  line.kind is :operation
-    and line.id == task.operation.id
+// A task's line is for its hours at its trade's rate. It's never for more time than the tables
+// give, and is free if another covers it.
+spec fn is_line_for(line: Line, rates: Rates, task: Task, tasks: [Task]) -> Bool {
+  line.id == task.operation.id
+    and charges(
+      line,
+      :operation,
+      cents_for(line.hours.units, rate_for(rates, task.operation.trade)),
+    )
     and line.hours <= task.operation.hours
     and if labor.is_covered(tasks, task) { line.hours == 0 and line.amount == 0 }
 }
+
+pub spec fn are_part_lines(lines: [Line], parts: [Part]) -> Bool {
+  lines.size == parts.size and every at, part in parts {
+    lines[at].kind is :part
+      and lines[at].id == part.id
+      and lines[at].amount == part.price
+      and lines[at].betterment.units == cents_at(part.price.units, part.betterment_percent)
+  }
+}
+
+spec fn are_fee_lines(lines: [Line], sent_back: [Return]) -> Bool {
+  lines.size == sent_back.size and every at, returned in sent_back {
+    lines[at].id == returned.id and charges(lines[at], :returned_part, returned.fee.units)
+  }
+}
+
+// Only a part can have betterment.
+pub spec fn charges(line: Line, kind: Kind, cents: Int) -> Bool {
+  line.kind == kind and line.amount.units == cents and line.betterment == 0
+}
+
+// In hundredths of an hour.
+spec fn paint_time(lines: [Line], tables: Tables) -> Int {
+  lines.sum(line => {
+    is_paint =
+      line.kind is :operation and tables.operation(line.id) is some(row) and row.trade is :paint
+    if is_paint { line.hours.units } else { 0 }
+  })
+}
+
+spec fn taxable_cents(lines: [Line]) -> Int {
+  lines.sum(line => if line.kind is :part | :materials { line.amount.units } else { 0 })
+}
+
+pub spec fn rate_for(rates: Rates, trade: Trade) -> Amount {
+  match trade {
+    :body => rates.body
+    :frame => rates.frame
+    :mechanical => rates.mechanical
+    :paint => rates.paint
+  }
+}
+
+pub spec fn cents_for(hundredths: Int, rate: Amount) -> Int { (hundredths * rate.units + 50) / 100 }
+
+spec fn cents_at(cents: Int, percent: Percent) -> Int { (cents * percent.units + 50_000) / 100_000 }
 
 pub fn part_line(part: Part) -> Line {
   Line {

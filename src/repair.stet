@@ -63,6 +63,14 @@ pub type Repair {
   claim @history.is_recorded_in(@plan, @tables)
   claim @parts.orders_are_needed() and @parts.restocking_percent == @rates.restocking_percent
 
+  // The estimate stands as approved until the first change, and is priced afresh from then on.
+  claim @supplements.size == @history.changes.size
+  claim if @supplements.is_empty() {
+    @current == @approved
+  } else {
+    pricing.is_bill_for(@current.lines, @tables, @rates, @plan.tasks, @parts)
+  }
+
   // The original plus its supplements is the current total, and the same goes for each share.
   claim @approved.total.units + @supplements.sum(each => each.split.total.units)
     == @current.total.units
@@ -84,6 +92,7 @@ pub fn Repair.new(take tables: Tables, rates: Rates, policy: Policy, estimate: E
     result.policy == policy and result.approved.total == estimate.total
   }
 
+  claim if succeeds { estimate.has_lines(result.approved.lines) }
   claim if succeeds {
     identical(result.tables, old tables) and result.rates == rates
   }
@@ -138,7 +147,7 @@ pub fn Repair.revise(edit self, change: Change) -> Supplement {
       and result.lines.sum(line => line.amount.units) == result.split.total.units
   }
 
-  // Finished work stays in the plan, and everything in the plan has its line.
+  // Finished work stays in the plan.
   claim @plan.keeps_finished_work_of(old @plan)
   claim if succeeds {
     every id in change.done { @plan.has_finished(id) }
@@ -148,8 +157,6 @@ pub fn Repair.revise(edit self, change: Change) -> Supplement {
   claim if succeeds {
     @parts.follows(old @parts, @plan, change.add_parts, change.ordered, change.drop_parts)
   }
-
-  claim if succeeds { pricing.bills_each_task(@current.lines, @plan.tasks) }
 
   claim if succeeds { result.to_date.split == @policy.split(@current) }
   claim if succeeds {
@@ -181,8 +188,13 @@ fn standing(policy: Policy, bill: Bill) -> Standing {
 
 // `plan` has a task for each of the estimate's operations, in the same order.
 fn approved_bill(plan: Plan, estimate: Estimate) -> Bill {
+  claim if succeeds { estimate.has_lines(result.lines) }
+
   var bill = Bill()
   for at, operation in estimate.operations {
+    invariant bill.lines.size == at
+    invariant every i in 0..at { estimate.operations[i].has_line(bill.lines[i]) }
+
     bill.add(Line {
       kind: :operation,
       id: operation.id,
@@ -192,7 +204,28 @@ fn approved_bill(plan: Plan, estimate: Estimate) -> Bill {
     })
   }
 
-  for part in estimate.parts { bill.add(pricing.part_line(part)) }
+  spec labor_lines = bill.lines
+  for at, part in estimate.parts {
+    invariant labor_lines.is_prefix_of(bill.lines)
+    invariant pricing.are_part_lines(bill.lines[labor_lines.size..], estimate.parts[..at])
+
+    bill.add(pricing.part_line(part))
+  }
+
   pricing.add_materials_and_tax(edit bill, estimate.materials, estimate.tax)
   bill
+}
+
+// Whether these lines have the figures that were approved, and no others.
+spec fn Estimate.has_lines(self, lines: [Line]) -> Bool {
+  parts_end = @operations.size + @parts.size
+  lines.size == parts_end + 2
+    and (every at, operation in @operations { operation.has_line(lines[at]) })
+    and pricing.are_part_lines(lines[@operations.size..parts_end], @parts)
+    and pricing.charges(lines[parts_end], :materials, @materials.units)
+    and pricing.charges(lines[parts_end + 1], :tax, @tax.units)
+}
+
+spec fn ApprovedOperation.has_line(self, line: Line) -> Bool {
+  line.id == @id and line.hours == @hours and pricing.charges(line, :operation, @amount.units)
 }
