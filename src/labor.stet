@@ -25,6 +25,8 @@ fn Time.reduce(edit self, take reason: Reason, hours: Hours) {
 // Returns the time of each task, in the same order. Shared time comes off the later of two lines,
 // so that a new finding leaves the approved lines alone where it can.
 pub fn billed_times(tables: Tables, tasks: [Task]) -> List<Time> {
+  proved require tasks.all_distinct(task => task.operation.id)
+  proved require every task in tasks { task.is_from(tables) }
   claim result.size == tasks.size
   claim every at, task in tasks {
     if is_covered(tasks, task) {
@@ -35,16 +37,34 @@ pub fn billed_times(tables: Tables, tasks: [Task]) -> List<Time> {
   }
 
   // Nothing is billed for more than the tables give it, and every cut is listed with its reason.
-  claim every at, task in tasks { accounts_for(result[at], task) }
+  claim every at, task in tasks { accounts_for(result[at].hours, result[at].reductions, task) }
+
+  // Each of those reasons is true, so work that shares nothing with an earlier line is paid in
+  // full.
+  claim every at in 0..tasks.size { are_fair_cuts(tables, tasks, at, result[at].reductions) }
 
   panels = billed_panels(tasks)
   var times = List<Time>(), earlier = BilledWork()
-  for task in tasks {
+  for at, task in tasks {
+    invariant times.size == at
+    invariant earlier.follows(tables)
+    invariant every line: Text, work: Text {
+      if earlier.has(line, work) {
+        any i in 0..at {
+          tasks[i].operation.id == line and not is_covered(tasks, tasks[i])
+        }
+      }
+    }
+
+    invariant every i in 0..at { are_fair_cuts(tables, tasks, i, times[i].reductions) }
+
     var time = Time { hours: task.operation.hours }
     if covering_task(tasks, task) is some(outer) {
       time.reduce(:included_in(outer.operation.id), task.operation.hours)
     } else {
       for share in earlier.shared_with(tables, task.operation.id) {
+        invariant every cut in time.reductions { is_shared_labor(tables, tasks, at, cut) }
+
         time.reduce(
           if share.is_repeat() { :repeats(share.own) } else { :overlaps(share.earlier) },
           share.hours,
@@ -72,8 +92,63 @@ pub spec fn is_covered(tasks: [Task], task: Task) -> Bool {
   }
 }
 
-pub spec fn accounts_for(time: Time, task: Task) -> Bool {
-  time.hours.units + time.reductions.sum(each => each.hours.units) == task.operation.hours.units
+pub spec fn accounts_for(hours: Hours, cuts: [Reduction], task: Task) -> Bool {
+  hours.units + cuts.sum(cut => cut.hours.units) == task.operation.hours.units
+}
+
+// Whether the tables give a reason for each cut in a task's time. Only the last can be for paint.
+pub spec fn are_fair_cuts(tables: Tables, tasks: [Task], at: Int, cuts: [Reduction]) -> Bool {
+  0 <= at < tasks.size and every i, cut in cuts {
+    match cut.reason {
+      :included_in(id) => any outer in tasks {
+        outer.operation.id == id
+          and outer.includes.has(tasks[at].operation.id)
+          and is_covered(tasks, tasks[at])
+      }
+      :repeats(_) | :overlaps(_) => is_shared_labor(tables, tasks, at, cut)
+      :painted_with(first) => i == cuts.size - 1
+        and cut.hours <= tables.neighbor_saving
+        and is_painted_with(tables, tasks, at, first)
+    }
+  }
+}
+
+// Whether a cut is for work that an earlier line is billed for, and no longer than the tables say
+// that this task has in common with it. A line that this task includes is never such a reason.
+spec fn is_shared_labor(tables: Tables, tasks: [Task], at: Int, cut: Reduction) -> Bool {
+  work = match cut.reason {
+    :repeats(id) | :overlaps(id) => id
+    else => return false
+  }
+
+  0 <= at < tasks.size
+    and (any own: Text {
+      tables.takes(tasks[at].operation.id, own) and tables.has_in_common(own, work, cut.hours)
+    })
+    and any i in 0..at {
+      tables.takes(tasks[i].operation.id, work)
+        and not is_covered(tasks, tasks[i])
+        and not tables.includes(tasks[at].operation.id, tasks[i].operation.id)
+    }
+}
+
+// Whether `first` is an earlier panel, and this task touches one that's painted along with it.
+spec fn is_painted_with(tables: Tables, tasks: [Task], at: Int, first: Str) -> Bool {
+  0 <= at < tasks.size
+    and is_billed_panel(tasks, tasks[at])
+    and (any i in 0..at {
+      tasks[i].operation.id == first and is_billed_panel(tasks, tasks[i])
+    })
+    and any i, other in tasks {
+      i != at
+        and is_billed_panel(tasks, other)
+        and tables.touch(tasks[at].operation.id, other.operation.id)
+        and paint.are_wet_together(tasks[at], other)
+    }
+}
+
+spec fn is_billed_panel(tasks: [Task], task: Task) -> Bool {
+  task.operation.trade is :paint and not is_covered(tasks, task)
 }
 
 // Returns a task whose time pays for this one, if there is one.
@@ -86,6 +161,23 @@ fn covering_task(tasks: [Task], task: Task) -> read Task? {
 }
 
 fn billed_panels(tasks: [Task]) -> Map<Text, Task> {
+  proved require tasks.all_distinct(task => task.operation.id)
+  claim every id, panel in result {
+    any task in tasks {
+      identical(task, panel) and task.operation.id == id and is_billed_panel(tasks, task)
+    }
+  }
+
+  claim every task in tasks {
+    result.has(task.operation.id) == is_billed_panel(tasks, task)
+  }
+
+  claim every i in 0..result.size, j in 0..result.size, a in 0..tasks.size, b in 0..tasks.size {
+    if result.keys()[i] == tasks[a].operation.id and result.keys()[j] == tasks[b].operation.id {
+      (i < j) == (a < b)
+    }
+  }
+
   billed =
     tasks.filter(task => task.operation.trade is :paint and covering_task(tasks, task) is none)
   Map.of(billed, task => (task.operation.id, task))

@@ -7,8 +7,30 @@ import ./tables { Tables }
 // that's this panel. It's the first of the run in `panels`, so a run saves the same time whatever
 // order its panels were found in. `panels` has the billed paint operations, by id.
 pub fn painted_with(tables: Tables, panels: Map<Text, Task>, panel: Task) -> Text? {
+  // Nothing is saved without an earlier panel, and a neighbor that's wet at the same time.
+  claim if result is some(first) {
+    any at, id in panels.keys() {
+      id == first and not panels.keys()[..at + 1].has(panel.operation.id)
+    }
+  }
+
+  claim if result is not none { panels.has(panel.operation.id) }
+  claim if result is not none {
+    any id, other in panels {
+      id != panel.operation.id
+        and tables.touch(panel.operation.id, id)
+        and are_wet_together(panel, other)
+    }
+  }
+
   run = graph.reachable([panel.operation.id], id => next_in_run(tables, panels, panel, id))
+  prove if run.size > 1 {
+    next_in_run(tables, panels, panel, panel.operation.id).has(run.keys()[1])
+  }
+
   for id, _ in panels {
+    invariant not panels.keys()[..panels.size - _rest.size()].has(panel.operation.id)
+
     if id == panel.operation.id { break }
     if run.has(id) { return id }
   }
@@ -30,4 +52,10 @@ fn next_in_run(tables: Tables, panels: Map<Text, Task>, panel: Task, id: Str) ->
 // A panel that's added after its neighbor was painted needs its own masking and mixing.
 fn can_be_painted_together(a: Task, b: Task) -> Bool {
   not a.was_finished_before(b) and not b.was_finished_before(a)
+}
+
+pub spec fn are_wet_together(a: Task, b: Task) -> Bool {
+  a.done_by == b.done_by
+    or (a.done_by is not some(first) or first > b.added_by)
+      and (b.done_by is not some(second) or second > a.added_by)
 }

@@ -34,7 +34,7 @@ pub fn rebuild(tables: Tables, rates: Rates, plan: Plan, parts: Parts) -> Bill {
   var bill = Bill(), paint_hours: Hours = 0
   for at, time in labor.billed_times(tables, plan.tasks) {
     invariant bill.lines.size == at
-    invariant every i in 0..at { is_line_for(bill.lines[i], rates, plan.tasks[i], plan.tasks) }
+    invariant every i in 0..at { is_line_for(bill.lines[i], tables, rates, plan.tasks, i) }
     invariant paint_hours.units == paint_time(bill.lines, tables) and taxable_cents(bill.lines) == 0
 
     operation = plan.tasks[at].operation
@@ -95,23 +95,23 @@ pub spec fn is_bill_for(
   parts_end = tasks.size + parts.needed.size
   fees_end = parts_end + parts.returns.size
   lines.size == fees_end + 2
-    and (every at, task in tasks { is_line_for(lines[at], rates, task, tasks) })
+    and (every at in 0..tasks.size { is_line_for(lines[at], tables, rates, tasks, at) })
     and are_part_lines(lines[tasks.size..parts_end], parts.needed.values())
     and are_fee_lines(lines[parts_end..fees_end], parts.returns)
     and charges(lines[fees_end], :materials, cents_for(paint_time(lines, tables), rates.materials))
     and charges(lines[fees_end + 1], :tax, cents_at(taxable_cents(lines), rates.tax_percent))
 }
 
-// A task's line is for its hours at its trade's rate. It's never for more time than the tables
-// give, and is free if another covers it.
-spec fn is_line_for(line: Line, rates: Rates, task: Task, tasks: [Task]) -> Bool {
+// A task's line is for its hours at its trade's rate. Those are the tables' hours less fair cuts,
+// and it's free if another covers it.
+spec fn is_line_for(line: Line, tables: Tables, rates: Rates, tasks: [Task], at: Int) -> Bool {
+  task = tasks.get(at) else return false
+  cents = cents_for(line.hours.units, rate_for(rates, task.operation.trade))
   line.id == task.operation.id
-    and charges(
-      line,
-      :operation,
-      cents_for(line.hours.units, rate_for(rates, task.operation.trade)),
-    )
+    and charges(line, :operation, cents)
     and line.hours <= task.operation.hours
+    and labor.accounts_for(line.hours, line.reductions, task)
+    and labor.are_fair_cuts(tables, tasks, at, line.reductions)
     and if labor.is_covered(tasks, task) { line.hours == 0 and line.amount == 0 }
 }
 

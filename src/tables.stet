@@ -127,6 +127,18 @@ pub spec fn Tables.includes(self, outer: Str, inner: Str) -> Bool {
   any depth: Depth { @includes_within(outer, inner, depth.levels) }
 }
 
+// Whether doing an operation means doing this work.
+pub spec fn Tables.takes(self, id: Str, work: Str) -> Bool { work == id or @includes(id, work) }
+
+// Whether two operations are the same one, or overlap, for at least this long.
+pub spec fn Tables.has_in_common(self, a: Str, b: Str, hours: Hours) -> Bool {
+  if a == b {
+    @operations.get(a) is some(row) and hours <= row.hours
+  } else {
+    any listed: Hours { @share(a, b, listed) and hours <= listed }
+  }
+}
+
 spec data Depth { levels: Int }
 
 spec fn Tables.includes_within(self, outer: Str, inner: Str, levels: Int) -> Bool {

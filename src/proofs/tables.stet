@@ -1,4 +1,4 @@
-// Why a search from an operation finds just what it includes.
+// Why a search from an operation finds just what it includes, and why that passes down a chain.
 part of tables
 
 proof fn search_misses_nothing(tables: Tables, id: Str, found: Set<Text>, levels: Int) {
@@ -32,4 +32,36 @@ proof fn search_adds_nothing(tables: Tables, id: Str, found: [Text], levels: Int
   decreases levels
 
   if levels > 0 { search_adds_nothing(tables, id, found, levels - 1) }
+}
+
+pub proof fn inclusion_is_transitive(tables: Tables, outer: Str) {
+  claim every middle: Text, inner: Text {
+    if tables.includes(outer, middle) and tables.includes(middle, inner) {
+      tables.includes(outer, inner)
+    }
+  }
+
+  prove every middle: Text, inner: Text, depth: Depth {
+    if tables.includes(outer, middle) and tables.includes_within(middle, inner, depth.levels) {
+      tables.includes(outer, inner)
+    }
+  } by {
+    includes_all_within(tables, outer, middle, depth.levels)
+  }
+}
+
+proof fn includes_all_within(tables: Tables, outer: Str, middle: Str, levels: Int) {
+  require tables.includes(outer, middle)
+  claim every inner: Text {
+    if tables.includes_within(middle, inner, levels) { tables.includes(outer, inner) }
+  }
+
+  decreases levels
+
+  if levels > 0 { includes_all_within(tables, outer, middle, levels - 1) }
+  prove every last: Text, inner: Text, depth: Depth {
+    if tables.includes_within(outer, last, depth.levels) and tables.directly_includes(last, inner) {
+      tables.includes_within(outer, inner, Depth { levels: max(depth.levels, 0) + 1 }.levels)
+    }
+  }
 }
