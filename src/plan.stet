@@ -83,6 +83,9 @@ pub fn Plan.revised(self, tables: Tables, add: [Text], done: [Text], drop: [Text
     every task in result.tasks { task.follows(self, tables, add, done) }
   }
 
+  // Shared time comes off the later line, so this keeps a new finding from cutting finished work.
+  claim if succeeds and @has_finished_work_first() { result.has_finished_work_first() }
+
   // A change is refused only if it names the wrong operations.
   claim succeeds == @allows(tables, add, done, drop)
 
@@ -101,6 +104,11 @@ pub fn Plan.revised(self, tables: Tables, add: [Text], done: [Text], drop: [Text
     invariant to_add[..at].all_distinct(each => each)
     invariant every task in next.tasks { task.follows(self, tables, to_add[..at], []) }
 
+    invariant if @has_finished_work_first() { next.is_in_order_for(done) }
+    invariant every task in next.tasks {
+      if task.added_by == next.change_count { to_add[..at].has(task.operation.id) }
+    }
+
     next.add(tables, id)
   }
 
@@ -112,6 +120,8 @@ pub fn Plan.revised(self, tables: Tables, add: [Text], done: [Text], drop: [Text
     }
 
     invariant every task in next.tasks { task.follows(self, tables, add, done[..at]) }
+
+    invariant if @has_finished_work_first() { next.is_in_order_for(done) }
 
     next.finish(id)
   }
@@ -132,6 +142,8 @@ pub fn Plan.revised(self, tables: Tables, add: [Text], done: [Text], drop: [Text
 
     invariant drop[..at].all_distinct(each => each)
     invariant every task in next.tasks { task.follows(self, tables, add, done) }
+
+    invariant if @has_finished_work_first() { next.has_finished_work_first() }
 
     next.drop(id)
   }
@@ -185,6 +197,28 @@ pub spec fn Task.is_new(self, tables: Tables, change: Int) -> Bool {
 pub spec fn Task.is_from(self, tables: Tables) -> Bool {
   tables.operation(@operation.id) == @operation and every inner: Text {
     @includes.has(inner) == tables.includes(@operation.id, inner)
+  }
+}
+
+// Whether each task is ahead of all that were added after it was finished.
+pub spec fn Plan.has_finished_work_first(self) -> Bool {
+  every later, task in @tasks {
+    every earlier in 0..later { not task.was_finished_before(@tasks[earlier]) }
+  }
+}
+
+// The same, partway through a change that will have reported `done` by its end.
+spec fn Plan.is_in_order_for(self, done: [Text]) -> Bool {
+  every later, task in @tasks {
+    every earlier in 0..later {
+      if task.added_by < @change_count {
+        not task.was_finished_before(@tasks[earlier])
+      } else {
+        @tasks[earlier].added_by < @change_count
+          or done.has(@tasks[earlier].operation.id)
+          or not done.has(task.operation.id)
+      }
+    }
   }
 }
 

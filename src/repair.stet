@@ -1,12 +1,15 @@
 // The library's front door: open a Repair with the approved estimate, and revise it for each
 // change.
+part rules
+
 import ./bill { Bill, Difference, Line, differences }
 import ./coverage { Policy, Split, TotalLoss }
 import ./history { History }
+import ./labor { Reduction }
 import ./parts { Part, Parts }
 import ./plan { Plan }
 import ./pricing { Rates }
-import ./tables { Tables }
+import ./tables { Operation, Tables }
 import ./units { Amount, Hours }
 
 // The estimate with the figures that were approved, which needn't be the ones in the tables.
@@ -60,7 +63,7 @@ pub type Repair {
   history: ProofOnly<History>,
 }
   // The plan is what the tables, the approved estimate and the accepted changes say it is.
-  claim @history.is_recorded_in(@plan, @tables)
+  claim @history.is_recorded_in(@plan, @tables) and @plan.has_finished_work_first()
   claim @parts.orders_are_needed() and @parts.restocking_percent == @rates.restocking_percent
 
   // The estimate stands as approved until the first change, and is priced afresh from then on.

@@ -1,0 +1,85 @@
+// Rules 1 and 5 as the shop and the insurer see them. They speak only of the tables, the changes
+// that were accepted, and the lines of the estimate after any supplement.
+part of repair
+
+// Each operation that's on the estimate has one line, and no other has any. That takes in every
+// operation that was ever reported done.
+pub proof fn each_operation_has_one_line(repair: Repair, id: Text) {
+  require not repair.supplements.is_empty()
+
+  claim if repair.history.has_finished(id) { repair.history.lists(id) }
+  claim repair.history.lists(id) == any line in repair.current.lines { is_for(line, id) }
+  claim every later, line in repair.current.lines {
+    if is_for(line, id) {
+      every earlier in 0..later { not is_for(repair.current.lines[earlier], id) }
+    }
+  }
+}
+
+pub proof fn included_work_is_free(repair: Repair, id: Text, outer: Text) {
+  require not repair.supplements.is_empty()
+  require repair.history.lists(outer), repair.tables.includes(outer, id)
+  require not repair.history.finished_before(id, outer)
+
+  claim every line in repair.current.lines {
+    if is_for(line, id) { line.hours == 0 and line.amount == 0 }
+  }
+}
+
+// An operation is paid all of the tables' time at its trade's rate, unless another shares time with
+// it. Whatever was added after it was finished takes nothing off it, even by including it.
+pub proof fn other_work_is_paid_in_full(repair: Repair, id: Text, row: Operation) {
+  require not repair.supplements.is_empty()
+  require repair.tables.operation(id) == row
+  require every other: Text {
+    if repair.history.lists(other) and can_take_time_off(repair.tables, other, id) {
+      repair.history.finished_before(id, other)
+    }
+  }
+
+  claim every line in repair.current.lines {
+    if is_for(line, id) {
+      line.hours == row.hours
+        and line.amount.units
+          == pricing.cents_for(row.hours.units, pricing.rate_for(repair.rates, row.trade))
+    }
+  }
+
+  tasks = repair.plan.tasks
+  lines = repair.current.lines
+  prove every at, line in lines {
+    if is_for(line, id) { at < tasks.size and tasks[at].operation == row }
+  }
+
+  prove every at, task in tasks {
+    if task.operation.id == id { lines[at].reductions.is_empty() }
+  } by {
+    if lines[at].reductions.first() is some(cut) { cut_has_a_cause(repair, at, cut) }
+  }
+}
+
+proof fn cut_has_a_cause(repair: Repair, at: Int, cut: Reduction) {
+  require not repair.supplements.is_empty()
+  require 0 <= at < repair.plan.tasks.size and at < repair.current.lines.size
+  require repair.current.lines[at].reductions.has(cut)
+
+  spec task = repair.plan.tasks[at]
+  claim any other in repair.plan.tasks {
+    not task.was_finished_before(other)
+      and can_take_time_off(repair.tables, other.operation.id, task.operation.id)
+  }
+}
+
+spec fn is_for(line: Line, id: Str) -> Bool { line.kind is :operation and line.id == id }
+
+// Whether `other` includes this operation or touches it, or lies outside it and has time in common.
+spec fn can_take_time_off(tables: Tables, other: Str, id: Str) -> Bool {
+  if tables.includes(other, id) { return true }
+  if other == id { return false }
+  tables.touch(id, other)
+    or not tables.includes(id, other) and any own: Text, theirs: Text, hours: Hours {
+      tables.takes(id, own)
+        and tables.takes(other, theirs)
+        and tables.has_in_common(own, theirs, hours)
+    }
+}
