@@ -6,11 +6,11 @@ import ./bill { Bill, Difference, Line, differences }
 import ./coverage { Policy, Split, TotalLoss }
 import ./history { History }
 import ./labor { Reduction }
-import ./parts { Part, Parts }
-import ./plan { Plan }
+import ./parts { Part, Parts, PartsError }
+import ./plan { Plan, PlanError }
 import ./pricing { Rates }
 import ./tables { Operation, Tables }
-import ./units { Amount, Hours }
+import ./units { Amount, Hours, TooLarge }
 
 // The estimate with the figures that were approved, which needn't be the ones in the tables.
 pub data Estimate {
@@ -90,6 +90,25 @@ pub type Repair {
   claim @original.split.owner.units + @supplements.sum(each => each.split.owner.units)
     <= @policy.deductible.units + @current.betterment.units
 
+  // Each supplement is paid in full by the two of them, and its lines explain all of it.
+  claim every each in @supplements {
+    each.split.insurer.units + each.split.owner.units == each.split.total.units
+      and each.split.deductible.units + each.split.betterment.units == each.split.owner.units
+      and each.lines.sum(line => line.amount.units) == each.split.total.units
+  }
+
+  // The latest standing is that of the current estimate.
+  claim @latest().split == @policy.split(@current)
+  claim (@latest().total_loss is not none) == @policy.is_total_loss(@current.total.units)
+
+  // Nothing rewrites what was approved, or a supplement that has been issued.
+  claim every method {
+    (old @supplements).is_prefix_of(@supplements)
+      and @approved == old @approved
+      and @original == old @original
+      and @policy == old @policy
+  }
+
 pub fn Repair.new(take tables: Tables, rates: Rates, policy: Policy, estimate: Estimate) -> Repair {
   claim if succeeds {
     result.policy == policy and result.approved.total == estimate.total
@@ -139,15 +158,24 @@ pub fn Repair.new(take tables: Tables, rates: Rates, policy: Policy, estimate: E
 }
 
 // Rebuilds the estimate with a change, and returns the supplement that brings it up to date.
-pub fn Repair.revise(edit self, change: Change) -> Supplement {
+pub fn Repair.revise(edit self, change: Change) -> Supplement
+    fails PlanError | PartsError | TooLarge {
   claim if fails { identical(self, old self) }
   claim if succeeds { @supplements == old @supplements + [result] }
   claim if succeeds { @history == (old @history).then(change) }
   claim identical(@tables, old @tables) and @rates == old @rates
-  claim @approved == old @approved and @original == old @original and @policy == old @policy
-  claim if succeeds {
-    result.split.insurer.units + result.split.owner.units == result.split.total.units
-      and result.lines.sum(line => line.amount.units) == result.split.total.units
+
+  // A change that names the right operations and parts is refused only for the size of an amount.
+  claim if fails PlanError(_) {
+    not @plan.allows(@tables, change.add_operations, change.done, change.drop_operations)
+  }
+
+  claim if fails PartsError(_) {
+    if @plan.revised(
+      @tables, change.add_operations, change.done, change.drop_operations,
+    ) returns plan {
+      not @parts.allows(plan, change.add_parts, change.ordered, change.drop_parts)
+    }
   }
 
   // Finished work stays in the plan.
@@ -159,11 +187,6 @@ pub fn Repair.revise(edit self, change: Change) -> Supplement {
   // Each ordered part that leaves the estimate costs its fee, once, and no other part does.
   claim if succeeds {
     @parts.follows(old @parts, @plan, change.add_parts, change.ordered, change.drop_parts)
-  }
-
-  claim if succeeds { result.to_date.split == @policy.split(@current) }
-  claim if succeeds {
-    (result.to_date.total_loss is not none) == @policy.is_total_loss(@current.total.units)
   }
 
   plan = @plan.revised(@tables, change.add_operations, change.done, change.drop_operations)
@@ -184,6 +207,8 @@ pub fn Repair.revise(edit self, change: Change) -> Supplement {
   @supplements.push(supplement)
   supplement
 }
+
+spec fn Repair.latest(self) -> Standing { @supplements.last()?.to_date else @original }
 
 fn standing(policy: Policy, bill: Bill) -> Standing {
   Standing { split: policy.split(bill), total_loss: policy.total_loss(bill.total) }

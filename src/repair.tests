@@ -1,6 +1,6 @@
 import ./coverage
 import ./samples { front_end_tables, shop_rates }
-import ./units { Money, TooLarge }
+import ./units { Money }
 
 const policy = Policy { deductible: 500, vehicle_value: 2000, total_loss_percent: 75 }
 const cover = Part { id: "cover", description: "Cover", price: 200, operation: "bumper" }
