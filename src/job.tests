@@ -22,6 +22,30 @@ test "a refusal says where the mistake is" {
   expect refusal_with(`["apron"]`, `["roof"]`) == "change 2: operation roof isn't in the tables"
 }
 
+test "a refusal names the operation or the part" {
+  expect refusal_with(`"id": "fender"`, `"id": "lamp"`) == "tables: lamp is listed twice"
+  expect refusal_with(`["support", "apron"]`, `["support", "lamp"]`)
+    == "tables: the overlap of support and lamp is longer than one of them"
+  expect refusal_with(`["support", "apron"]`, `["support", "bumper"]`)
+    == "tables: support and bumper can't overlap, since one is part of the other"
+  expect refusal_with(
+    `"hours": 1.0 }`,
+    `"hours": 1 }, { "between": ["apron", "support"], "hours": 1 }`,
+  ) == "tables: the overlap of apron and support is listed twice"
+  expect refusal_with(`["paint-hood",`, `["apron",`)
+    == "tables: apron has a neighbor, but its trade isn't paint"
+  expect refusal_with(`"id": "bracket"`, `"id": "cover"`)
+    == "estimate: part cover is already on the estimate"
+  expect refusal_with(`"done": ["bumper"]`, `"done": ["grille"]`)
+    == "change 1: operation grille isn't on the estimate"
+  expect refusal_with(`"add_operations": ["apron"]`, `"drop_operations": ["bumper"]`)
+    == "change 2: operation bumper is finished, so it can't be dropped"
+  expect refusal_with(`["apron"]`, `[]`)
+    == "change 2: part apron is for an operation that isn't on the estimate"
+  expect refusal_with("610.00", "92233720368547758.07")
+    == "change 2: an amount is too large to work with"
+}
+
 test "a misspelled field, or a figure that's out of range or too fine, is refused" {
   expect refusal_with(`"done"`, `"dnoe"`)
     == `"changes[0]": line 42: dnoe isn't allowed here. Did you mean done?`

@@ -1,4 +1,5 @@
-import ./samples { front_end_tables, shop_rates }
+import ./samples { front_end_tables, row, shop_rates }
+import ./tables { Listing }
 
 test "each trade has its rate, and tax falls on parts and materials alone" {
   tables = front_end_tables()
@@ -22,4 +23,13 @@ test "each trade has its rate, and tax falls on parts and materials alone" {
   ]
   expect priced.total == 1215.91
   expect priced.betterment == 60.00
+}
+
+test "paint time that adds up to more than fits is refused, even if it costs nothing" {
+  longest = Hours.units(Int.max_value())
+  tables =
+    Tables(Listing { operations: [row("a", longest, trade: :paint), row("b", 1, trade: :paint)] })
+  free = Rates { ..shop_rates, paint: 0, materials: 0 }
+  work = Plan(tables, ["a", "b"])
+  expect rebuild(tables, free, work, Parts(work, [], 15)) fails TooLarge {}
 }

@@ -46,3 +46,30 @@ test "only paint operations have neighbors" {
     neighbors: [("paint-hood", "roof")],
   }) fails :unknown_operation("roof")
 }
+
+type Name = a | b | c | d
+
+// The claims say that a listing is recorded faithfully, but not which listings are accepted.
+test "tables are refused just when an operation is inside itself" (inclusions: [(Name, Name)?; 5]) {
+  direct = inclusions.filter_map(pair => pair)
+  var inside = copy direct
+  for middle in Name.all {
+    for outer in Name.all {
+      for inner in Name.all {
+        if inside.has((outer, middle)) and inside.has((middle, inner)) {
+          inside.push_unique((outer, inner))
+        }
+      }
+    }
+  }
+
+  operations = Name.all.map(name => {
+    row(name.name, 1, direct.filter(pair => pair.0 == name).map(pair => copy pair.1.name))
+  })
+
+  if Name.all.any(name => inside.has((name, name))) {
+    expect with_operations(operations) fails :includes_itself(_)
+  } else {
+    expect with_operations(operations) succeeds
+  }
+}
