@@ -24,8 +24,15 @@ pub fn painted_with(tables: Tables, panels: Map<Text, Task>, panel: Task) -> Tex
   }
 
   run = graph.reachable([panel.operation.id], id => next_in_run(tables, panels, panel, id))
-  prove if run.size > 1 {
-    next_in_run(tables, panels, panel, panel.operation.id).has(run.keys()[1])
+
+  // A run that goes anywhere goes first to a neighbor.
+  spec reached = run.keys()
+  prove reached[0] == panel.operation.id
+  prove if reached.size > 1 {
+    reached[1] != panel.operation.id
+      and tables.touch(panel.operation.id, reached[1])
+      and panels.get(reached[1]) is some(next)
+      and are_wet_together(panel, next)
   }
 
   for id, _ in panels {
@@ -41,6 +48,12 @@ pub fn painted_with(tables: Tables, panels: Map<Text, Task>, panel: Task) -> Tex
 // Returns the neighbors that carry `panel`'s run on from `id`. Each has to suit both of those, or
 // the run could cross a seam where one side was dry before the other was found.
 fn next_in_run(tables: Tables, panels: Map<Text, Task>, panel: Task, id: Str) -> List<Text> {
+  claim every neighbor in result {
+    tables.touch(id, neighbor)
+      and panels.get(neighbor) is some(next)
+      and are_wet_together(panel, next)
+  }
+
   last = panels.get(id) else return []
   tables.neighbors_of(id).filter(neighbor => {
     panels.get(neighbor) is some(next)
