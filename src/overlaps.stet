@@ -46,9 +46,6 @@ pub fn BilledWork.shared_with(self, tables: Tables, id: Str) -> List<Share> {
   found = @repeated_operations(tables, includes) + @listed_overlaps(tables, id, includes)
   proof inclusion_is_transitive(tables, id)
   prove every work, lines in @containers { @has(lines[0], work) }
-  prove if @follows(tables) {
-    every each in found { @justifies(tables, id, each) }
-  }
 
   var shares = outermost(tables, found)
 

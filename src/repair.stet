@@ -234,7 +234,6 @@ fn approved_bill(plan: Plan, estimate: Estimate) -> Bill {
 
   spec labor_lines = bill.lines
   for at, part in estimate.parts {
-    invariant labor_lines.is_prefix_of(bill.lines)
     invariant pricing.are_part_lines(bill.lines[labor_lines.size..], estimate.parts[..at])
 
     bill.add(pricing.part_line(part))

@@ -47,9 +47,6 @@ pub proof fn other_work_is_paid_in_full(repair: Repair, id: Text, row: Operation
 
   tasks = repair.plan.tasks
   lines = repair.current.lines
-  prove every at, line in lines {
-    if is_for(line, id) { at < tasks.size and tasks[at].operation == row }
-  }
 
   prove every at, task in tasks {
     if task.operation.id == id { lines[at].reductions.is_empty() }

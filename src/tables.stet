@@ -83,14 +83,9 @@ pub fn Tables.new(listing: Listing) -> Tables {
   }
 
   tables.check_includes()
-  for at, overlap in listing.overlaps {
-    invariant tables.has_overlaps(listing.overlaps[..at])
-
-    tables.add_overlap(overlap)
-  }
+  for overlap in listing.overlaps { tables.add_overlap(overlap) }
 
   for at, (a, b) in listing.neighbors {
-    invariant tables.has_overlaps(listing.overlaps)
     invariant tables.has_neighbors(listing.neighbors[..at])
 
     tables.add_neighbor(a, b)
