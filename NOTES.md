@@ -22,6 +22,9 @@
 5. Finished work is never taken off the estimate.
 6. A change that's refused leaves the repair as it was, and an earlier supplement is never rewritten.
 7. A repair that reaches the total loss threshold is always flagged.
+8. An operation is paid the tables' time at its trade's rate, less only what it shares with other
+   work. Nothing that's added after it was finished counts as such work.
+9. An ordered part that leaves the estimate costs its return fee once, and no other part does.
 
 ## Other rules
 - Operations that one change reports as done count as done together, so one that's included in

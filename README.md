@@ -39,26 +39,49 @@ is_likely_total_loss = supplement.to_date.total_loss is not none
 
 ## What's proved
 
-These hold for every estimate and change that the library accepts. The numbers are those of the rules
-in NOTES.md.
+These hold for every listing, estimate and change that the library accepts. The numbers are those of
+the rules in NOTES.md. Rules 1, 5 and 8 are stated in src/rules.stet, in terms of the shop's tables
+and the whole history of changes, and apply from the first supplement on.
 
-1. After a change, an operation that's included in another costs nothing, unless it was finished
-   first, and none is billed for more time than it's listed at. Reading those facts from the tables,
-   and recording which change added or finished an operation, are only tested.
+1. An operation that's included in another, directly or through others, costs nothing, unless it was
+   first reported done no later than the change that added the other, and not together with it.
 2. Over the original and all supplements, the deductible is charged exactly once, or as much of it as
    the repair reaches. The owner never pays more than that and the betterment.
 3. The original plus its supplements equals the current total to the cent, and so does each share.
 4. A supplement's lines add up to its total, and so do the insurer's and the owner's shares.
-5. An operation that's reported done keeps its line through every later change.
-6. A refused change leaves the repair as it was, and no change rewrites an earlier supplement.
+5. Each operation that was approved or added, and not dropped since, has exactly one line, and no
+   other has any. One that was ever reported done is among them.
+6. A refused change leaves the repair as it was, and no method rewrites the approved estimate or an
+   earlier supplement.
 7. A repair is flagged exactly when it reaches the threshold, or the car's value less its salvage.
+8. An operation is paid all of the tables' time, unless one on the estimate includes it, has time in
+   common with it or touches it. Those that were added after it was finished don't count.
+   Otherwise, its hours and its listed cuts add up to the tables' time. Each cut for shared labor is
+   for work on an earlier billed line, and is no longer than the tables say. There's at most one cut
+   for paint, of at most the tables' saving, and it needs a neighbor that's painted along with it.
+9. A change leaves just the parts that it should. Each ordered part that leaves costs one fee, at its
+   own percentage or else the usual one. No other part costs any, and a fee is never taken back.
+
+These are proved too:
+
+- The tables hold just the operations, overlaps, neighbors and saving that the shop listed.
+- The original estimate has the hours and amounts that were approved.
+- After a change, labor is each line's hours at its trade's rate, and parts, betterment, fees,
+  materials and tax have the right amounts to the cent. There are no other lines.
+- A change is refused only if it names the wrong operations or parts, or with "too large".
 
 ## What's only tested
 
-- How much time comes off for overlaps and neighboring panels, and the amounts of labor, materials,
-  betterment, tax and return fees. They're compared with cases worked by hand, and with two plain
-  models on generated input (src/model.tests and src/overlaps.tests).
-- Which tables, estimates and changes are accepted.
-- Reading a job, and printing the report and the JSON.
+- That every cut for overlaps and neighboring panels is taken, at its full size, and that none for
+  labor is taken twice. They're compared with cases worked by hand, and with plain models on generated
+  input (src/overlaps.tests and src/paint.tests).
+- Which line of a supplement shows each change in hours and money. src/model.tests compares those,
+  and who pays, with a model of whole repairs.
+- Which tables are accepted, and that a sound estimate is. Rule 8 relies on that, since an operation
+  that included itself would be free.
+- That "too large" is given only for an amount that doesn't fit.
+- Descriptions, and which of the two reasons is given for a total loss.
+- Reading a job and passing it to the library, and printing the report and the JSON.
 
-The range of each figure in a job, and overflow in a bill, are checked at run time, and refused.
+The range of each figure in a job, and overflow in a bill, are checked at run time, and refused. The
+proofs don't rule out a panic, and say nothing about a call that ends in one.

@@ -103,7 +103,6 @@ pub fn Plan.revised(self, tables: Tables, add: [Text], done: [Text], drop: [Text
     invariant every each in to_add[..at] { tables.operation(each) is not none and not @has(each) }
     invariant to_add[..at].all_distinct(each => each)
     invariant every task in next.tasks { task.follows(self, tables, to_add[..at], []) }
-
     invariant if @has_finished_work_first() { next.is_in_order_for(done) }
     invariant every task in next.tasks {
       if task.added_by == next.change_count { to_add[..at].has(task.operation.id) }
@@ -120,7 +119,6 @@ pub fn Plan.revised(self, tables: Tables, add: [Text], done: [Text], drop: [Text
     }
 
     invariant every task in next.tasks { task.follows(self, tables, add, done[..at]) }
-
     invariant if @has_finished_work_first() { next.is_in_order_for(done) }
 
     next.finish(id)
@@ -142,7 +140,6 @@ pub fn Plan.revised(self, tables: Tables, add: [Text], done: [Text], drop: [Text
 
     invariant drop[..at].all_distinct(each => each)
     invariant every task in next.tasks { task.follows(self, tables, add, done) }
-
     invariant if @has_finished_work_first() { next.has_finished_work_first() }
 
     next.drop(id)

@@ -1,4 +1,4 @@
-// Rules 1 and 5 as the shop and the insurer see them. They speak only of the tables, the changes
+// Rules 1, 5 and 8 as the shop and the insurer see them. They speak only of the tables, the changes
 // that were accepted, and the lines of the estimate after any supplement.
 part of repair
 
@@ -55,6 +55,7 @@ pub proof fn other_work_is_paid_in_full(repair: Repair, id: Text, row: Operation
   }
 }
 
+// A step in the proof above.
 proof fn cut_has_a_cause(repair: Repair, at: Int, cut: Reduction) {
   require not repair.supplements.is_empty()
   require 0 <= at < repair.plan.tasks.size and at < repair.current.lines.size
