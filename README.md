@@ -59,8 +59,9 @@ and the whole history of changes, and apply from the first supplement on.
    Otherwise, its hours and its listed cuts add up to the tables' time. Each cut for shared labor is
    for work on an earlier billed line, and is no longer than the tables say. There's at most one cut
    for paint, of at most the tables' saving, and it needs a neighbor that's painted along with it.
-9. A change leaves just the parts that it should. Each ordered part that leaves costs one fee, at its
-   own percentage or else the usual one. No other part costs any, and a fee is never taken back.
+9. A part stays on the estimate until it or its operation is dropped. If it was ordered and isn't
+   added back by that change, it then costs one fee, at its own percentage or else the usual one. No
+   other part costs any, and a fee is never taken back.
 
 These are proved too:
 
