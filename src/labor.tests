@@ -77,6 +77,29 @@ test "what two assemblies share isn't taken again for their parts" {
   expect hours_with(listing, ["support", "radiator"]) == [6.0, 0.8]  // not the bumper's 0.4 as well
 }
 
+test "an assembly's overlap leaves out what another line has already lost for its part" {
+  var listing = front_end()
+  listing.operations.push(row("absorber", 2.0, ["bumper"]))
+  listing.overlaps.push(Overlap { between: ("radiator", "support"), hours: 0.7 })
+
+  // The bumper's 0.4 is part of the support's 0.7, and it has come off the radiator.
+  expect hours_with(listing, ["absorber", "radiator", "support"]) == [2.0, 1.1, 4.5]
+
+  found_later = Step { done: ["bumper"], add: ["support"] }
+  expect times_after(Tables(listing), ["bumper", "radiator"], [found_later]).map(time => time.hours)
+    == [1.2, 1.1, 5.7]
+}
+
+test "work that's inside two of a line's overlaps comes off once" {
+  var listing = front_end()
+  listing.operations.push(row("baffle", 2.0, ["lamp"]))
+  listing.operations.push(row("corner", 9.0, ["fender", "baffle"]))
+  listing.overlaps.push(Overlap { between: ("fender", "support"), hours: 0.8 })
+  listing.overlaps.push(Overlap { between: ("baffle", "support"), hours: 0.8 })
+
+  expect hours_with(listing, ["corner", "support"]) == [9.0, 4.9]  // The lamp's 0.5 is in each 0.8.
+}
+
 test "time that two repeated operations share with each other comes off once" {
   var listing = front_end()
   listing.operations.push(row("front-clip", 9.0, ["bumper", "radiator"]))
