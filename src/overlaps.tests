@@ -1,5 +1,6 @@
 // Tries generated tables. Each operation has some work of its own, and its listed time is that of
-// all the work that it takes. So the right total is known without following the library's method.
+// all the work that it takes. A listed overlap is all that's saved by doing its two together. So
+// the right total is known without following the library's method.
 import ./labor { billed_times }
 import ./plan { Plan }
 import ./samples { row }
@@ -9,7 +10,7 @@ type Name = a | b | c | d | e | f
 
 data Car {
   inclusions: List<(Name, Name)>,  // The later letter includes the earlier.
-  overlaps: List<(Name, Name)>,    // Each saves one hour.
+  overlaps: List<(Name, Name)>,    // Each pair has an hour of work in common, besides its parts'.
 }
 
 fn Car.includes(self, outer: Name, inner: Name) -> Bool {
@@ -25,12 +26,12 @@ fn Car.work_for(self, names: [Name]) -> List<Name> {
   Name.all.filter(name => work.has(name))
 }
 
-// Only operations that include nothing overlap here, so no listed overlap replaces another.
+// Any two operations can overlap, unless one is inside the other.
 fn Car.overlapping_pairs(self, work: [Name]) -> List<(Name, Name)> {
-  simple = work.filter(name => @work_for([name]).size == 1)
-  simple.flat_map(x => {
-    simple
+  work.flat_map(x => {
+    work
       .filter(y => x.name < y.name and (@overlaps.has((x, y)) or @overlaps.has((y, x))))
+      .filter(y => not @work_for([y]).has(x))
       .map(y => (x, y))
   })
 }
@@ -47,8 +48,10 @@ fn Car.tables(self) -> Tables {
       inside = Name.all.filter(inner => @includes(name, inner))
       row(name.name, @hours_for([name]), inside.map(inner => copy inner.name))
     }),
-    overlaps: @overlapping_pairs(Name.all)
-      .map(((x, y)) => { Overlap { between: (x.name, y.name), hours: 1 } }),
+    overlaps: @overlapping_pairs(Name.all).map(((x, y)) => {
+      saved = @hours_for([x]) + @hours_for([y]) - @hours_for([x, y])
+      Overlap { between: (x.name, y.name), hours: saved }
+    }),
   })
 }
 
