@@ -1,6 +1,6 @@
 import ./plan { Plan }
 import ./samples { front_end, front_end_tables, row }
-import ./tables { Listing, Overlap }
+import ./tables { Listing, Operation, Overlap }
 
 data Step { add: List<Text> = [], done: List<Text> = [], drop: List<Text> = [] }
 
@@ -160,4 +160,15 @@ test "a panel whose paint is included in another operation saves its neighbor no
   var listing = front_end()
   listing.operations.push(row("new-hood", 5.0, ["paint-hood"]))
   expect hours_with(listing, ["paint-hood", "paint-fender", "new-hood"]) == [0, 2.0, 5.0]
+}
+
+test "tables with many levels of assemblies that share their parts are priced in time" {
+  var operations = List<Operation>(), below = List<Text>()
+  for level in 0..30 {
+    ids = ["left", "middle", "right"].map(side => "{side}-{level}")
+    operations += ids.map(id => row(id, Hours.units(100 * (3 * level + 1)), below))
+    below = ids
+  }
+
+  expect hours_with(Listing { operations }, ["left-29", "right-29"]) == [88, 1]
 }
