@@ -1,10 +1,11 @@
 // Tries generated tables. Each operation has some work of its own, and its listed time is that of
 // all the work that it takes. A listed overlap is all that's saved by doing its two together. So
 // the right total is known without following the library's method.
+import random
 import ./labor { billed_times }
 import ./plan { Plan }
 import ./samples { row }
-import ./tables { Listing, Overlap }
+import ./tables { Listing, Operation, Overlap }
 
 type Name = a | b | c | d | e | f
 
@@ -149,4 +150,29 @@ test "the shop is paid for all work, and twice only if it's redone" (car: Car, v
     once = car.hours_for(garage.lines).units
     expect once <= billed <= once + redone.sum(name => car.hours_for([name]).units)
   }
+}
+
+type Width = Int where 2 <= it <= 5
+
+// Each operation has an hour of its own, and includes most of the level below. A method that
+// follows each path down through the levels would never finish.
+test "work is paid for once, and in time, in tables of many levels" (seed: u64, width: Width) {
+  var rng = random.new(seed), operations = List<Operation>(), below = List<(Text, Set<Text>)>()
+  for level in 0..16 {
+    var this_level = List<(Text, Set<Text>)>()
+    for place in 0..width {
+      id = "{level}-{place}"
+      parts = below.filter(_ => rng.chance(0.8))
+      work = Set.of(parts.flat_map(((_, inside)) => inside.keys()) + [id])
+      operations.push(row(id, Hours.units(100 * work.size), parts.map(part => part.0)))
+      this_level.push((id, work))
+    }
+
+    below = this_level
+  }
+
+  tables = Tables(Listing { operations })
+  times = billed_times(tables, Plan(tables, below.map(top => top.0)).tasks)
+  expect times.sum(time => time.hours.units)
+    == 100 * Set.of(below.flat_map(((_, work)) => work.keys())).size
 }
