@@ -27,21 +27,27 @@ fn Time.reduce(edit self, take reason: Reason, hours: Hours) {
 pub fn billed_times(tables: Tables, tasks: [Task]) -> List<Time> {
   proved require tasks.all_distinct(task => task.operation.id)
   proved require every task in tasks { task.is_from(tables) }
-  claim result.size == tasks.size
-  claim every at, task in tasks {
-    if is_covered(tasks, task) {
-      result[at].hours == 0
-    } else {
-      every each in result[at].reductions { each.reason is not :included_in(_) }
+  claim if succeeds { result.size == tasks.size }
+  claim if succeeds {
+    every at, task in tasks {
+      if is_covered(tasks, task) {
+        result[at].hours == 0
+      } else {
+        every each in result[at].reductions { each.reason is not :included_in(_) }
+      }
     }
   }
 
   // Nothing is billed for more than the tables give it, and every cut is listed with its reason.
-  claim every at, task in tasks { accounts_for(result[at].hours, result[at].reductions, task) }
+  claim if succeeds {
+    every at, task in tasks { accounts_for(result[at].hours, result[at].reductions, task) }
+  }
 
   // Each of those reasons is true, so work that shares nothing with an earlier line is paid in
   // full.
-  claim every at in 0..tasks.size { are_fair_cuts(tables, tasks, at, result[at].reductions) }
+  claim if succeeds {
+    every at in 0..tasks.size { are_fair_cuts(tables, tasks, at, result[at].reductions) }
+  }
 
   panels = billed_panels(tasks)
   var times = List<Time>(), earlier = BilledWork()

@@ -1,6 +1,7 @@
 import ./plan { Plan }
 import ./samples { front_end, front_end_tables, row }
 import ./tables { Listing, Operation, Overlap }
+import ./units { TooLarge }
 
 data Step { add: List<Text> = [], done: List<Text> = [], drop: List<Text> = [] }
 
@@ -162,13 +163,29 @@ test "a panel whose paint is included in another operation saves its neighbor no
   expect hours_with(listing, ["paint-hood", "paint-fender", "new-hood"]) == [0, 2.0, 5.0]
 }
 
-test "tables with many levels of assemblies that share their parts are priced in time" {
+// Each level has three assemblies, and each of those includes all three of the level below.
+fn levels(count: Int, hours_at: fn(Int) -> Int) -> Listing {
   var operations = List<Operation>(), below = List<Text>()
-  for level in 0..30 {
+  for level in 0..count {
     ids = ["left", "middle", "right"].map(side => "{side}-{level}")
-    operations += ids.map(id => row(id, Hours.units(100 * (3 * level + 1)), below))
+    operations += ids.map(id => row(id, Hours.units(100 * hours_at(level)), below))
     below = ids
   }
 
-  expect hours_with(Listing { operations }, ["left-29", "right-29"]) == [88, 1]
+  Listing { operations }
+}
+
+test "tables with many levels of assemblies that share their parts are priced in time" {
+  expect hours_with(levels(30, level => 3 * level + 1), ["left-29", "right-29"]) == [88, 1]
+}
+
+test "a listed time counts as it's written, even where its parts' times come to more" {
+  var listing = front_end()
+  listing.overlaps.push(Overlap { between: ("fender", "support"), hours: 0.1 })
+  expect hours_with(listing, ["support", "fender"]) == [6.0, 1.9]  // though the lamp takes 0.5
+  expect hours_with(levels(3, level => level + 1), ["left-2", "right-2"]) == [3, 1]
+}
+
+test "times that fall short of their parts' at every level are refused before they overflow" {
+  expect hours_with(levels(70, _ => 1), ["left-69", "right-69"]) fails TooLarge {}
 }

@@ -1,6 +1,7 @@
 // Finds the labor that an operation would repeat from the lines billed before it.
+import ./net_times { NetTimes }
 import ./tables { Tables, inclusion_is_transitive }
-import ./units { Hours }
+import ./units { Hours, HoursChange, add_hours, subtract_hours }
 
 // Time that's in `own`, a part of one line's work, and also in `earlier`, a part of an earlier
 // line's. They're the same operation if both lines include it.
@@ -38,7 +39,7 @@ pub fn BilledWork.add(edit self, tables: Tables, id: Str) {
 
 // Returns the time that this operation shares with the work so far, counting nothing twice.
 pub fn BilledWork.shared_with(self, tables: Tables, id: Str) -> List<Share> {
-  claim if @follows(tables) {
+  claim if succeeds and @follows(tables) {
     every share in result { @justifies(tables, id, share) }
   }
 
@@ -48,20 +49,20 @@ pub fn BilledWork.shared_with(self, tables: Tables, id: Str) -> List<Share> {
   prove every work, lines in @containers { @has(lines[0], work) }
 
   var shares = outermost(tables, found)
+  net = NetTimes(tables, work_behind(tables, shares))
 
-  // Two repeated operations may share time themselves, which this one's time has only once.
-  var repeated = BilledWork()
+  // Some of a share's time may be in one before it, or have come off another line, in which case it
+  // wasn't found for this one. So each share is worth just what it adds to the time found so far.
+  var counted = Set<Share>(), time_so_far: HoursChange = 0
   for edit share in shares {
     invariant if @follows(tables) {
       every each in shares { @justifies(tables, id, each) }
     }
 
-    if not share.is_repeat() { continue }
-    for inner in repeated.shared_with(tables, share.own) {
-      share.hours -= min(inner.hours, share.hours)
-    }
-
-    repeated.add(tables, share.own)
+    counted.extend(shares_inside(tables, share, found))
+    time = time_in(net, counted)
+    share.hours = subtract_hours(time, time_so_far).clamp(0, share.hours)
+    time_so_far = time
   }
 
   shares
@@ -91,16 +92,42 @@ fn outermost(tables: Tables, shares: [Share]) -> List<Share> {
 
   var kept = copy shares
   for outer in shares {
-    inside_own = tables.included_in(outer.own)
-    inside_earlier = tables.included_in(outer.earlier)
-    kept.retain(share => {
-      is_inside = (share.own == outer.own or inside_own.has(share.own))
-        and (share.earlier == outer.earlier or inside_earlier.has(share.earlier))
-      share == outer or not is_inside
-    })
+    inside = Set.of(shares_inside(tables, outer, kept))
+    kept.retain(share => share == outer or not inside.has(share))
   }
 
   kept
+}
+
+// Returns the shares whose time is part of `outer`'s, which takes in `outer` itself.
+fn shares_inside(tables: Tables, outer: Share, shares: [Share]) -> List<Share> {
+  own = tables.work_in(outer.own)
+  earlier = tables.work_in(outer.earlier)
+  shares.filter(share => own.has(share.own) and earlier.has(share.earlier))
+}
+
+fn work_behind(tables: Tables, shares: [Share]) -> Set<Text> {
+  var work = Set<Text>()
+  for share in shares {
+    work.add_all(tables.work_in(share.own))
+    work.add_all(tables.work_in(share.earlier))
+  }
+
+  work
+}
+
+// Returns the time in all of these shares, counting nothing twice.
+fn time_in(net: NetTimes, shares: Set<Share>) -> HoursChange {
+  var repeated = Set<Text>(), overlapping: HoursChange = 0
+  for share in shares {
+    if share.is_repeat() {
+      repeated.add(share.own)
+    } else {
+      overlapping = add_hours(overlapping, net.overlap(share.own, share.earlier))
+    }
+  }
+
+  add_hours(net.time_for(repeated), overlapping)
 }
 
 // Returns those of an operation's `includes` that an earlier line includes too. A line that's among

@@ -117,6 +117,13 @@ pub fn Tables.included_in(self, id: Str) -> Set<Text> {
   found
 }
 
+// Returns this operation, and every one that it includes.
+pub fn Tables.work_in(self, id: Str) -> Set<Text> {
+  var work = @included_in(id)
+  work.add(id)
+  work
+}
+
 // Whether the rows' `includes` lead from one operation to the other, in any number of steps.
 pub spec fn Tables.includes(self, outer: Str, inner: Str) -> Bool {
   any depth: Depth { @includes_within(outer, inner, depth.levels) }

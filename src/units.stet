@@ -31,6 +31,14 @@ pub fn percent_of(amount: Amount, percent: Percent) -> Amount {
 
 pub fn plus(a: Amount, b: Amount) -> Amount { a.checked_add(b) else fail TooLarge {} }
 
+pub fn add_hours(a: HoursChange, b: HoursChange) -> HoursChange {
+  a.checked_add(b) else fail TooLarge {}
+}
+
+pub fn subtract_hours(a: HoursChange, b: HoursChange) -> HoursChange {
+  a.checked_sub(b) else fail TooLarge {}
+}
+
 test "products are rounded to the nearest cent, and a half goes up" {
   expect cost_of(1.5, 62.00) == 93.00
   expect cost_of(0.1, 62.45) == 6.25
