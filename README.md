@@ -8,7 +8,7 @@ silent.
 
 ## The command
 
-    stet build -o out/supplement
+    stet build src/supplement/main.stet -o out/supplement
     out/supplement examples/front-end.json          # prints examples/front-end.txt
     out/supplement --json < examples/front-end.json
 
@@ -28,9 +28,12 @@ It exits with 1 if the job is refused, 2 if it can't be read, and 3 if the outpu
 
 ## The library
 
-Start from src/repair.stet. Given those same records:
+Add it to a project with `stet add PATH shop/supplements`. supplements.stet lists its types, and
+src/repair.stet is the place to start reading. Given those same records:
 
 ```stet
+import shop/supplements { Change, Repair, Tables }
+
 var repair = Repair(Tables(listing), rates, policy, estimate)
 supplement = repair.revise(Change { done: ["bumper"], add_operations: ["support"] })
 insurer_pays = supplement.split.insurer

@@ -23,9 +23,9 @@ pub type Bill {
   claim @betterment.units == @lines.sum(line => line.betterment.units)
   claim @betterment <= @total
 
-pub fn Bill.new() -> Bill { Bill {} }
+internal fn Bill.new() -> Bill { Bill {} }
 
-pub fn Bill.add(edit self, take line: Line) {
+internal fn Bill.add(edit self, take line: Line) {
   claim if succeeds { @lines == old @lines + [old line] }
 
   @total = plus(@total, line.amount)

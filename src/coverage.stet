@@ -38,7 +38,7 @@ pub fn Policy.split(self, bill: Bill) -> Split {
   }
 }
 
-pub fn Split.minus(self, earlier: Split) -> Split {
+internal fn Split.minus(self, earlier: Split) -> Split {
   Split {
     total: @total - earlier.total,
     insurer: @insurer - earlier.insurer,

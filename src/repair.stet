@@ -1,5 +1,4 @@
-// The library's front door: open a Repair with the approved estimate, and revise it for each
-// change.
+// A repair is opened with the approved estimate, and revised for each change.
 part rules
 
 import ./bill { Bill, Difference, Line, differences }
@@ -109,7 +108,8 @@ pub type Repair {
       and @policy == old @policy
   }
 
-pub fn Repair.new(take tables: Tables, rates: Rates, policy: Policy, estimate: Estimate) -> Repair {
+pub fn Repair.new(take tables: Tables, rates: Rates, policy: Policy, estimate: Estimate) -> Repair
+    fails PlanError | PartsError | WrongTotal | TooLarge {
   claim if succeeds {
     result.policy == policy and result.approved.total == estimate.total
   }

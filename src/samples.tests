@@ -40,5 +40,3 @@ pub const shop_rates = Rates {
   tax_percent: 8.25,
   restocking_percent: 15,
 }
-
-pub const example_job: Str = embed "../examples/front-end.json"

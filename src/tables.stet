@@ -60,7 +60,7 @@ pub type Tables {
   claim every id, operation in @operations { operation.id == id }
   claim every a: Text, b: Text, hours: Hours { @share(a, b, hours) == @share(b, a, hours) }
 
-pub fn Tables.new(listing: Listing) -> Tables {
+pub fn Tables.new(listing: Listing) -> Tables fails TablesError {
   // The tables say all that the shop listed, and nothing else.
   claim if succeeds { result.neighbor_saving == listing.neighbor_saving }
   claim if succeeds {
@@ -98,7 +98,7 @@ pub fn Tables.new(listing: Listing) -> Tables {
 pub fn Tables.operation(self, id: Str) -> read Operation? { @operations.get(id) }
 
 // Returns every operation that this one includes, directly or through others.
-pub fn Tables.included_in(self, id: Str) -> Set<Text> {
+internal fn Tables.included_in(self, id: Str) -> Set<Text> {
   claim every inner: Text { result.has(inner) == @includes(id, inner) }
 
   found = graph.reachable(@directly_included_in(id), inner => @directly_included_in(inner))
@@ -118,7 +118,7 @@ pub fn Tables.included_in(self, id: Str) -> Set<Text> {
 }
 
 // Returns this operation, and every one that it includes.
-pub fn Tables.work_in(self, id: Str) -> Set<Text> {
+internal fn Tables.work_in(self, id: Str) -> Set<Text> {
   var work = @included_in(id)
   work.add(id)
   work
@@ -179,9 +179,9 @@ spec fn Overlap.says(self, a: Str, b: Str, hours: Hours) -> Bool {
 }
 
 // Returns each operation that's listed as overlapping this one, with the time that they share.
-pub fn Tables.overlaps_of(self, id: Str) -> Map<Text, Hours> { @overlaps.get(id) else Map() }
+internal fn Tables.overlaps_of(self, id: Str) -> Map<Text, Hours> { @overlaps.get(id) else Map() }
 
-pub fn Tables.neighbors_of(self, id: Str) -> List<Text> { @neighbors.get(id) else [] }
+internal fn Tables.neighbors_of(self, id: Str) -> List<Text> { @neighbors.get(id) else [] }
 
 fn Tables.directly_included_in(self, id: Str) -> List<Text> {
   operation = @operation(id) else panic("only listed operations are asked about")

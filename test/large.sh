@@ -3,6 +3,10 @@
 # operations, and 100 changes that bring the estimate to 900 operations and 300 parts.
 set -eu
 
+scratch=$(mktemp -d)
+trap 'rm -rf "$scratch"' EXIT
+cd "$scratch"
+
 # The tables have groups of three: a panel, the trim that it includes, and its paint. Each panel
 # overlaps the one before it, and each is painted beside the one before it.
 awk -v groups=10000 -v changes=100 '

@@ -1,7 +1,7 @@
 import ./job
 import ./samples { example_job }
 
-const example_report: Str = embed "../examples/front-end.txt"
+const example_report: Str = embed "../../examples/front-end.txt"
 
 fn report_with(from: Str, to: Str) -> Text { text(job.run(example_job.replace(from, to))) }
 

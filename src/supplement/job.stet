@@ -1,10 +1,8 @@
 // A whole repair as one JSON document, and its results as another.
 import json { Json }
-import ./bill { Line }
-import ./coverage { Policy }
-import ./pricing { Rates }
-import ./repair { Change, Estimate, Repair, Standing, Supplement }
-import ./tables { Listing, Tables }
+import supplements {
+  Change, Estimate, Line, Listing, Policy, Rates, Repair, Standing, Supplement, Tables,
+}
 
 data Job is Json {
   tables: Listing,

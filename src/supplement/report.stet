@@ -1,11 +1,7 @@
 // A repair as text for people: the original estimate, and then each supplement.
 import printf
+import supplements { HoursChange, Line, Money, Reduction, Repair, Split, Supplement, TotalLoss }
 import unicode { format_table }
-import ./bill { Line }
-import ./coverage { Split, TotalLoss }
-import ./labor { Reduction }
-import ./repair { Repair, Supplement }
-import ./units { HoursChange, Money }
 
 pub fn text(repair: Repair) -> Text {
   var report = original_section(repair)

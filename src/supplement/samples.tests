@@ -1,0 +1,1 @@
+pub const example_job: Str = embed "../../examples/front-end.json"
