@@ -6,11 +6,31 @@
 2. **Which change does "finished before the change" mean?** The one that added the including
    operation. Work that's finished while it's already included stays included.
 3. **What if the approved estimate disagrees with the tables?** It stands as approved, and the first
-   supplement corrects it, line by line. So a negotiated time has to go in the tables to last.
+   supplement corrects it, line by line. So a negotiated time has to go in the tables to last,
+   even for work that's finished.
 4. **What does the owner pay besides the deductible?** Only betterment, which is a percentage that
    the shop may set on a part. Return fees count as part of the insured repair.
 5. **When is a total loss likely?** When the whole repair reaches a given percentage of the car's
    value, or the repair and the salvage together reach that value. It's a flag, and stops nothing.
+6. **Is finished work paid when the operation that included it gives way to a larger one?** It
+   isn't. A grille that's finished inside a bumper job stays free when a support takes in both,
+   though the bumper isn't billed either. Without the bumper's line, the grille would be paid.
+7. **Is work that's done again paid again, if it was part of a finished operation?** It isn't. A
+   support that includes the lamp loses the lamp's time to a finished fender that includes it too.
+   It loses nothing to a finished lamp.
+8. **Should tables that contradict themselves be refused?** They aren't, and count as written. An
+   operation can be shorter than one that it includes, so finding it lowers the bill. An overlap of
+   0.1 hours between two assemblies that both include a 0.5 hour lamp takes off only 0.1. With such
+   tables, the total hours can depend on the order of the findings.
+9. **When three operations all overlap, is it the same time in each pair?** It's taken to be
+   different, so the third line loses both of its overlaps. To say that it's the same, list that
+   work as an operation that all three include.
+10. **Which trade gives up shared time?** That of the later line. So with two trades, the price
+    depends on the order of the findings, even within one change's list.
+11. **Does paint that's included in a body operation earn materials, or save a neighbor time?** It
+    does neither. When an operation takes in a panel's paint, that panel's materials are credited.
+12. **Can a part go back once its operation is finished?** It can, for the usual fee, though it may
+    be on the car by then.
 
 ## Rules that must always hold
 1. An operation that's included in another is never billed separately, unless it was finished
@@ -34,7 +54,8 @@
 - Shared time comes off the line that was added later, at that line's rate, and never below zero.
 - An overlap also applies to any operation that includes one of its sides.
 - An operation that two billed operations both include is paid for once.
-- An overlap that's listed for two assemblies replaces whatever their parts share.
+- An overlap that's listed for two assemblies replaces whatever their parts share. If some of that
+  has already come off, only the rest does.
 - In a run of touching panels, the first on the estimate takes its full paint time, and each other
   takes the saving once. A panel saves nothing beside one that was painted before it was added,
   and no run passes between those two.
@@ -42,6 +63,8 @@
 - A part that leaves the estimate and is added back by the same change costs no fee. That's how to
   give it a new price, or move it to another operation.
 - A part stays on the estimate when its operation becomes included in another.
+- A supplement lists a line only if its hours, amount or betterment changed. So it doesn't show a
+  part that's swapped for another with the same id and price.
 - Each line is rounded to the cent, with a half going up. Tax is worked out once, on the sum of the
   parts and materials. Labor and return fees aren't taxed, and betterment leaves out the tax.
 - An approved estimate whose total isn't the sum of its lines is refused.
@@ -49,4 +72,5 @@
   difference back.
 - The total loss check counts the whole repair, including betterment and work that's already done.
 - An amount that doesn't fit in 64 bits of cents is refused, and so is a fraction of a cent.
+  Hours can have two decimal places, and a percentage three, so a tax of 8.1875% is refused.
 - A job with an unknown field is refused, and one with any refused change prints no supplements.

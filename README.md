@@ -78,12 +78,13 @@ These are proved too:
 
 - That every cut for overlaps and neighboring panels is taken, at its full size, and that none for
   labor is taken twice. They're compared with cases worked by hand, and with plain models on generated
-  input (src/overlaps.tests and src/paint.tests).
+  input (src/overlaps.tests and src/paint.tests). In those tables, no assembly or overlap is shorter
+  than its parts.
 - Which line of a supplement shows each change in hours and money. src/model.tests compares those,
   and who pays, with a model of whole repairs.
 - Which tables are accepted, and that a sound estimate is. Rule 8 relies on that, since an operation
   that included itself would be free.
-- That "too large" is given only for an amount that doesn't fit.
+- That "too large" is given only for an amount, or a sum of hours, that doesn't fit.
 - Descriptions, and which of the two reasons is given for a total loss.
 - Reading a job and passing it to the library, and printing the report and the JSON.
 
