@@ -1,0 +1,104 @@
+// Whole jobs that were worked by hand, from the JSON to the printed report.
+import ./job
+import ./report
+import ./samples { job_with }
+
+// Returns the lines that each supplement prints, without their padding, and then its total.
+fn printed(source: Str) -> List<List<Text>> {
+  var supplements = List<List<Text>>(), rows = List<Text>()
+  for line in report.text(job.run(source)).lines() {
+    match line.words().list() {
+      ["added" | "changed" | "removed" | "No", ..] => rows.push(line.words().list().join(" "))
+      ["Supplement", total, ..] => supplements.push(replace(edit rows, []) + ["total {total}"])
+      else => {}
+    }
+  }
+
+  supplements
+}
+
+test "an agreed time stays, and one without the mark is corrected" {
+  source = job_with(`
+    "estimate": {
+      "operations": [{ "id": "fender", "hours": 5.0, "amount": 300, "agreed": true }],
+      "total": 300
+    },
+    "changes": [{ "done": ["fender"], "add_operations": ["lamp"] }]
+    `)
+
+  lamp = "added Remove and refit headlamp 0.50 30.00"
+  expect printed(source) == [[lamp, "total 30.00"]]
+  expect job.run(source).supplements[0].to_date.split.total == 330.00
+  expect printed(source.replace(`, "agreed": true`, each("", `, "agreed": false`)))
+    == [["changed Repair fender -3.00 -180.00", lamp, "total -150.00"]]
+}
+
+test "an agreed line takes no cut for shared labor, and dropping it ends the agreement" {
+  source = job_with(`
+    "estimate": {
+      "operations": [
+        { "id": "support", "hours": 6.0, "amount": 360 },
+        { "id": "apron", "hours": 3.5, "amount": 297.50, "agreed": true }
+      ],
+      "total": 657.50
+    },
+    "changes": [
+      {},
+      { "drop_operations": ["support"] },
+      { "drop_operations": ["apron"] },
+      { "add_operations": ["apron"] }
+    ]
+    `)
+
+  expect printed(source) == [
+    ["No line has changed.", "total 0.00"],
+    ["removed Replace radiator support -6.00 -360.00", "total -360.00"],
+    ["removed Replace apron -3.50 -297.50", "total -297.50"],
+    ["added Replace apron 4.00 320.00", "total 320.00"],
+  ]
+}
+
+fn agreed_lamp_then(changes: Str) -> Text {
+  lamp = `{ "id": "lamp", "hours": 0.8, "amount": 48, "agreed": true }`
+  job_with(`"estimate": { "operations": [` + lamp + `], "total": 48 }, "changes": ` + changes)
+}
+
+test "an agreed line is free while it's included, and then comes back as agreed" {
+  changes = `[{ "add_operations": ["support"] }, { "drop_operations": ["support"] }]`
+  expect printed(agreed_lamp_then(changes)) == [
+    [
+      "changed Remove and refit headlamp -0.80 -48.00 0.80 h off, included in support",
+      "added Replace radiator support 6.00 360.00",
+      "total 312.00",
+    ],
+    [
+      "changed Remove and refit headlamp 0.80 48.00",
+      "removed Replace radiator support -6.00 -360.00",
+      "total -312.00",
+    ],
+  ]
+}
+
+test "an agreed line that was finished first stays billed" {
+  expect printed(agreed_lamp_then(`[{ "done": ["lamp"], "add_operations": ["support"] }]`))
+    == [["added Replace radiator support 6.00 360.00", "total 360.00"]]
+}
+
+test "an agreed panel earns materials for its hours, and saves its neighbor time" {
+  source = job_with(`
+    "estimate": {
+      "operations": [{ "id": "paint-hood", "hours": 3.5, "amount": 227.50, "agreed": true }],
+      "materials": 140, "tax": 11.55, "total": 379.05
+    },
+    "changes": [{ "add_operations": ["paint-fender"] }]
+    `)
+
+  expect printed(source) == [
+    [
+      "added Paint fender 1.60 104.00 0.40 h off, painted with paint-hood",
+      "changed Paint materials 64.00",
+      "changed Tax 5.28",
+      "total 173.28",
+    ],
+  ]
+}
