@@ -1,11 +1,11 @@
 // What the shop has said about a repair's operations. Claims use this to state the rules without
 // relying on what the library recorded.
 import ./plan { Plan }
-import ./repair { Change }
+import ./repair { ApprovedOperation, Change }
 import ./tables { Tables }
 
 // Changes are numbered from 1, and the approved estimate is 0.
-pub spec data History { approved: List<Text>, changes: List<Change> }
+pub spec data History { approved: List<ApprovedOperation>, changes: List<Change> }
 
 pub spec fn History.then(self, change: Change) -> History {
   History { approved: @approved, changes: @changes + [change] }
@@ -13,6 +13,13 @@ pub spec fn History.then(self, change: Change) -> History {
 
 // Whether an operation was approved or added, and hasn't been dropped since.
 pub spec fn History.lists(self, id: Str) -> Bool { is_listed(@approved, @changes, id) }
+
+// Whether these figures were approved and marked as agreed, and their line was never dropped.
+pub spec fn History.has_agreed(self, operation: ApprovedOperation) -> Bool {
+  operation.agreed
+    and @approved.has(operation)
+    and every change in @changes { not change.drop_operations.has(operation.id) }
+}
 
 // Whether a change reported an operation as done.
 pub spec fn History.has_finished(self, id: Str) -> Bool { first_report(@changes, id) > 0 }
@@ -39,8 +46,8 @@ pub spec fn History.is_recorded_in(self, plan: Plan, tables: Tables) -> Bool {
     }
 }
 
-spec fn is_listed(approved: [Text], changes: [Change], id: Str) -> Bool {
-  last = changes.last() else return approved.has(id)
+spec fn is_listed(approved: [ApprovedOperation], changes: [Change], id: Str) -> Bool {
+  last = changes.last() else return approved.any(operation => operation.id == id)
   (last.add_operations.has(id) or is_listed(approved, changes[..changes.size - 1], id))
     and not last.drop_operations.has(id)
 }

@@ -46,7 +46,8 @@ type Step =
   | submit
 
 // What the insurer approved, whose figures have nothing to do with the tables.
-data Approval { work: List<(Work, u8, u16)>, items: List<Item>, materials: u16, tax: u16 }
+data ApprovedWork { work: Work, tenths: u8, cents: u16, agreed: Bool }
+data Approval { work: List<ApprovedWork>, items: List<Item>, materials: u16, tax: u16 }
 
 // The tenths of an hour and the cents on each line. A part's return fees count as one line.
 type Ledger { lines: Map<(Kind, Text), (Int, Int)> = Map() }
@@ -64,6 +65,7 @@ data Shop {
   work: List<Work> = [],  // oldest first
   finished: List<Work> = [],
   finished_before: List<(Work, Work)> = [],  // The first was finished before the second was added.
+  agreed: Map<Work, (Int, Int)> = Map(),     // in tenths and cents
   prices: Map<Item, Int> = Map(),
   ordered: List<Item> = [],
   fees: List<(Item, Int)> = [],
@@ -85,11 +87,16 @@ fn Shop.are_in_one_run(self, a: Work, b: Work) -> Bool {
     and [a, b].all(panel => panel is :fender or @are_painted_together(panel, :fender))
 }
 
-fn Shop.tenths(self, work: Work) -> Int {
+// Returns the tenths of an hour and the cents that a line is paid.
+fn Shop.pay(self, work: Work) -> (Int, Int) {
   for outer in @work {
-    if inclusions.has((outer, work)) and not @finished_before.has((work, outer)) { return 0 }
+    if inclusions.has((outer, work)) and not @finished_before.has((work, outer)) { return (0, 0) }
   }
 
+  @agreed.get(work) else (@usual_tenths(work), @usual_tenths(work) * work.cents_per_tenth)
+}
+
+fn Shop.usual_tenths(self, work: Work) -> Int {
   earlier = @work[..@work.find(work) else panic("it's on the estimate")]
   match work {
     :support if earlier.has(:apron) => work.tenths - 10
@@ -102,12 +109,13 @@ fn Shop.tenths(self, work: Work) -> Int {
 fn Shop.ledger(self) -> Ledger {
   var ledger = Ledger {}
   for work in @work {
-    ledger.post(:operation, work.id, @tenths(work), @tenths(work) * work.cents_per_tenth)
+    (tenths, cents) = @pay(work)
+    ledger.post(:operation, work.id, tenths, cents)
   }
 
   for item, cents in @prices { ledger.post(:part, item.name, 0, cents) }
   for (item, cents) in @fees { ledger.post(:returned_part, item.name, 0, cents) }
-  materials = @work.sum(work => if panels.has(work) { @tenths(work) * 400 } else { 0 })
+  materials = @work.sum(work => if panels.has(work) { @pay(work).0 * 400 } else { 0 })
   ledger.post(:materials, "", 0, materials)
   ledger.post(:tax, "", 0, ((materials + @prices.values().sum()) * 825 + 5000) / 10_000)
   ledger
@@ -137,6 +145,7 @@ fn Shop.drop(edit self, work: Work, edit change: Change) {
   if not @work.has(work) or @finished.has(work) { return }
   @work.retain(each => each != work)
   @finished_before.retain(((_, added)) => added != work)
+  @agreed.swap_remove(work)
   change.drop_operations.push(work.id)
 }
 
@@ -226,12 +235,13 @@ fn Shop.make_change(edit self, steps: [Step]) -> Change {
 // Returns the estimate to open the repair with, and its lines.
 fn Shop.approve(edit self, approval: Approval) -> (Estimate, Ledger) {
   var ledger = Ledger {}, operations = List<ApprovedOperation>(), listed = Change {}
-  for (work, tenths, cents) in approval.work {
+  for ApprovedWork { work, tenths, cents, agreed } in approval.work {
     if @work.has(work) { continue }
     @work.push(work)
+    if agreed { @agreed[work] = (Int(tenths), Int(cents)) }
     ledger.post(:operation, work.id, tenths, cents)
     hours = Hours.units(Int(tenths) * 10)
-    operations.push(ApprovedOperation { id: work.id, hours, amount: Money.units(cents) })
+    operations.push(ApprovedOperation { id: work.id, hours, amount: Money.units(cents), agreed })
   }
 
   for item in approval.items { @need(item, item.cents, edit listed) }

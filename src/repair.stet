@@ -20,7 +20,12 @@ pub data Estimate {
   total: Amount,
 }
 
-pub data ApprovedOperation { id: Text, hours: Hours, amount: Amount }
+pub data ApprovedOperation {
+  id: Text,
+  hours: Hours,
+  amount: Amount,
+  agreed: Bool = false,  // The figures were negotiated, so the tables don't correct them.
+}
 
 // What the shop has done so far, and what it has found.
 pub data Change {
@@ -120,8 +125,7 @@ pub fn Repair.new(take tables: Tables, rates: Rates, policy: Policy, estimate: E
   }
 
   claim if succeeds {
-    result.history.approved == estimate.operations.map(operation => operation.id)
-      and result.history.changes.is_empty()
+    result.history.approved == estimate.operations and result.history.changes.is_empty()
   }
 
   claim if succeeds {
@@ -153,7 +157,7 @@ pub fn Repair.new(take tables: Tables, rates: Rates, policy: Policy, estimate: E
     approved,
     original,
     current: approved,
-    history: proof_only(History { approved: ids, changes: [] }),
+    history: proof_only(History { approved: estimate.operations, changes: [] }),
   }
 }
 

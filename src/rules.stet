@@ -1,5 +1,5 @@
-// Rules 1, 5 and 8 as the shop and the insurer see them. They speak only of the tables, the changes
-// that were accepted, and the lines of the estimate after any supplement.
+// Rules 1, 5, 8 and 10 as the shop and the insurer see them. They speak only of the tables, what
+// was approved, the changes that were accepted, and the lines of the estimate after any supplement.
 part of repair
 
 // Each operation that's on the estimate has one line, and no other has any. That takes in every
@@ -23,6 +23,21 @@ pub proof fn included_work_is_free(repair: Repair, id: Text, outer: Text) {
 
   claim every line in repair.current.lines {
     if is_for(line, id) { line.hours == 0 and line.amount == 0 }
+  }
+}
+
+// An agreed line is paid exactly what was approved, unless it's dropped or included in another.
+pub proof fn agreed_work_is_paid_as_approved(repair: Repair, approved: ApprovedOperation) {
+  require not repair.supplements.is_empty()
+  require repair.history.has_agreed(approved)
+  require every outer: Text {
+    if repair.history.lists(outer) and repair.tables.includes(outer, approved.id) {
+      repair.history.finished_before(approved.id, outer)
+    }
+  }
+
+  claim any line in repair.current.lines {
+    is_for(line, approved.id) and line.hours == approved.hours and line.amount == approved.amount
   }
 }
 
