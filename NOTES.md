@@ -5,9 +5,6 @@
    are billed in full, or the spec's exception would make no difference to the total.
 2. **Which change does "finished before the change" mean?** The one that added the including
    operation. Work that's finished while it's already included stays included.
-3. **What if the approved estimate disagrees with the tables?** It stands as approved, and the first
-   supplement corrects it, line by line. So a negotiated time has to go in the tables to last,
-   even for work that's finished.
 4. **What does the owner pay besides the deductible?** Only betterment, which is a percentage that
    the shop may set on a part. Return fees count as part of the insured repair.
 5. **When is a total loss likely?** When the whole repair reaches a given percentage of the car's
@@ -42,11 +39,20 @@
 5. Finished work is never taken off the estimate.
 6. A change that's refused leaves the repair as it was, and an earlier supplement is never rewritten.
 7. A repair that reaches the total loss threshold is always flagged.
-8. An operation is paid the tables' time at its trade's rate, less only what it shares with other
-   work. Nothing that's added after it was finished counts as such work.
+8. An operation that isn't agreed is paid the tables' time at its trade's rate, less only what it
+   shares with other work. Nothing that's added after it was finished counts as such work.
 9. An ordered part that leaves the estimate costs its return fee once, and no other part does.
+10. An agreed line is paid exactly its approved hours and amount, unless it's dropped or included in
+    another operation.
 
 ## Other rules
+- The estimate stands as approved until the first supplement. That corrects each operation that
+  isn't agreed to the tables and the rates, even if it's finished.
+- An agreed line takes no cut for shared labor or a neighboring panel. Every other operation is
+  priced as if it weren't agreed. Agreed paint hours earn materials.
+- While an agreed line is included in another operation, it's free, and its agreed hours are shown
+  as cut. The agreed figures come back if that operation is dropped.
+- Dropping an agreed line ends the agreement. If it's added again, it follows the tables.
 - Operations that one change reports as done count as done together, so one that's included in
   another of them isn't billed, even if that change also adds the other.
 - A change may report as done an operation that it adds. Reporting one again does nothing.

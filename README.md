@@ -26,6 +26,9 @@ It exits with 1 if the job is refused, 2 if it can't be read, and 3 if the outpu
 | `estimate` | The lines and the total, as they were approved | `Estimate` in src/repair.stet |
 | `changes` | Work done, parts ordered and new findings, oldest first | `Change` in src/repair.stet |
 
+Mark a negotiated operation in the estimate with `"agreed": true`, and it keeps its approved hours
+and amount. Without the mark, the first supplement corrects it to the tables and the rates.
+
 ## The library
 
 Add it to a project with `stet add PATH shop/supplements`. supplements.stet lists its types, and
@@ -43,8 +46,8 @@ is_likely_total_loss = supplement.to_date.total_loss is not none
 ## What's proved
 
 These hold for every listing, estimate and change that the library accepts. The numbers are those of
-the rules in NOTES.md. Rules 1, 5 and 8 are stated in src/rules.stet, in terms of the shop's tables
-and the whole history of changes, and apply from the first supplement on.
+the rules in NOTES.md. Rules 1, 5, 8 and 10 are stated in src/rules.stet, in terms of the shop's
+tables and the whole history of changes, and apply from the first supplement on.
 
 1. An operation that's included in another, directly or through others, costs nothing, unless it was
    first reported done no later than the change that added the other, and not together with it.
@@ -57,21 +60,24 @@ and the whole history of changes, and apply from the first supplement on.
 6. A refused change leaves the repair as it was, and no method rewrites the approved estimate or an
    earlier supplement.
 7. A repair is flagged exactly when it reaches the threshold, or the car's value less its salvage.
-8. An operation is paid all of the tables' time, unless one on the estimate includes it, has time in
-   common with it or touches it. Those that were added after it was finished don't count.
-   Otherwise, its hours and its listed cuts add up to the tables' time. Each cut for shared labor is
-   for work on an earlier billed line, and is no longer than the tables say. There's at most one cut
-   for paint, of at most the tables' saving, and it needs a neighbor that's painted along with it.
+8. An operation that isn't agreed is paid all of the tables' time, unless one on the estimate
+   includes it, has time in common with it or touches it. Those that were added after it was
+   finished don't count. Otherwise, its hours and its listed cuts add up to the tables' time. Each
+   cut for shared labor is for work on an earlier billed line, and is no longer than the tables say.
+   There's at most one cut for paint, of at most the tables' saving, and it needs a neighbor that's
+   painted along with it. An operation that was dropped and added again isn't agreed.
 9. A part stays on the estimate until it or its operation is dropped. If it was ordered and isn't
    added back by that change, it then costs one fee, at its own percentage or else the usual one. No
    other part costs any, and a fee is never taken back.
+10. An agreed line that was never dropped has exactly its approved hours and amount, unless it's
+    free by rule 1. Its agreed hours are then what's listed as cut.
 
 These are proved too:
 
 - The tables hold just the operations, overlaps, neighbors and saving that the shop listed.
 - The original estimate has the hours and amounts that were approved.
-- After a change, labor is each line's hours at its trade's rate, and parts, betterment, fees,
-  materials and tax have the right amounts to the cent. There are no other lines.
+- After a change, labor that isn't agreed is each line's hours at its trade's rate, and parts,
+  betterment, fees, materials and tax have the right amounts to the cent. There are no other lines.
 - A change is refused only if it names the wrong operations or parts, or with "too large".
 
 ## What's only tested
@@ -80,6 +86,7 @@ These are proved too:
   labor is taken twice. They're compared with cases worked by hand, and with plain models on generated
   input (src/overlaps.tests and src/paint.tests). In those tables, no assembly or overlap is shorter
   than its parts.
+- That an agreement leaves every other operation's price as it would have been (src/model.tests).
 - Which line of a supplement shows each change in hours and money. src/model.tests compares those,
   and who pays, with a model of whole repairs.
 - Which tables are accepted, and that a sound estimate is. Rule 8 relies on that, since an operation

@@ -1,6 +1,6 @@
 // What the shop has said about a repair's operations. Claims use this to state the rules without
 // relying on what the library recorded.
-import ./plan { Plan }
+import ./plan { Plan, Task }
 import ./repair { ApprovedOperation, Change }
 import ./tables { Tables }
 
@@ -21,6 +21,10 @@ pub spec fn History.has_agreed(self, operation: ApprovedOperation) -> Bool {
     and every change in @changes { not change.drop_operations.has(operation.id) }
 }
 
+pub spec fn History.has_agreement_for(self, id: Str) -> Bool {
+  any operation in @approved { operation.id == id and @has_agreed(operation) }
+}
+
 // Whether a change reported an operation as done.
 pub spec fn History.has_finished(self, id: Str) -> Bool { first_report(@changes, id) > 0 }
 
@@ -38,11 +42,25 @@ pub spec fn History.is_recorded_in(self, plan: Plan, tables: Tables) -> Bool {
     and (every id: Text {
       if @has_finished(id) { @lists(id) }
     })
+    and (every operation in @approved {
+      if @has_agreed(operation) { @lists(operation.id) }
+    })
     and every task in plan.tasks {
       task.is_from(tables)
         and task.added_by == last_addition(@changes, task.operation.id)
         and task.done_by != 0
         and (task.done_by else 0) == first_report(@changes, task.operation.id)
+        and @gives_agreement_of(task)
+    }
+}
+
+// Whether a task has the figures that are agreed for it, and none if there are none.
+spec fn History.gives_agreement_of(self, task: Task) -> Bool {
+  (task.agreement is not none) == @has_agreement_for(task.operation.id)
+    and every operation in @approved {
+      if operation.id == task.operation.id and task.agreement is some(agreed) {
+        agreed.hours == operation.hours and agreed.amount == operation.amount
+      }
     }
 }
 

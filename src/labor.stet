@@ -5,7 +5,7 @@ import ./plan { Task }
 import ./tables { Tables }
 import ./units { Hours }
 
-// Why an operation is billed for less time than the tables give it. Each names another operation.
+// Why an operation is billed for less than its full time. Each names another operation.
 pub type Reason =
   | included_in(Text)
   | repeats(Text)  // An earlier line includes it too.
@@ -14,6 +14,8 @@ pub type Reason =
 
 pub data Reduction { reason: Reason, hours: Hours }
 pub data Time { hours: Hours, reductions: List<Reduction> = [] }
+
+pub fn Time.is_included(self) -> Bool { @reductions.any(cut => cut.reason is :included_in(_)) }
 
 // Several overlaps can add up to more than the operation takes, and it's then billed for no time.
 fn Time.reduce(edit self, take reason: Reason, hours: Hours) {
@@ -30,15 +32,12 @@ pub fn billed_times(tables: Tables, tasks: [Task]) -> List<Time> {
   claim if succeeds { result.size == tasks.size }
   claim if succeeds {
     every at, task in tasks {
-      if is_covered(tasks, task) {
-        result[at].hours == 0
-      } else {
-        every each in result[at].reductions { each.reason is not :included_in(_) }
-      }
+      result[at].is_included() == is_covered(tasks, task)
+        and if is_covered(tasks, task) { result[at].hours == 0 }
     }
   }
 
-  // Nothing is billed for more than the tables give it, and every cut is listed with its reason.
+  // Nothing is billed for more than its full time, and every cut is listed with its reason.
   claim if succeeds {
     every at, task in tasks { accounts_for(result[at].hours, result[at].reductions, task) }
   }
@@ -64,9 +63,12 @@ pub fn billed_times(tables: Tables, tasks: [Task]) -> List<Time> {
 
     invariant every i in 0..at { are_fair_cuts(tables, tasks, i, times[i].reductions) }
 
-    var time = Time { hours: task.operation.hours }
+    var time = Time { hours: task.agreement?.hours else task.operation.hours }
     if covering_task(tasks, task) is some(outer) {
-      time.reduce(:included_in(outer.operation.id), task.operation.hours)
+      time.reduce(:included_in(outer.operation.id), time.hours)
+    } else if task.agreement is not none {
+      // It takes no cuts, but later lines still do for what they share with it.
+      earlier.add(tables, task.operation.id)
     } else {
       for share in earlier.shared_with(tables, task.operation.id) {
         invariant every cut in time.reductions { is_shared_labor(tables, tasks, at, cut) }
@@ -99,10 +101,12 @@ pub spec fn is_covered(tasks: [Task], task: Task) -> Bool {
 }
 
 pub spec fn accounts_for(hours: Hours, cuts: [Reduction], task: Task) -> Bool {
-  hours.units + cuts.sum(cut => cut.hours.units) == task.operation.hours.units
+  full = if task.agreement is some(agreed) { agreed.hours } else { task.operation.hours }
+  hours <= full and hours.units + cuts.sum(cut => cut.hours.units) == full.units
 }
 
-// Whether the tables give a reason for each cut in a task's time. Only the last can be for paint.
+// Whether the tables give a reason for each cut in a task's time. Only the last can be for paint,
+// and an agreed time is cut only for being included.
 pub spec fn are_fair_cuts(tables: Tables, tasks: [Task], at: Int, cuts: [Reduction]) -> Bool {
   0 <= at < tasks.size and every i, cut in cuts {
     match cut.reason {
@@ -111,6 +115,7 @@ pub spec fn are_fair_cuts(tables: Tables, tasks: [Task], at: Int, cuts: [Reducti
           and outer.includes.has(tasks[at].operation.id)
           and is_covered(tasks, tasks[at])
       }
+      _ if tasks[at].agreement is not none => false
       :repeats(_) | :overlaps(_) => is_shared_labor(tables, tasks, at, cut)
       :painted_with(first) => i == cuts.size - 1
         and cut.hours <= tables.neighbor_saving

@@ -1,5 +1,9 @@
 // The operations on an estimate, and when each was added and finished.
 import ./tables { Operation, Tables }
+import ./units { Amount, Hours }
+
+// Figures that were negotiated for an approved line, in place of the tables' and the rates'.
+pub data Agreement { hours: Hours, amount: Amount }
 
 // An operation on the estimate. Changes are numbered from 1, and the approved estimate is 0.
 pub data Task {
@@ -7,6 +11,7 @@ pub data Task {
   includes: Set<Text>,   // directly or through other operations
   added_by: Int,         // the change that added it
   done_by: Int? = none,  // the first change that reported it as already done
+  agreement: Agreement? = none,
 }
 
 // Whether this was finished before the change that added the other task. Tasks that one change
@@ -41,7 +46,7 @@ pub type Plan { pub readonly tasks: List<Task> = [], pub readonly change_count: 
     }
   }
 
-pub fn Plan.new(tables: Tables, ids: [Text]) -> Plan {
+pub fn Plan.new(tables: Tables, ids: [Text], agreements: Map<Text, Agreement> = Map()) -> Plan {
   claim succeeds
     == (ids.all_distinct(id => id) and every id in ids { tables.operation(id) is not none })
   claim if succeeds { result.change_count == 0 and result.tasks.size == ids.size }
@@ -49,12 +54,17 @@ pub fn Plan.new(tables: Tables, ids: [Text]) -> Plan {
     every at, task in result.tasks { task.operation.id == ids[at] and task.is_new(tables, 0) }
   }
 
+  claim if succeeds {
+    every task in result.tasks { task.agreement == agreements.get(task.operation.id) }
+  }
+
   var plan = Plan {}
   for at, id in ids {
     invariant plan.change_count == 0 and plan.tasks.size == at
     invariant every i, task in plan.tasks { task.operation.id == ids[i] and task.is_new(tables, 0) }
+    invariant every task in plan.tasks { task.agreement == agreements.get(task.operation.id) }
 
-    plan.add(tables, id)
+    plan.add(tables, id, agreements.get(id))
   }
 
   plan
@@ -163,12 +173,16 @@ pub spec fn Plan.allows(self, tables: Tables, add: [Text], done: [Text], drop: [
 pub spec fn Task.follows(self, before: Plan, tables: Tables, add: [Text], done: [Text]) -> Bool {
   change = before.change_count + 1
   if add.has(@operation.id) {
-    @is_from(tables) and @added_by == change and @is_done_as_reported(done, change)
+    @is_from(tables)
+      and @added_by == change
+      and @is_done_as_reported(done, change)
+      and @agreement is none
   } else {
     any was in before.tasks {
       @operation == was.operation
         and identical(@includes, was.includes)
         and @added_by == was.added_by
+        and @agreement == was.agreement
         and if was.done_by is none {
           @is_done_as_reported(done, change)
         } else {
@@ -233,10 +247,11 @@ fn Plan.position_of(self, id: Str) -> Int {
   @tasks.find_where(task => task.operation.id == id) else fail PlanError.not_on_estimate(id)
 }
 
-fn Plan.add(edit self, tables: Tables, id: Str) {
+fn Plan.add(edit self, tables: Tables, id: Str, agreement: Agreement? = none) {
   operation = tables.operation(id) else fail PlanError.not_in_tables(id)
   if @has(id) { fail PlanError.already_on_estimate(id) }
-  @tasks.push(Task { operation, includes: tables.included_in(id), added_by: @change_count })
+  includes = tables.included_in(id)
+  @tasks.push(Task { operation, includes, added_by: @change_count, agreement })
 }
 
 fn Plan.finish(edit self, id: Str) {

@@ -1,6 +1,6 @@
 // Builds a bill from the work and the parts that a repair needs.
 import ./bill { Bill, Kind, Line }
-import ./labor
+import ./labor { Time }
 import ./parts { Part, Parts, Return }
 import ./plan { Plan, Task }
 import ./tables { Tables, Trade }
@@ -26,6 +26,12 @@ fn Rates.hourly(self, trade: Trade) -> Amount {
   }
 }
 
+// An agreed amount needn't be the hours at any rate, and is due even if they're zero.
+fn labor_cost(rates: Rates, task: Task, time: Time) -> Amount {
+  if task.agreement is some(agreed) and not time.is_included() { return agreed.amount }
+  cost_of(time.hours, rates.hourly(task.operation.trade))
+}
+
 // Prices the whole repair afresh.
 pub fn rebuild(tables: Tables, rates: Rates, plan: Plan, parts: Parts) -> Bill {
   proved require every task in plan.tasks { task.is_from(tables) }
@@ -47,7 +53,7 @@ pub fn rebuild(tables: Tables, rates: Rates, plan: Plan, parts: Parts) -> Bill {
       id: operation.id,
       description: operation.description,
       hours: time.hours,
-      amount: cost_of(time.hours, rates.hourly(operation.trade)),
+      amount: labor_cost(rates, plan.tasks[at], time),
       reductions: time.reductions,
     })
   }
@@ -102,17 +108,23 @@ pub spec fn is_bill_for(
     and charges(lines[fees_end + 1], :tax, cents_at(taxable_cents(lines), rates.tax_percent))
 }
 
-// A task's line is for its hours at its trade's rate. Those are the tables' hours less fair cuts,
-// and it's free if another covers it.
+// A task's line is free if another covers it. Otherwise it has the figures that were agreed, or
+// else the tables' hours less fair cuts, at its trade's rate.
 spec fn is_line_for(line: Line, tables: Tables, rates: Rates, tasks: [Task], at: Int) -> Bool {
   task = tasks.get(at) else return false
-  cents = cents_for(line.hours.units, rate_for(rates, task.operation.trade))
+  (hours, cents) = if labor.is_covered(tasks, task) {
+    (0, 0)
+  } else if task.agreement is some(agreed) {
+    (agreed.hours.units, agreed.amount.units)
+  } else {
+    (line.hours.units, cents_for(line.hours.units, rate_for(rates, task.operation.trade)))
+  }
+
   line.id == task.operation.id
     and charges(line, :operation, cents)
-    and line.hours <= task.operation.hours
+    and line.hours.units == hours
     and labor.accounts_for(line.hours, line.reductions, task)
     and labor.are_fair_cuts(tables, tasks, at, line.reductions)
-    and if labor.is_covered(tasks, task) { line.hours == 0 and line.amount == 0 }
 }
 
 pub spec fn are_part_lines(lines: [Line], parts: [Part]) -> Bool {

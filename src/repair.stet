@@ -6,7 +6,7 @@ import ./coverage { Policy, Split, TotalLoss }
 import ./history { History }
 import ./labor { Reduction }
 import ./parts { Part, Parts, PartsError }
-import ./plan { Plan, PlanError }
+import ./plan { Agreement, Plan, PlanError }
 import ./pricing { Rates }
 import ./tables { Operation, Tables }
 import ./units { Amount, Hours, TooLarge }
@@ -140,7 +140,7 @@ pub fn Repair.new(take tables: Tables, rates: Rates, policy: Policy, estimate: E
   }
 
   ids = estimate.operations.map(operation => operation.id)
-  plan = Plan(tables, ids)
+  plan = Plan(tables, ids, estimate.agreements())
   parts = Parts(plan, estimate.parts, rates.restocking_percent)
   approved = approved_bill(plan, estimate)
   if approved.total != estimate.total {
@@ -216,6 +216,11 @@ spec fn Repair.latest(self) -> Standing { @supplements.last()?.to_date else @ori
 
 fn standing(policy: Policy, bill: Bill) -> Standing {
   Standing { split: policy.split(bill), total_loss: policy.total_loss(bill.total) }
+}
+
+fn Estimate.agreements(self) -> Map<Text, Agreement> {
+  agreed = @operations.filter(each => each.agreed)
+  Map.of(agreed, each => (each.id, Agreement { hours: each.hours, amount: each.amount }))
 }
 
 // `plan` has a task for each of the estimate's operations, in the same order.

@@ -52,12 +52,20 @@ test "the first supplement removes labor that the approved estimate billed twice
   expect repair.revise(Change { done: ["grille"] }).amounts() == ["grille -18.00"]
 }
 
-test "a negotiated time stands as approved, until the first supplement corrects it" {
-  negotiated = ApprovedOperation { id: "bumper", hours: 2.0, amount: 110 }
-  var repair = open(Estimate { ..estimate, operations: [negotiated], total: 326.50 })
+test "a time that isn't marked as agreed stands until the first supplement corrects it" {
+  slip = ApprovedOperation { id: "bumper", hours: 2.0, amount: 110 }
+  var repair = open(Estimate { ..estimate, operations: [slip], total: 326.50 })
   expect (repair.approved.lines[0].hours, repair.approved.lines[0].amount) == (2.0, 110)
   expect repair.revise(Change {}).lines.map(each => (each.action, each.hours, each.amount))
     == [(:changed, -0.8, -38)]
+}
+
+test "an agreed amount with no hours is paid, unless the line is included" {
+  flat_fee = ApprovedOperation { id: "bumper", hours: 0, amount: 72, agreed: true }
+  var repair = open(Estimate { ..estimate, operations: [flat_fee] })
+  expect repair.revise(Change {}).amounts() == []
+  expect repair.revise(Change { add_operations: ["support"] }).amounts()
+    == ["bumper -72.00", "support 360.00"]
 }
 
 test "a part that's ordered by the change that adds it costs a fee when it goes back" {

@@ -41,11 +41,11 @@ pub proof fn agreed_work_is_paid_as_approved(repair: Repair, approved: ApprovedO
   }
 }
 
-// An operation is paid all of the tables' time at its trade's rate, unless another shares time with
+// Any other is paid all of the tables' time at its trade's rate, unless another shares time with
 // it. Whatever was added after it was finished takes nothing off it, even by including it.
 pub proof fn other_work_is_paid_in_full(repair: Repair, id: Text, row: Operation) {
   require not repair.supplements.is_empty()
-  require repair.tables.operation(id) == row
+  require repair.tables.operation(id) == row, not repair.history.has_agreement_for(id)
   require every other: Text {
     if repair.history.lists(other) and can_take_time_off(repair.tables, other, id) {
       repair.history.finished_before(id, other)
