@@ -102,3 +102,27 @@ test "an agreed panel earns materials for its hours, and saves its neighbor time
     ],
   ]
 }
+
+fn nothing_approved_then(change: Str) -> Text {
+  job_with(`"estimate": { "total": 0 }, "changes": [` + change + "]")
+}
+
+test "findings are priced in the tables' order, with finished work first" {
+  found = each(`["apron", "support"]`, `["support", "apron"]`)
+  expect printed(nothing_approved_then(`{ "add_operations": ` + found + " }")) == [
+    [
+      "added Replace radiator support 6.00 360.00",
+      "added Replace apron 3.00 240.00 1.00 h off, overlaps support",
+      "total 600.00",
+    ],
+  ]
+
+  expect printed(nothing_approved_then(`{ "done": ["apron"], "add_operations": ` + found + " }"))
+    == [
+      [
+        "added Replace apron 4.00 320.00",
+        "added Replace radiator support 5.00 300.00 1.00 h off, overlaps apron",
+        "total 620.00",
+      ],
+    ]
+}
