@@ -1,5 +1,6 @@
 // Compares whole repairs with a plain model, which works in cents and tenths of an hour. The model
 // decides what's included when it's added, where the library works that out afresh each time.
+import random
 import ./bill { Kind }
 import ./coverage { Policy }
 import ./parts { Part }
@@ -8,6 +9,7 @@ import ./samples { front_end, shop_rates }
 import ./tables { Listing, Tables }
 import ./units { Hours, Money, Percent }
 
+// These are in the order of the tables.
 table Work | id: Str        | tenths: Int | cents_per_tenth: Int {
   grille   | "grille"       | 3           | 600
   bumper   | "bumper"       | 12          | 600
@@ -192,16 +194,20 @@ fn Shop.send_back(edit self, item: Item) {
   @ordered.retain(each => each != item)
 }
 
-// Takes what was already done first, then what was found, and then what's no longer needed.
+// Takes what was already done first, then what was found, and then what's no longer needed. New
+// work goes in the tables' order.
 fn Shop.change_work(edit self, steps: [Step], edit change: Change) {
   finished_earlier = copy @finished
-  for step in steps {
-    if step is :add_finished(work) { @add(work, finished_earlier, edit change) }
-    if step is :add_finished(work) | :finish(work) { @finish(work, edit change) }
+  for work in Work.all {
+    if steps.has(:add_finished(work)) { @add(work, finished_earlier, edit change) }
   }
 
   for step in steps {
-    if step is :add(work) { @add(work, @finished, edit change) }
+    if step is :add_finished(work) | :finish(work) { @finish(work, edit change) }
+  }
+
+  for work in Work.all {
+    if steps.has(:add(work)) { @add(work, @finished, edit change) }
   }
 
   for step in steps {
@@ -259,6 +265,16 @@ fn Shop.approve(edit self, approval: Approval) -> (Estimate, Ledger) {
   (estimate, ledger)
 }
 
+const policy = Policy { deductible: 500, vehicle_value: 2400, total_loss_percent: 75 }
+
+// Returns the same change, with each list of operations in some other order.
+fn shuffled(take change: Change, edit rng: random.Rng) -> Change {
+  rng.shuffle(edit change.add_operations)
+  rng.shuffle(edit change.done)
+  rng.shuffle(edit change.drop_operations)
+  change
+}
+
 type Saving = Int where 0 <= it <= 20  // in tenths, up to the whole time of the smallest panel
 
 test "each supplement, and who pays it, agrees with the model" (
@@ -269,7 +285,6 @@ test "each supplement, and who pays it, agrees with the model" (
   var shop = Shop { saving }
   (estimate, approved) = shop.approve(approval)
   tables = Tables(Listing { ..front_end(), neighbor_saving: Hours.units(saving * 10) })
-  policy = Policy { deductible: 500, vehicle_value: 2400, total_loss_percent: 75 }
   var repair = Repair(tables, shop_rates, policy, estimate)
 
   // This is what a reader knows, who has only the approved lines and those of the supplements.
@@ -296,5 +311,20 @@ test "each supplement, and who pays it, agrees with the model" (
     expect supplement.split.owner.units == owner
     expect supplement.split.insurer.units == total - owner
     expect (supplement.to_date.total_loss is not none) == (ledger.total() >= 1800_00)
+  }
+}
+
+test "the order in which a change lists its operations never changes a bill" (
+  approval: Approval,
+  steps: List<Step>,
+  seed: u64,
+) {
+  var shop = Shop { saving: 4 }, rng = random.new(seed)
+  (estimate, _) = shop.approve(approval)
+  var repair = Repair(Tables(front_end()), shop_rates, policy, estimate), twin = copy repair
+  for run in steps.split_where(step => step is :submit) {
+    change = shop.make_change(run)
+    expect twin.revise(shuffled(change, edit rng)) == repair.revise(change)
+    expect twin.current == repair.current
   }
 }

@@ -83,8 +83,8 @@ fn Garage.receive(edit self, visit: Visit, edit work: Plan) {
     if not @lines.has(name) { found.push_unique(name) }
   }
 
-  @lines += found.filter(name => visit.finished.has(name))
-  @lines += found.filter(name => not visit.finished.has(name))
+  @lines += Name.all.filter(name => found.has(name) and visit.finished.has(name))
+  @lines += Name.all.filter(name => found.has(name) and not visit.finished.has(name))
 
   done = visit.finished.filter(name => @lines.has(name))
   for name in found {

@@ -83,6 +83,25 @@ proof fn cut_has_a_cause(repair: Repair, at: Int, cut: Reduction) {
   }
 }
 
+// The order in which a change lists its operations never changes a bill, or gets it refused.
+pub fn order_never_changes_a_bill(repair: Repair, a: Change, b: Change) -> Bool {
+  proved require a.is_reordering_of(b)
+  claim result
+
+  var first = copy repair, second = copy repair
+  _ = first.revise(a) catch _ {}
+  _ = second.revise(b) catch _ {}
+  first.current == second.current and first.supplements == second.supplements
+}
+
+spec fn Change.is_reordering_of(self, other: Change) -> Bool {
+  is_permutation(@add_operations, other.add_operations)
+    and is_permutation(@done, other.done)
+    and is_permutation(@drop_operations, other.drop_operations)
+    and (@description, @ordered) == (other.description, other.ordered)
+    and (@add_parts, @drop_parts) == (other.add_parts, other.drop_parts)
+}
+
 spec fn is_for(line: Line, id: Str) -> Bool { line.kind is :operation and line.id == id }
 
 // Whether `other` includes this operation or touches it, or lies outside it and has time in common.
