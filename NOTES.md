@@ -22,8 +22,6 @@
 9. **When three operations all overlap, is it the same time in each pair?** It's taken to be
    different, so the third line loses both of its overlaps. To say that it's the same, list that
    work as an operation that all three include.
-10. **Which trade gives up shared time?** That of the later line. So with two trades, the price
-    depends on the order of the findings, even within one change's list.
 11. **Does paint that's included in a body operation earn materials, or save a neighbor time?** It
     does neither. When an operation takes in a panel's paint, that panel's materials are credited.
 12. **Can a part go back once its operation is finished?** It can, for the usual fee, though it may
@@ -44,6 +42,7 @@
 9. An ordered part that leaves the estimate costs its return fee once, and no other part does.
 10. An agreed line is paid exactly its approved hours and amount, unless it's dropped or included in
     another operation.
+11. The order in which a change lists its operations never changes a bill.
 
 ## Other rules
 - The estimate stands as approved until the first supplement. That corrects each operation that
@@ -57,7 +56,10 @@
   another of them isn't billed, even if that change also adds the other.
 - A change may report as done an operation that it adds. Reporting one again does nothing.
 - One change can't drop an operation and add it back.
-- Shared time comes off the line that was added later, at that line's rate, and never below zero.
+- Approved lines keep their order, and each change's new operations follow the lines before them, in
+  the order that the tables list them. Those that it also reports done go ahead of the rest.
+- Shared time comes off the later line, at that line's rate, and never below zero. So findings in two
+  trades can still cost more or less if they come in separate changes.
 - An overlap also applies to any operation that includes one of its sides.
 - An operation that two billed operations both include is paid for once.
 - An overlap that's listed for two assemblies replaces whatever their parts share. If some of that

@@ -46,8 +46,8 @@ is_likely_total_loss = supplement.to_date.total_loss is not none
 ## What's proved
 
 These hold for every listing, estimate and change that the library accepts. The numbers are those of
-the rules in NOTES.md. Rules 1, 5, 8 and 10 are stated in src/rules.stet, in terms of the shop's
-tables and the whole history of changes, and apply from the first supplement on.
+the rules in NOTES.md. Rules 1, 5, 8, 10 and 11 are stated in src/rules.stet, in terms of the
+shop's tables and the whole history of changes, and apply from the first supplement on.
 
 1. An operation that's included in another, directly or through others, costs nothing, unless it was
    first reported done no later than the change that added the other, and not together with it.
@@ -71,10 +71,14 @@ tables and the whole history of changes, and apply from the first supplement on.
    other part costs any, and a fee is never taken back.
 10. An agreed line that was never dropped has exactly its approved hours and amount, unless it's
     free by rule 1. Its agreed hours are then what's listed as cut.
+11. Two changes that differ only in the order of their added, done or dropped operations give the
+    same bill and the same supplement, or are both refused.
 
 These are proved too:
 
 - The tables hold just the operations, overlaps, neighbors and saving that the shop listed.
+- A change leaves the earlier operations in their order. Its new ones follow in the tables' order,
+  with those that it reports done first.
 - The original estimate has the hours and amounts that were approved.
 - After a change, labor that isn't agreed is each line's hours at its trade's rate, and parts,
   betterment, fees, materials and tax have the right amounts to the cent. There are no other lines.

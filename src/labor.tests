@@ -60,7 +60,7 @@ test "an overlap is still taken once when one side is included in something larg
 test "an operation that two others include is paid for once" {
   expect hours(["fender", "support"]) == [2.0, 5.5]
   expect hours(["lamp", "support", "fender"]) == [0, 6.0, 1.5]
-  expect hours(["lamp"], [Step { done: ["lamp"], add: ["support", "fender"] }]) == [0.5, 6.0, 1.5]
+  expect hours(["lamp"], [Step { done: ["lamp"], add: ["support", "fender"] }]) == [0.5, 2.0, 5.5]
 }
 
 test "a line loses the tables' time for what it shares with an agreed one, whatever was agreed" {

@@ -73,7 +73,8 @@ pub fn Plan.new(tables: Tables, ids: [Text], agreements: Map<Text, Agreement> = 
 pub fn Plan.has(self, id: Str) -> Bool { @tasks.any(task => task.operation.id == id) }
 
 // Returns the plan after one more change. `done` may name an operation that the change adds, for
-// work that the shop did before it was on the estimate. Such work goes ahead of the new findings.
+// work that the shop did before it was on the estimate. Such work goes ahead of the new findings,
+// and each of those two groups is in the tables' order.
 pub fn Plan.revised(self, tables: Tables, add: [Text], done: [Text], drop: [Text]) -> Plan {
   // Finished work is never taken off the estimate.
   claim if succeeds { result.keeps_finished_work_of(self) }
@@ -96,14 +97,17 @@ pub fn Plan.revised(self, tables: Tables, add: [Text], done: [Text], drop: [Text
   // Shared time comes off the later line, so this keeps a new finding from cutting finished work.
   claim if succeeds and @has_finished_work_first() { result.has_finished_work_first() }
 
+  // The order of the lines owes nothing to the order of the change's lists.
+  claim if succeeds { result.is_in_order_after(self, tables, done) }
+
   // A change is refused only if it names the wrong operations.
   claim succeeds == @allows(tables, add, done, drop)
 
   var next = Plan { tasks: @tasks, change_count: @change_count + 1 }
 
   // Adding comes before dropping, so one change can't renew an operation to make it look newer
-  // than the finished work that it includes.
-  to_add = add.sorted_by(id => not done.has(id))
+  // than the finished work that it includes. An id that has no position is refused by `next.add`.
+  to_add = add.sorted_by(id => (not done.has(id), tables.position(id) else -1))
   prove every id: Text { to_add.has(id) == add.has(id) }
   prove to_add.all_distinct(id => id) == add.all_distinct(id => id)
   for at, id in to_add {
@@ -114,6 +118,7 @@ pub fn Plan.revised(self, tables: Tables, add: [Text], done: [Text], drop: [Text
     invariant to_add[..at].all_distinct(each => each)
     invariant every task in next.tasks { task.follows(self, tables, to_add[..at], []) }
     invariant if @has_finished_work_first() { next.is_in_order_for(done) }
+    invariant next.is_in_order_after(self, tables, done)
     invariant every task in next.tasks {
       if task.added_by == next.change_count { to_add[..at].has(task.operation.id) }
     }
@@ -130,6 +135,7 @@ pub fn Plan.revised(self, tables: Tables, add: [Text], done: [Text], drop: [Text
 
     invariant every task in next.tasks { task.follows(self, tables, add, done[..at]) }
     invariant if @has_finished_work_first() { next.is_in_order_for(done) }
+    invariant next.is_in_order_after(self, tables, done)
 
     next.finish(id)
   }
@@ -151,6 +157,7 @@ pub fn Plan.revised(self, tables: Tables, add: [Text], done: [Text], drop: [Text
     invariant drop[..at].all_distinct(each => each)
     invariant every task in next.tasks { task.follows(self, tables, add, done) }
     invariant if @has_finished_work_first() { next.has_finished_work_first() }
+    invariant next.is_in_order_after(self, tables, done)
 
     next.drop(id)
   }
@@ -174,6 +181,8 @@ pub spec fn Task.follows(self, before: Plan, tables: Tables, add: [Text], done: 
   change = before.change_count + 1
   if add.has(@operation.id) {
     @is_from(tables)
+      and tables.included_in(@operation.id) returns _
+      and identical(@includes, tables.included_in(@operation.id))
       and @added_by == change
       and @is_done_as_reported(done, change)
       and @agreement is none
@@ -209,6 +218,25 @@ pub spec fn Task.is_from(self, tables: Tables) -> Bool {
   tables.operation(@operation.id) == @operation and every inner: Text {
     @includes.has(inner) == tables.includes(@operation.id, inner)
   }
+}
+
+pub spec fn Plan.is_in_order_after(self, before: Plan, tables: Tables, done: [Text]) -> Bool {
+  every later, task in @tasks {
+    every earlier in 0..later {
+      before.puts_ahead(tables, done, @tasks[earlier].operation.id, task.operation.id)
+    }
+  }
+}
+
+// Whether the next change should leave `a` ahead of `b`, if both are then on the estimate.
+pub spec fn Plan.puts_ahead(self, tables: Tables, done: [Text], a: Str, b: Str) -> Bool {
+  @rank(tables, done, a) < @rank(tables, done, b)
+}
+
+// The tasks that are already here go first, then new work that's done, and then the rest.
+spec fn Plan.rank(self, tables: Tables, done: [Text], id: Str) -> (Int, Int) {
+  if @tasks.find_where(task => task.operation.id == id) is some(at) { return (0, at) }
+  (if done.has(id) { 1 } else { 2 }, tables.position(id) else -1)
 }
 
 // Whether each task is ahead of all that were added after it was finished.

@@ -17,6 +17,13 @@ test "a plan remembers which change added each task, and which first reported it
   expect plan.history() == [("bumper", 0, 1), ("lamp", 1, 1), ("support", 1, none)]
 }
 
+test "new work goes after the approved lines in the tables' order, and what's done goes first" {
+  plan = Plan(front_end_tables(), ["radiator", "fender"])
+    .then(add: ["paint-door", "apron", "paint-hood", "lamp"], done: ["paint-door", "apron"])
+  expect plan.tasks.map(task => task.operation.id)
+    == ["radiator", "fender", "apron", "paint-door", "lamp", "paint-hood"]
+}
+
 test "finished work can't be dropped, even by the change that reports it" {
   expect approved().then(done: ["bumper"]).then(drop: ["bumper"]) fails :already_finished("bumper")
   expect approved().then(done: ["bumper"], drop: ["bumper"]) fails :already_finished("bumper")

@@ -1,5 +1,5 @@
-// Rules 1, 5, 8 and 10 as the shop and the insurer see them. They speak only of the tables, what
-// was approved, the changes that were accepted, and the lines of the estimate after any supplement.
+// Rules 1, 5, 8, 10 and 11 as the shop and the insurer see them. They speak only of the tables,
+// what was approved, the changes, and the lines of the estimate after any supplement.
 part of repair
 
 // Each operation that's on the estimate has one line, and no other has any. That takes in every
@@ -88,6 +88,7 @@ pub fn order_never_changes_a_bill(repair: Repair, a: Change, b: Change) -> Bool 
   proved require a.is_reordering_of(b)
   claim result
 
+  proof reordering_gives_the_same_plan(repair.plan, repair.tables, a, b)
   var first = copy repair, second = copy repair
   _ = first.revise(a) catch _ {}
   _ = second.revise(b) catch _ {}
@@ -100,6 +101,35 @@ spec fn Change.is_reordering_of(self, other: Change) -> Bool {
     and is_permutation(@drop_operations, other.drop_operations)
     and (@description, @ordered) == (other.description, other.ordered)
     and (@add_parts, @drop_parts) == (other.add_parts, other.drop_parts)
+}
+
+// A step in the proof above.
+proof fn reordering_gives_the_same_plan(plan: Plan, tables: Tables, a: Change, b: Change) {
+  require a.is_reordering_of(b)
+
+  claim if plan.revised(tables, a.add_operations, a.done, a.drop_operations) returns first {
+    if plan.revised(tables, b.add_operations, b.done, b.drop_operations) returns second {
+      identical(first, second)
+    }
+  }
+
+  claim plan.allows(tables, a.add_operations, a.done, a.drop_operations)
+    == plan.allows(tables, b.add_operations, b.done, b.drop_operations)
+
+  if plan.revised(tables, a.add_operations, a.done, a.drop_operations) returns first {
+    if plan.revised(tables, b.add_operations, b.done, b.drop_operations) returns second {
+      prove every id: Text { a.done.has(id) == b.done.has(id) }
+      prove every id: Text { a.add_operations.has(id) == b.add_operations.has(id) }
+      prove every id: Text { first.has(id) == second.has(id) }
+      first_ids = first.tasks.map(task => task.operation.id)
+      second_ids = second.tasks.map(task => task.operation.id)
+      prove every id: Text { first_ids.has(id) == second_ids.has(id) }
+      same_members_sorted(first_ids, second_ids, (x, y) => plan.puts_ahead(tables, a.done, x, y))
+      prove first.tasks.size == second.tasks.size
+      prove every at, task in first.tasks { task.operation.id == second.tasks[at].operation.id }
+      prove every at, task in first.tasks { identical(task, second.tasks[at]) }
+    }
+  }
 }
 
 spec fn is_for(line: Line, id: Str) -> Bool { line.kind is :operation and line.id == id }

@@ -68,6 +68,10 @@ pub fn Tables.new(listing: Listing) -> Tables fails TablesError {
   }
 
   claim if succeeds {
+    every at, row in listing.operations { result.position(row.id) == at }
+  }
+
+  claim if succeeds {
     every id: Text {
       if result.operation(id) is some(row) { listing.operations.has(row) }
     }
@@ -96,6 +100,9 @@ pub fn Tables.new(listing: Listing) -> Tables fails TablesError {
 }
 
 pub fn Tables.operation(self, id: Str) -> read Operation? { @operations.get(id) }
+
+// Returns where an operation comes in the shop's listing.
+internal fn Tables.position(self, id: Str) -> Int? { @operations.position(id) }
 
 // Returns every operation that this one includes, directly or through others.
 internal fn Tables.included_in(self, id: Str) -> Set<Text> {
