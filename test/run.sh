@@ -35,6 +35,10 @@ sed 's/859.90/859.91/' "$example" > wrong.json
 expect_exit 1 "$PROGRAM" wrong.json
 expect_text err 'the lines add up to 859.90'
 
+sed 's/"hours": 6.0/"hours": 1.1/' "$example" > unsound.json
+expect_exit 1 "$PROGRAM" unsound.json
+expect_text err 'support is shorter than bumper'
+
 expect_exit 2 "$PROGRAM" missing
 expect_text err 'no such file or folder'
 

@@ -1,7 +1,7 @@
 import ./samples { example_job }
 
-fn refusal_with(from: Str, to: Str) -> Text {
-  _ = run(example_job.replace(from, to)) catch refusal { return refusal.message }
+fn refusal_with(from: Str, to: Str, source: Str = example_job) -> Text {
+  _ = run(source.replace(from, to)) catch refusal { return refusal.message }
   "accepted"
 }
 
@@ -44,6 +44,27 @@ test "a refusal names the operation or the part" {
     == "change 2: part apron is for an operation that isn't on the estimate"
   expect refusal_with("610.00", "92233720368547758.07")
     == "change 2: an amount is too large to work with"
+}
+
+test "tables that put paint inside other work are refused, but paint may include other work" {
+  expect refusal_with(`["bumper", "lamp"]`, `["bumper", "lamp", "paint-hood"]`)
+    == "tables: support includes paint-hood, which is paint, but its own trade isn't"
+  expect refusal_with(`"paint", "hours": 3.0`, `"paint", "hours": 3.0, "includes": ["lamp"]`)
+    == "accepted"
+}
+
+test "tables with an operation that's shorter than one of its parts are refused" {
+  expect refusal_with(`"hours": 6.0`, `"hours": 1.1`)
+    == "tables: support is shorter than bumper, which it includes"
+  expect refusal_with(`"hours": 6.0`, `"hours": 1.2`) == "accepted"
+}
+
+test "tables with an overlap that's shorter than work on both of its sides are refused" {
+  source =
+    example_job.replace(`"frame", "hours": 4.0`, `"frame", "hours": 4.0, "includes": ["lamp"]`)
+  expect refusal_with(`"hours": 1.0`, `"hours": 0.4`, source)
+    == "tables: the overlap of support and apron is shorter than lamp, which both include"
+  expect refusal_with(`"hours": 1.0`, `"hours": 0.5`, source) == "accepted"
 }
 
 test "a misspelled field, or a figure that's out of range or too fine, is refused" {
