@@ -35,6 +35,9 @@ pub type TablesError =
   | overlap_is_included(Text, Text)
   | overlap_too_long(Text, Text)
   | not_paint(Text)
+  | includes_paint(Text, Text)
+  | includes_longer(Text, Text)
+  | overlap_too_short(Text, Text, Text)
 
 pub TablesError is Shown {
   fn text(self) -> Text {
@@ -46,6 +49,10 @@ pub TablesError is Shown {
       :overlap_is_included(a, b) => "{a} and {b} can't overlap, since one is part of the other"
       :overlap_too_long(a, b) => "the overlap of {a} and {b} is longer than one of them"
       :not_paint(id) => "{id} has a neighbor, but its trade isn't paint"
+      :includes_paint(id, inner) => "{id} includes {inner}, which is paint, but its own trade isn't"
+      :includes_longer(id, inner) => "{id} is shorter than {inner}, which it includes"
+      :overlap_too_short(a, b, inner) =>
+        "the overlap of {a} and {b} is shorter than {inner}, which both include"
     }
   }
 }
@@ -79,6 +86,8 @@ pub fn Tables.new(listing: Listing) -> Tables fails TablesError {
 
   claim if succeeds { result.has_overlaps(listing.overlaps) }
   claim if succeeds { result.has_neighbors(listing.neighbors) }
+
+  claim if succeeds { result.is_sound() }
 
   var tables = Tables { neighbor_saving: listing.neighbor_saving }
   for operation in listing.operations {
@@ -145,6 +154,19 @@ pub spec fn Tables.has_in_common(self, a: Str, b: Str, hours: Hours) -> Bool {
     @operations.get(a) is some(row) and hours <= row.hours
   } else {
     any listed: Hours { @share(a, b, listed) and hours <= listed }
+  }
+}
+
+// Whether all work that's inside other work, however deep, keeps its time and its paint materials.
+spec fn Tables.is_sound(self) -> Bool {
+  every outer, whole in @operations, inner, row in @operations {
+    if @includes(outer, inner) {
+      row.hours <= whole.hours
+        and (row.trade is not :paint or whole.trade is :paint)
+        and every other: Text, hours: Hours {
+          if @share(outer, other, hours) and @includes(other, inner) { row.hours <= hours }
+        }
+    }
   }
 }
 
