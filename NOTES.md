@@ -15,15 +15,9 @@
 7. **Is work that's done again paid again, if it was part of a finished operation?** It isn't. A
    support that includes the lamp loses the lamp's time to a finished fender that includes it too.
    It loses nothing to a finished lamp.
-8. **Should tables that contradict themselves be refused?** They aren't, and count as written. An
-   operation can be shorter than one that it includes, so finding it lowers the bill. An overlap of
-   0.1 hours between two assemblies that both include a 0.5 hour lamp takes off only 0.1. With such
-   tables, the total hours can depend on the order of the findings.
 9. **When three operations all overlap, is it the same time in each pair?** It's taken to be
    different, so the third line loses both of its overlaps. To say that it's the same, list that
    work as an operation that all three include.
-11. **Does paint that's included in a body operation earn materials, or save a neighbor time?** It
-    does neither. When an operation takes in a panel's paint, that panel's materials are credited.
 12. **Can a part go back once its operation is finished?** It can, for the usual fee, though it may
     be on the car by then.
 

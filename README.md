@@ -29,6 +29,17 @@ It exits with 1 if the job is refused, 2 if it can't be read, and 3 if the outpu
 Mark a negotiated operation in the estimate with `"agreed": true`, and it keeps its approved hours
 and amount. Without the mark, the first supplement corrects it to the tables and the rates.
 
+Tables are refused for any of these contradictions, even if the job uses none of those operations:
+
+- An operation whose trade isn't paint includes one whose trade is. Paint may include other work.
+- An operation is shorter than any one that it includes, or includes itself.
+- An overlap is shorter than any one operation that both of its sides include.
+- An overlap is longer than one of its sides, or one side is part of the other.
+- An operation or an overlap is listed twice, an id isn't listed, or a neighbor isn't paint.
+
+No other contradiction is looked for. Equal times are fine, and an assembly or an overlap that's
+shorter than the sum of its parts counts as it's written.
+
 ## The library
 
 Add it to a project with `stet add PATH shop/supplements`. supplements.stet lists its types, and
@@ -77,6 +88,8 @@ shop's tables and the whole history of changes, and apply from the first supplem
 These are proved too:
 
 - The tables hold just the operations, overlaps, neighbors and saving that the shop listed.
+- In tables that are accepted, only paint includes paint, no operation is shorter than one that it
+  includes, and no overlap is shorter than one that both of its sides include, at any depth.
 - A change leaves the earlier operations in their order. Its new ones follow in the tables' order,
   with those that it reports done first.
 - The original estimate has the hours and amounts that were approved.
@@ -93,8 +106,9 @@ These are proved too:
 - That an agreement leaves every other operation's price as it would have been (src/model.tests).
 - Which line of a supplement shows each change in hours and money. src/model.tests compares those,
   and who pays, with a model of whole repairs.
-- Which tables are accepted, and that a sound estimate is. Rule 8 relies on that, since an operation
-  that included itself would be free.
+- That sound tables and estimates are accepted, the other reasons for refusing tables, and what a
+  refusal names. Rule 8 relies on one of those, since an operation that included itself would be
+  free.
 - That "too large" is given only for an amount, or a sum of hours, that doesn't fit.
 - Descriptions, and which of the two reasons is given for a total loss.
 - Reading a job and passing it to the library, and printing the report and the JSON.

@@ -166,8 +166,8 @@ test "finishing a panel doesn't undo its neighbor's saving" {
 
 test "a panel whose paint is included in another operation saves its neighbor nothing" {
   var listing = front_end()
-  listing.operations.push(row("new-hood", 5.0, ["paint-hood"]))
-  expect hours_with(listing, ["paint-hood", "paint-fender", "new-hood"]) == [0, 2.0, 5.0]
+  listing.operations.push(row("two-tone", 5.0, ["paint-hood"], :paint))
+  expect hours_with(listing, ["paint-hood", "paint-fender", "two-tone"]) == [0, 2.0, 5.0]
 }
 
 // Each level has three assemblies, and each of those includes all three of the level below.
@@ -188,8 +188,9 @@ test "tables with many levels of assemblies that share their parts are priced in
 
 test "a listed time counts as it's written, even where its parts' times come to more" {
   var listing = front_end()
-  listing.overlaps.push(Overlap { between: ("fender", "support"), hours: 0.1 })
-  expect hours_with(listing, ["support", "fender"]) == [6.0, 1.9]  // though the lamp takes 0.5
+  listing.operations.push(row("fascia", 2.0, ["grille", "lamp"]))
+  listing.overlaps.push(Overlap { between: ("fascia", "support"), hours: 0.6 })
+  expect hours_with(listing, ["support", "fascia"]) == [6.0, 1.4]  // though both parts take 0.8
   expect hours_with(levels(3, level => level + 1), ["left-2", "right-2"]) == [3, 1]
 }
 

@@ -90,7 +90,10 @@ pub fn Tables.new(listing: Listing) -> Tables fails TablesError {
   claim if succeeds { result.is_sound() }
 
   var tables = Tables { neighbor_saving: listing.neighbor_saving }
-  for operation in listing.operations {
+  for at, operation in listing.operations {
+    invariant tables.operations.size == at
+    invariant every i in 0..at { tables.position(listing.operations[i].id) == i }
+
     if tables.operations.has(operation.id) { fail TablesError.listed_twice(operation.id) }
     tables.operations[operation.id] = operation
   }
@@ -105,6 +108,10 @@ pub fn Tables.new(listing: Listing) -> Tables fails TablesError {
     tables.add_neighbor(b, a)
   }
 
+  tables.check_assemblies()
+  for overlap in listing.overlaps { tables.check_shared_work(overlap) }
+
+  proof assemblies_are_sound(tables)
   tables
 }
 
@@ -159,14 +166,24 @@ pub spec fn Tables.has_in_common(self, a: Str, b: Str, hours: Hours) -> Bool {
 
 // Whether all work that's inside other work, however deep, keeps its time and its paint materials.
 spec fn Tables.is_sound(self) -> Bool {
-  every outer, whole in @operations, inner, row in @operations {
-    if @includes(outer, inner) {
-      row.hours <= whole.hours
-        and (row.trade is not :paint or whole.trade is :paint)
-        and every other: Text, hours: Hours {
-          if @share(outer, other, hours) and @includes(other, inner) { row.hours <= hours }
-        }
+  (every outer: Text, inner: Text {
+    if @includes(outer, inner) { @has_room_for(outer, inner) }
+  })
+    and every a: Text, b: Text, hours: Hours {
+      if @share(a, b, hours) { @covers_shared_work(a, b, hours) }
     }
+}
+
+spec fn Tables.has_room_for(self, outer: Str, inner: Str) -> Bool {
+  @operations.get(outer) is some(assembly)
+    and @operations.get(inner) is some(row)
+    and row.hours <= assembly.hours
+    and (row.trade is not :paint or assembly.trade is :paint)
+}
+
+spec fn Tables.covers_shared_work(self, a: Str, b: Str, hours: Hours) -> Bool {
+  every inner, row in @operations {
+    if @includes(a, inner) and @includes(b, inner) { row.hours <= hours }
   }
 }
 
@@ -230,6 +247,40 @@ fn Tables.check_includes(self) {
 
   if graph.dependency_order(@operations.keys(), edges) is :cycle(ids) {
     fail TablesError.includes_itself(ids[0])
+  }
+}
+
+// Included work is free, so paint inside another trade's work would lose its materials, and finding
+// an assembly that's shorter than a part would lower the bill. What holds for each row's own
+// `includes` holds at any depth.
+fn Tables.check_assemblies(self) {
+  claim if succeeds {
+    every outer: Text, inner: Text {
+      if @directly_includes(outer, inner) { @has_room_for(outer, inner) }
+    }
+  }
+
+  for id, assembly in @operations {
+    for inner in assembly.includes {
+      row = @listed(inner)
+      if row.trade is :paint and assembly.trade is not :paint {
+        fail TablesError.includes_paint(id, inner)
+      }
+
+      if row.hours > assembly.hours { fail TablesError.includes_longer(id, inner) }
+    }
+  }
+}
+
+// An overlap replaces whatever its sides' parts share, so a short one would bill a part twice.
+fn Tables.check_shared_work(self, overlap: Overlap) {
+  claim if succeeds {
+    @covers_shared_work(overlap.between.0, overlap.between.1, overlap.hours)
+  }
+
+  (a, b) = overlap.between
+  for inner in @included_in(a).intersection(@included_in(b)) {
+    if @listed(inner).hours > overlap.hours { fail TablesError.overlap_too_short(a, b, inner) }
   }
 }
 

@@ -65,3 +65,33 @@ proof fn includes_all_within(tables: Tables, outer: Str, middle: Str, levels: In
     }
   }
 }
+
+proof fn assemblies_are_sound(tables: Tables) {
+  require every outer: Text, inner: Text {
+    if tables.directly_includes(outer, inner) { tables.has_room_for(outer, inner) }
+  }
+
+  claim every outer: Text, inner: Text {
+    if tables.includes(outer, inner) { tables.has_room_for(outer, inner) }
+  }
+
+  prove every outer: Text, inner: Text, depth: Depth {
+    if tables.includes_within(outer, inner, depth.levels) { tables.has_room_for(outer, inner) }
+  } by {
+    has_room_within(tables, outer, depth.levels)
+  }
+}
+
+proof fn has_room_within(tables: Tables, outer: Str, levels: Int) {
+  require every middle: Text, inner: Text {
+    if tables.directly_includes(middle, inner) { tables.has_room_for(middle, inner) }
+  }
+
+  claim every inner: Text {
+    if tables.includes_within(outer, inner, levels) { tables.has_room_for(outer, inner) }
+  }
+
+  decreases levels
+
+  if levels > 0 { has_room_within(tables, outer, levels - 1) }
+}
