@@ -1,7 +1,7 @@
 // Whole jobs that were worked by hand, from the JSON to the printed report.
 import ./job
 import ./report
-import ./samples { job_with }
+import ./samples { example_job, job_with }
 
 // Returns the lines that each supplement prints, without their padding, and then its total.
 fn printed(source: Str) -> List<List<Text>> {
@@ -125,4 +125,17 @@ test "findings are priced in the tables' order, with finished work first" {
         "total 620.00",
       ],
     ]
+}
+
+fn example_estimate_then(change: Str) -> Text {
+  (approved, _) = example_job.cut_text(`"changes"`)
+  approved + `"changes": [` + change + "]}"
+}
+
+test "a tax rate can have four decimal places, but not five" {
+  source = example_estimate_then(`{}`)
+  expect printed(source.replace("8.25", "8.1875")) == [["changed Tax -0.32", "total -0.32"]]
+  expect printed(source.replace("8.25", "8.18755")) fails job.Refusal {
+    message: `"rates.tax_percent": must have at most 4 digits after the point`,
+  }
 }
