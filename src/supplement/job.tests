@@ -1,4 +1,4 @@
-import ./samples { example_job }
+import ./samples { example_job, job_with }
 
 fn refusal_with(from: Str, to: Str, source: Str = example_job) -> Text {
   _ = run(source.replace(from, to)) catch refusal { return refusal.message }
@@ -75,6 +75,57 @@ test "a misspelled field, or a figure that's out of range or too fine, is refuse
     == `"changes[0].add_parts[0].price": must have at most 2 digits after the point`
   expect refusal_with(`_percent": 40`, `_percent": 101`)
     == `"changes[0].add_parts[1].betterment_percent": must be 0 to 100`
+}
+
+// A job in which one part stays, and two go back. Each kind of percentage is `percent`.
+fn job_at(percent: Str, cents: Int) -> Text {
+  job_with(`
+    "estimate": { "total": 0 },
+    "changes": [
+      { "add_parts": [
+          { "id": "kept", "description": "", "price": PRICE, "betterment_percent": PERCENT },
+          { "id": "usual", "description": "", "price": PRICE },
+          { "id": "own", "description": "", "price": PRICE, "restocking_percent": PERCENT }
+      ] },
+      { "ordered": ["usual", "own"], "drop_parts": ["usual", "own"] }
+    ]
+    `)
+    .replace(`_percent": 8.25`, `_percent": PERCENT`)
+    .replace(`_percent": 15`, `_percent": PERCENT`)
+    .replace(`_percent": 75`, `_percent": PERCENT`)
+    .replace("PERCENT", percent)
+    .replace("PRICE", "{cents / 100}.{(cents % 100).zero_pad(2)}")
+}
+
+type Millionths = Int where 0 <= it <= 1_000_000
+
+test "every percentage counts to its fourth decimal place" (share: Millionths, cents: u32) {
+  repair = run(job_at("{share / 10_000}.{(share % 10_000).zero_pad(4)}", cents))
+  rounded = (Int(cents) * share + 500_000) / 1_000_000
+  expect repair.current.betterment.units == rounded
+  expect repair.current.lines.map(line => (line.kind, line.amount.units)) == [
+    (:part, Int(cents)),
+    (:returned_part, rounded),
+    (:returned_part, rounded),
+    (:materials, 0),
+    (:tax, rounded),
+  ]
+
+  expect (repair.supplements[1].to_date.total_loss == :reaches_threshold)
+    == (repair.current.total.units * 1_000_000 >= 4000_00 * share)
+}
+
+test "a fifth decimal place is refused in every percentage" {
+  field = each(
+    `"tax_percent": 1.0001`,
+    `, "restocking_percent": 1.0001` + "\n",
+    `"total_loss_percent": 1.0001`,
+    `"betterment_percent": 1.0001`,
+    `"restocking_percent": 1.0001 }`,
+  )
+
+  expect refusal_with(field, field.replace("1.0001", "1.00011"), job_at("1.0001", 100))
+    .ends_with("must have at most 4 digits after the point")
 }
 
 test "a damaged job is priced or refused, and never panics" (position: u16, new_byte: u8?) {
