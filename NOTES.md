@@ -74,5 +74,5 @@
   difference back.
 - The total loss check counts the whole repair, including betterment and work that's already done.
 - An amount that doesn't fit in 64 bits of cents is refused, and so is a fraction of a cent.
-  Hours can have two decimal places, and a percentage three, so a tax of 8.1875% is refused.
+  Hours can have two decimal places, and a percentage four. Any finer figure is refused.
 - A job with an unknown field is refused, and one with any refused change prints no supplements.

@@ -58,7 +58,7 @@ pub fn Policy.total_loss(self, repair_cost: Amount) -> TotalLoss? {
   claim if repair_cost >= @vehicle_value { result is not none }
 
   // Rounding up makes the comparison exact, since the cost is in whole cents.
-  threshold = @vehicle_value.mul_div(@total_loss_percent.units, 100_000, :up)
+  threshold = @vehicle_value.mul_div(@total_loss_percent.units, 1_000_000, :up)
     else panic("a share is at most the whole")
   if repair_cost >= threshold { return :reaches_threshold }
   if repair_cost >= @vehicle_value - @salvage_value { return :reaches_value_less_salvage }
@@ -66,6 +66,6 @@ pub fn Policy.total_loss(self, repair_cost: Amount) -> TotalLoss? {
 }
 
 pub spec fn Policy.is_total_loss(self, cents: Int) -> Bool {
-  cents * 100_000 >= @vehicle_value.units * @total_loss_percent.units
+  cents * 1_000_000 >= @vehicle_value.units * @total_loss_percent.units
     or cents + @salvage_value.units >= @vehicle_value.units
 }

@@ -159,8 +159,8 @@ fn Shop.need(edit self, item: Item, cents: Int, edit change: Change) {
     description: item.name,
     price: Money.units(cents),
     operation: item.work.map(work => copy work.id),
-    betterment_percent: Percent.units(item.betterment_percent * 1000),
-    restocking_percent: item.fee_percent.map(fee => Percent.units(fee * 1000)),
+    betterment_percent: Percent.units(item.betterment_percent * 10_000),
+    restocking_percent: item.fee_percent.map(fee => Percent.units(fee * 10_000)),
   })
 }
 

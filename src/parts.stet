@@ -162,7 +162,7 @@ spec fn Return.is_for(self, part: Part, usual: Percent) -> Bool {
   @id == part.id
     and @description == part.description
     and @fee.units
-      == (part.price.units * (part.restocking_percent else usual).units + 50_000) / 100_000
+      == (part.price.units * (part.restocking_percent else usual).units + 500_000) / 1_000_000
     and @fee <= part.price
 }
 

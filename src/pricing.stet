@@ -171,7 +171,9 @@ pub spec fn rate_for(rates: Rates, trade: Trade) -> Amount {
 
 pub spec fn cents_for(hundredths: Int, rate: Amount) -> Int { (hundredths * rate.units + 50) / 100 }
 
-spec fn cents_at(cents: Int, percent: Percent) -> Int { (cents * percent.units + 50_000) / 100_000 }
+spec fn cents_at(cents: Int, percent: Percent) -> Int {
+  (cents * percent.units + 500_000) / 1_000_000
+}
 
 pub fn part_line(part: Part) -> Line {
   Line {

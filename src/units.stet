@@ -7,7 +7,7 @@ pub type Amount = Money where it >= 0
 pub type HoursChange = Decimal(2)
 pub type Hours = HoursChange where it >= 0
 
-pub type Percent = Decimal(3) where 0 <= it <= 100
+pub type Percent = Decimal(4) where 0 <= it <= 100
 
 // A figure doesn't fit in 64 bits.
 pub data TooLarge {}
@@ -23,10 +23,10 @@ pub fn cost_of(hours: Hours, hourly_rate: Amount) -> Amount {
 }
 
 pub fn percent_of(amount: Amount, percent: Percent) -> Amount {
-  claim result.units == (amount.units * percent.units + 50_000) / 100_000
+  claim result.units == (amount.units * percent.units + 500_000) / 1_000_000
   claim result <= amount
 
-  amount.mul_div(percent.units, 100_000, :half_up) else panic("a share is at most the whole")
+  amount.mul_div(percent.units, 1_000_000, :half_up) else panic("a share is at most the whole")
 }
 
 pub fn plus(a: Amount, b: Amount) -> Amount { a.checked_add(b) else fail TooLarge {} }
