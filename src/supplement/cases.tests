@@ -139,3 +139,17 @@ test "a tax rate can have four decimal places, but not five" {
     message: `"rates.tax_percent": must have at most 4 digits after the point`,
   }
 }
+
+fn cover_swapped_for(description: Str) -> Text {
+  change = `
+    { "ordered": ["cover"], "drop_parts": ["cover"],
+      "add_parts": [{ "id": "cover", "description": "NEW", "price": 320, "operation": "bumper" }] }
+    `
+  example_estimate_then(change.replace("NEW", description))
+}
+
+test "a part that's swapped for another at the same price is listed, and costs no fee" {
+  expect printed(cover_swapped_for("Bumper cover, aftermarket"))
+    == [["changed Part: Bumper cover, aftermarket 0.00", "total 0.00"]]
+  expect printed(cover_swapped_for("Bumper cover")) == [["No line has changed.", "total 0.00"]]
+}
