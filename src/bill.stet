@@ -43,6 +43,11 @@ pub fn differences(before: Bill, after: Bill) -> List<Difference> {
   // The lines explain every cent of the change in the total.
   claim result.sum(each => each.amount.units) == after.total.units - before.total.units
 
+  // No change is hidden. A line that isn't listed was there before, apart from why it's cut.
+  claim every line in after.lines {
+    result.any(each => each.line == line) or before.lines.any(was => was.reads_as(line))
+  }
+
   var found = List<Difference>(), unmatched = copy before.lines
   for done, line in after.lines {
     invariant found.sum(each => each.amount.units) - unmatched.sum(each => each.amount.units)
@@ -66,4 +71,8 @@ pub fn differences(before: Bill, after: Bill) -> List<Difference> {
   }
 
   found
+}
+
+spec fn Line.reads_as(self, other: Line) -> Bool {
+  Line { ..self, reductions: other.reductions } == other
 }
