@@ -65,8 +65,8 @@
 - A part that leaves the estimate and is added back by the same change costs no fee. That's how to
   give it a new price, or move it to another operation.
 - A part stays on the estimate when its operation becomes included in another.
-- A supplement lists a line only if its hours, amount or betterment changed. So it doesn't show a
-  part that's swapped for another with the same id and price.
+- A supplement lists a line as changed only if its description, hours, amount or betterment changed.
+  So a part whose description alone changed is listed for 0.00.
 - Each line is rounded to the cent, with a half going up. Tax is worked out once, on the sum of the
   parts and materials. Labor and return fees aren't taxed, and betterment leaves out the tax.
 - An approved estimate whose total isn't the sum of its lines is refused.

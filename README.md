@@ -29,6 +29,10 @@ It exits with 1 if the job is refused, 2 if it can't be read, and 3 if the outpu
 Mark a negotiated operation in the estimate with `"agreed": true`, and it keeps its approved hours
 and amount. Without the mark, the first supplement corrects it to the tables and the rates.
 
+A part that one change drops and adds back with the same id is listed as changed if its description,
+price or betterment differs, and costs no return fee. To send a part back, give its replacement a
+new id.
+
 Tables are refused for any of these contradictions, even if the job uses none of those operations:
 
 - An operation whose trade isn't paint includes one whose trade is. Paint may include other work.
@@ -95,6 +99,8 @@ These are proved too:
 - The original estimate has the hours and amounts that were approved.
 - After a change, labor that isn't agreed is each line's hours at its trade's rate, and parts,
   betterment, fees, materials and tax have the right amounts to the cent. There are no other lines.
+- When two bills are compared for a supplement, each line of the new one is listed, unless the old
+  one had it with the same description, hours, amount and betterment.
 - A change is refused only if it names the wrong operations or parts, or with "too large".
 
 ## What's only tested

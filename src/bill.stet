@@ -44,18 +44,19 @@ pub fn differences(before: Bill, after: Bill) -> List<Difference> {
   claim result.sum(each => each.amount.units) == after.total.units - before.total.units
 
   // No change is hidden. A line that isn't listed was there before, apart from why it's cut.
-  claim every line in after.lines {
-    result.any(each => each.line == line) or before.lines.any(was => was.reads_as(line))
-  }
+  claim every line in after.lines { line.is_known_from(before, result) }
 
   var found = List<Difference>(), unmatched = copy before.lines
   for done, line in after.lines {
     invariant found.sum(each => each.amount.units) - unmatched.sum(each => each.amount.units)
       == after.lines[..done].sum(each => each.amount.units) - before.total.units
+    invariant every each in unmatched { before.lines.has(each) }
+    invariant every each in after.lines[..done] { each.is_known_from(before, found) }
 
     if unmatched.find_where(each => each.kind == line.kind and each.id == line.id) is some(at) {
       was = unmatched.remove(at)
-      if (was.hours, was.amount, was.betterment) == (line.hours, line.amount, line.betterment) {
+      if (was.description, was.hours, was.amount, was.betterment)
+          == (line.description, line.hours, line.amount, line.betterment) {
         continue
       }
 
@@ -67,12 +68,15 @@ pub fn differences(before: Bill, after: Bill) -> List<Difference> {
   }
 
   for line in unmatched {
+    invariant every each in after.lines { each.is_known_from(before, found) }
+
     found.push(Difference { action: :removed, hours: -line.hours, amount: -line.amount, line })
   }
 
   found
 }
 
-spec fn Line.reads_as(self, other: Line) -> Bool {
-  Line { ..self, reductions: other.reductions } == other
+spec fn Line.is_known_from(self, before: Bill, listed: [Difference]) -> Bool {
+  listed.any(each => each.line == self)
+    or before.lines.any(was => Line { ..was, reductions: @reductions } == self)
 }
