@@ -1,25 +1,7 @@
 # Notes
 
 ## Open questions about the spec
-1. **When a finished operation is later included in a new one, is the new one cut?** It isn't. Both
-   are billed in full, or the spec's exception would make no difference to the total.
-2. **Which change does "finished before the change" mean?** The one that added the including
-   operation. Work that's finished while it's already included stays included.
-4. **What does the owner pay besides the deductible?** Only betterment, which is a percentage that
-   the shop may set on a part. Return fees count as part of the insured repair.
-5. **When is a total loss likely?** When the whole repair reaches a given percentage of the car's
-   value, or the repair and the salvage together reach that value. It's a flag, and stops nothing.
-6. **Is finished work paid when the operation that included it gives way to a larger one?** It
-   isn't. A grille that's finished inside a bumper job stays free when a support takes in both,
-   though the bumper isn't billed either. Without the bumper's line, the grille would be paid.
-7. **Is work that's done again paid again, if it was part of a finished operation?** It isn't. A
-   support that includes the lamp loses the lamp's time to a finished fender that includes it too.
-   It loses nothing to a finished lamp.
-9. **When three operations all overlap, is it the same time in each pair?** It's taken to be
-   different, so the third line loses both of its overlaps. To say that it's the same, list that
-   work as an operation that all three include.
-12. **Can a part go back once its operation is finished?** It can, for the usual fee, though it may
-    be on the car by then.
+None.
 
 ## Rules that must always hold
 1. An operation that's included in another is never billed separately, unless it was finished
@@ -46,6 +28,13 @@
 - While an agreed line is included in another operation, it's free, and its agreed hours are shown
   as cut. The agreed figures come back if that operation is dropped.
 - Dropping an agreed line ends the agreement. If it's added again, it follows the tables.
+- "Finished before the change" means before the one that added the including operation. Both are
+  then billed in full. Work that's finished while it's already included stays included.
+- Such work stays free when the operation that included it gives way to a larger one. A grille
+  that's finished inside a bumper job isn't paid when a support takes in both.
+- Work that was part of a finished operation isn't paid again if it's done again. A support that
+  includes the lamp loses the lamp's time to a finished fender that includes it too. It loses
+  nothing to a finished lamp.
 - Operations that one change reports as done count as done together, so one that's included in
   another of them isn't billed, even if that change also adds the other.
 - A change may report as done an operation that it adds. Reporting one again does nothing.
@@ -58,6 +47,8 @@
 - An operation that two billed operations both include is paid for once.
 - An overlap that's listed for two assemblies replaces whatever their parts share. If some of that
   has already come off, only the rest does.
+- When three operations all overlap, each pair shares different time, so the third line loses both
+  of its overlaps. To say that it's the same, list that work as an operation that all three include.
 - In a run of touching panels, the first on the estimate takes its full paint time, and each other
   takes the saving once. A panel saves nothing beside one that was painted before it was added,
   and no run passes between those two.
@@ -65,13 +56,18 @@
 - A part that leaves the estimate and is added back by the same change costs no fee. That's how to
   give it a new price, or move it to another operation.
 - A part stays on the estimate when its operation becomes included in another.
+- A part can go back for the usual fee even after its operation is finished.
 - A supplement lists a line as changed only if its description, hours, amount or betterment changed.
   So a part whose description alone changed is listed for 0.00.
 - Each line is rounded to the cent, with a half going up. Tax is worked out once, on the sum of the
   parts and materials. Labor and return fees aren't taxed, and betterment leaves out the tax.
 - An approved estimate whose total isn't the sum of its lines is refused.
+- Besides the deductible, the owner pays only betterment, which is a percentage that the shop may
+  set on a part. Return fees count as part of the insured repair.
 - A supplement can be a credit. If the repair shrinks below the deductible, the owner gets the
   difference back.
+- A total loss is likely when the whole repair reaches a given percentage of the car's value, or the
+  repair and the salvage together reach that value. It's a flag, and stops nothing.
 - The total loss check counts the whole repair, including betterment and work that's already done.
 - An amount that doesn't fit in 64 bits of cents is refused, and so is a fraction of a cent.
   Hours can have two decimal places, and a percentage four. Any finer figure is refused.
