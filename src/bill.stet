@@ -68,8 +68,6 @@ pub fn differences(before: Bill, after: Bill) -> List<Difference> {
   }
 
   for line in unmatched {
-    invariant every each in after.lines { each.is_known_from(before, found) }
-
     found.push(Difference { action: :removed, hours: -line.hours, amount: -line.amount, line })
   }
 

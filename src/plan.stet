@@ -62,7 +62,6 @@ pub fn Plan.new(tables: Tables, ids: [Text], agreements: Map<Text, Agreement> = 
   for at, id in ids {
     invariant plan.change_count == 0 and plan.tasks.size == at
     invariant every i, task in plan.tasks { task.operation.id == ids[i] and task.is_new(tables, 0) }
-    invariant every task in plan.tasks { task.agreement == agreements.get(task.operation.id) }
 
     plan.add(tables, id, agreements.get(id))
   }

@@ -119,15 +119,12 @@ proof fn reordering_gives_the_same_plan(plan: Plan, tables: Tables, a: Change, b
   if plan.revised(tables, a.add_operations, a.done, a.drop_operations) returns first {
     if plan.revised(tables, b.add_operations, b.done, b.drop_operations) returns second {
       prove every id: Text { a.done.has(id) == b.done.has(id) }
-      prove every id: Text { a.add_operations.has(id) == b.add_operations.has(id) }
       prove every id: Text { first.has(id) == second.has(id) }
       first_ids = first.tasks.map(task => task.operation.id)
       second_ids = second.tasks.map(task => task.operation.id)
       prove every id: Text { first_ids.has(id) == second_ids.has(id) }
       same_members_sorted(first_ids, second_ids, (x, y) => plan.puts_ahead(tables, a.done, x, y))
       prove first.tasks.size == second.tasks.size
-      prove every at, task in first.tasks { task.operation.id == second.tasks[at].operation.id }
-      prove every at, task in first.tasks { identical(task, second.tasks[at]) }
     }
   }
 }

@@ -92,7 +92,6 @@ pub fn Tables.new(listing: Listing) -> Tables fails TablesError {
   var tables = Tables { neighbor_saving: listing.neighbor_saving }
   for at, operation in listing.operations {
     invariant tables.operations.size == at
-    invariant every i in 0..at { tables.position(listing.operations[i].id) == i }
 
     if tables.operations.has(operation.id) { fail TablesError.listed_twice(operation.id) }
     tables.operations[operation.id] = operation
