@@ -1,7 +1,11 @@
 # Notes
 
 ## Open questions about the spec
-None.
+- Should a lower limit on a part ever raise the insurer's share? It can while the covered repair
+  costs more than the whole, since the part's betterment falls and still nothing is left not
+  covered. With a lamp agreed at 540.00 inside a denied support, denying a 150.00 battery with 40%
+  betterment takes the insurer from 0.00 to 22.38. That's what the rules below give, so it stands
+  for now.
 
 ## Rules that must always hold
 1. An operation that's included in another is never billed separately, unless it was finished
@@ -11,14 +15,18 @@ None.
    each payer's share.
 4. Every cent is paid by the insurer or by the owner, and a supplement's lines explain all of it.
 5. Finished work is never taken off the estimate.
-6. A change that's refused leaves the repair as it was, and an earlier supplement is never rewritten.
+6. A change that's refused leaves the repair as it was, and an earlier supplement is never
+   rewritten.
 7. A repair that reaches the total loss threshold is always flagged.
 8. An operation that isn't agreed is paid the tables' time at its trade's rate, less only what it
    shares with other work. Nothing that's added after it was finished counts as such work.
 9. An ordered part that leaves the estimate costs its return fee once, and no other part does.
-10. An agreed line is paid exactly its approved hours and amount, unless it's dropped or included in
-    another operation.
+10. An agreed line is paid exactly its latest agreed hours and amount, unless it's dropped or
+    included in another operation.
 11. The order in which a change lists its operations never changes a bill.
+12. The insurer pays just what it would if the covered repair were the whole job, unless the whole
+    repair costs less. It never pays more.
+13. The owner pays only one deductible, the betterment and what's not covered.
 
 ## Other rules
 - The estimate stands as approved until the first supplement. That corrects each operation that
@@ -27,7 +35,24 @@ None.
   priced as if it weren't agreed. Agreed paint hours earn materials.
 - While an agreed line is included in another operation, it's free, and its agreed hours are shown
   as cut. The agreed figures come back if that operation is dropped.
-- Dropping an agreed line ends the agreement. If it's added again, it follows the tables.
+- An insurer's answer applies after its change's additions and drops, to anything that's then on the
+  estimate, finished or not. A change is refused if its answer names anything else, has an id twice
+  in one list, or both denies and covers an operation. The message names the id.
+- An answer lasts until it's replaced or its line leaves the estimate. An operation that's dropped
+  and added again follows the tables, and isn't denied. A part that leaves and is added back by the
+  same change keeps its own limit.
+- Denying an operation again does nothing, and nor does covering one that isn't denied. A line can
+  be both agreed and denied.
+- While its operation is denied, a part is allowed 0. Its own limit applies again once that's
+  covered.
+- Denials and limits change no line's hours or amount.
+- The covered repair is today's estimate without the denied operations, and with each part at the
+  lesser of its price and what's allowed. It's priced by all the usual rules, with materials and
+  tax, so work that's free or cut only because of a denied operation counts in it uncut.
+- A return fee counts in the covered repair as the same percentage of what was covered of the part
+  just before the change that sent it back. No later answer changes that.
+- What's not covered is the whole repair less the covered repair, or zero if the covered one would
+  cost more. So denying work that's included in a covered operation costs the owner only its parts.
 - "Finished before the change" means before the one that added the including operation. Both are
   then billed in full. Work that's finished while it's already included stays included.
 - Such work stays free when the operation that included it gives way to a larger one. A grille
@@ -41,8 +66,8 @@ None.
 - One change can't drop an operation and add it back.
 - Approved lines keep their order, and each change's new operations follow the lines before them, in
   the order that the tables list them. Those that it also reports done go ahead of the rest.
-- Shared time comes off the later line, at that line's rate, and never below zero. So findings in two
-  trades can still cost more or less if they come in separate changes.
+- Shared time comes off the later line, at that line's rate, and never below zero. So findings in
+  two trades can still cost more or less if they come in separate changes.
 - An overlap also applies to any operation that includes one of its sides.
 - An operation that two billed operations both include is paid for once.
 - An overlap that's listed for two assemblies replaces whatever their parts share. If some of that
@@ -57,18 +82,25 @@ None.
   give it a new price, or move it to another operation.
 - A part stays on the estimate when its operation becomes included in another.
 - A part can go back for the usual fee even after its operation is finished.
-- A supplement lists a line as changed only if its description, hours, amount or betterment changed.
-  So a part whose description alone changed is listed for 0.00.
+- A supplement lists a line as changed only if its description, hours, amount, betterment, `agreed`
+  or `allowed` changed. So a line whose description or mark alone changed is listed for 0.00.
+- A line has `allowed` wherever a limit applies, even one above its price. That's 0 for a denied
+  operation, what's allowed for a part, and the covered amount for a limited part's return fee.
+- The report notes "agreed" after a line's other notes, in the original estimate too, and then
+  "denied" if it's allowed 0, or else "allowed 220.00". A supplement has a last column, "Not
+  covered", only if that isn't zero for it or to date.
 - Each line is rounded to the cent, with a half going up. Tax is worked out once, on the sum of the
   parts and materials. Labor and return fees aren't taxed, and betterment leaves out the tax.
 - An approved estimate whose total isn't the sum of its lines is refused.
-- Besides the deductible, the owner pays only betterment, which is a percentage that the shop may
-  set on a part. Return fees count as part of the insured repair.
+- Betterment is a percentage, which the shop may set on a part, of what's covered of its price.
+- The deductible comes only out of what remains after betterment and what's not covered.
 - A supplement can be a credit. If the repair shrinks below the deductible, the owner gets the
   difference back.
 - A total loss is likely when the whole repair reaches a given percentage of the car's value, or the
   repair and the salvage together reach that value. It's a flag, and stops nothing.
-- The total loss check counts the whole repair, including betterment and work that's already done.
-- An amount that doesn't fit in 64 bits of cents is refused, and so is a fraction of a cent.
-  Hours can have two decimal places, and a percentage four. Any finer figure is refused.
+- The total loss check counts the whole repair, including betterment, what's not covered and work
+  that's already done.
+- An amount that doesn't fit in 64 bits of cents is refused, in the covered repair too, and so is a
+  fraction of a cent. Hours can have two decimal places, and a percentage four. Any finer figure is
+  refused.
 - A job with an unknown field is refused, and one with any refused change prints no supplements.
