@@ -32,8 +32,8 @@ pub fn billed_times(tables: Tables, tasks: [Task]) -> List<Time> {
   claim if succeeds { result.size == tasks.size }
   claim if succeeds {
     every at, task in tasks {
-      result[at].is_included() == is_covered(tasks, task)
-        and if is_covered(tasks, task) { result[at].hours == 0 }
+      result[at].is_included() == is_included(tasks, task)
+        and if is_included(tasks, task) { result[at].hours == 0 }
     }
   }
 
@@ -56,7 +56,7 @@ pub fn billed_times(tables: Tables, tasks: [Task]) -> List<Time> {
     invariant every line: Text, work: Text {
       if earlier.has(line, work) {
         any i in 0..at {
-          tasks[i].operation.id == line and not is_covered(tasks, tasks[i])
+          tasks[i].operation.id == line and not is_included(tasks, tasks[i])
         }
       }
     }
@@ -64,7 +64,7 @@ pub fn billed_times(tables: Tables, tasks: [Task]) -> List<Time> {
     invariant every i in 0..at { are_fair_cuts(tables, tasks, i, times[i].reductions) }
 
     var time = Time { hours: task.agreement?.hours else task.operation.hours }
-    if covering_task(tasks, task) is some(outer) {
+    if including_task(tasks, task) is some(outer) {
       time.reduce(:included_in(outer.operation.id), time.hours)
     } else if task.agreement is not none {
       // It takes no cuts, but later lines still do for what they share with it.
@@ -93,7 +93,7 @@ pub fn billed_times(tables: Tables, tasks: [Task]) -> List<Time> {
 }
 
 // Whether another task includes this one, which wasn't finished before the change that added it.
-pub spec fn is_covered(tasks: [Task], task: Task) -> Bool {
+pub spec fn is_included(tasks: [Task], task: Task) -> Bool {
   any outer in tasks {
     outer.includes.has(task.operation.id)
       and (task.done_by is not some(change) or change > outer.added_by or outer.done_by == change)
@@ -113,7 +113,7 @@ pub spec fn are_fair_cuts(tables: Tables, tasks: [Task], at: Int, cuts: [Reducti
       :included_in(id) => any outer in tasks {
         outer.operation.id == id
           and outer.includes.has(tasks[at].operation.id)
-          and is_covered(tasks, tasks[at])
+          and is_included(tasks, tasks[at])
       }
       _ if tasks[at].agreement is not none => false
       :repeats(_) | :overlaps(_) => is_shared_labor(tables, tasks, at, cut)
@@ -138,7 +138,7 @@ spec fn is_shared_labor(tables: Tables, tasks: [Task], at: Int, cut: Reduction) 
     })
     and any i in 0..at {
       tables.takes(tasks[i].operation.id, work)
-        and not is_covered(tasks, tasks[i])
+        and not is_included(tasks, tasks[i])
         and not tables.includes(tasks[at].operation.id, tasks[i].operation.id)
     }
 }
@@ -159,12 +159,12 @@ spec fn is_painted_with(tables: Tables, tasks: [Task], at: Int, first: Str) -> B
 }
 
 spec fn is_billed_panel(tasks: [Task], task: Task) -> Bool {
-  task.operation.trade is :paint and not is_covered(tasks, task)
+  task.operation.trade is :paint and not is_included(tasks, task)
 }
 
 // Returns a task whose time pays for this one, if there is one.
-fn covering_task(tasks: [Task], task: Task) -> read Task? {
-  claim (result is not none) == is_covered(tasks, task)
+fn including_task(tasks: [Task], task: Task) -> read Task? {
+  claim (result is not none) == is_included(tasks, task)
 
   tasks.first_where(outer => {
     outer.includes.has(task.operation.id) and not task.was_finished_before(outer)
@@ -190,6 +190,6 @@ fn billed_panels(tasks: [Task]) -> Map<Text, Task> {
   }
 
   billed =
-    tasks.filter(task => task.operation.trade is :paint and covering_task(tasks, task) is none)
+    tasks.filter(task => task.operation.trade is :paint and including_task(tasks, task) is none)
   Map.of(billed, task => (task.operation.id, task))
 }

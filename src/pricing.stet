@@ -108,11 +108,11 @@ pub spec fn is_bill_for(
     and charges(lines[fees_end + 1], :tax, cents_at(taxable_cents(lines), rates.tax_percent))
 }
 
-// A task's line is free if another covers it. Otherwise it has the figures that were agreed, or
+// A task's line is free if another includes it. Otherwise it has the figures that were agreed, or
 // else the tables' hours less fair cuts, at its trade's rate.
 spec fn is_line_for(line: Line, tables: Tables, rates: Rates, tasks: [Task], at: Int) -> Bool {
   task = tasks.get(at) else return false
-  (hours, cents) = if labor.is_covered(tasks, task) {
+  (hours, cents) = if labor.is_included(tasks, task) {
     (0, 0)
   } else if task.agreement is some(agreed) {
     (agreed.hours.units, agreed.amount.units)
