@@ -12,6 +12,7 @@ pub data Line {
   amount: Amount,
   betterment: Amount = 0,  // the part of the amount that only the owner pays
   reductions: List<Reduction> = [],
+  agreed: Bool = false,  // The operation's figures were negotiated.
 } where betterment <= amount
 
 pub type Bill {
@@ -55,11 +56,7 @@ pub fn differences(before: Bill, after: Bill) -> List<Difference> {
 
     if unmatched.find_where(each => each.kind == line.kind and each.id == line.id) is some(at) {
       was = unmatched.remove(at)
-      if (was.description, was.hours, was.amount, was.betterment)
-          == (line.description, line.hours, line.amount, line.betterment) {
-        continue
-      }
-
+      if was.shows_the_same_as(line) { continue }
       hours = line.hours - was.hours
       found.push(Difference { action: :changed, hours, amount: line.amount - was.amount, line })
     } else {
@@ -72,6 +69,11 @@ pub fn differences(before: Bill, after: Bill) -> List<Difference> {
   }
 
   found
+}
+
+fn Line.shows_the_same_as(self, other: Line) -> Bool {
+  (@description, @hours, @amount, @betterment, @agreed)
+    == (other.description, other.hours, other.amount, other.betterment, other.agreed)
 }
 
 spec fn Line.is_known_from(self, before: Bill, listed: [Difference]) -> Bool {

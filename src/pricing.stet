@@ -55,6 +55,7 @@ pub fn rebuild(tables: Tables, rates: Rates, plan: Plan, parts: Parts) -> Bill {
       hours: time.hours,
       amount: labor_cost(rates, plan.tasks[at], time),
       reductions: time.reductions,
+      agreed: plan.tasks[at].agreement is not none,
     })
   }
 
@@ -123,6 +124,7 @@ spec fn is_line_for(line: Line, tables: Tables, rates: Rates, tasks: [Task], at:
   line.id == task.operation.id
     and charges(line, :operation, cents)
     and line.hours.units == hours
+    and line.agreed == (task.agreement is not none)
     and labor.accounts_for(line.hours, line.reductions, task)
     and labor.are_fair_cuts(tables, tasks, at, line.reductions)
 }

@@ -238,6 +238,7 @@ fn approved_bill(plan: Plan, estimate: Estimate) -> Bill {
       description: plan.tasks[at].operation.description,
       hours: operation.hours,
       amount: operation.amount,
+      agreed: operation.agreed,
     })
   }
 
@@ -263,5 +264,6 @@ spec fn Estimate.has_lines(self, lines: [Line]) -> Bool {
 }
 
 spec fn ApprovedOperation.has_line(self, line: Line) -> Bool {
-  line.id == @id and line.hours == @hours and pricing.charges(line, :operation, @amount.units)
+  (line.id, line.hours, line.agreed) == (@id, @hours, @agreed)
+    and pricing.charges(line, :operation, @amount.units)
 }

@@ -53,7 +53,7 @@ test "an agreed line takes no cut for shared labor, and dropping it ends the agr
   expect printed(source) == [
     ["No line has changed.", "total 0.00"],
     ["removed Replace radiator support -6.00 -360.00", "total -360.00"],
-    ["removed Replace apron -3.50 -297.50", "total -297.50"],
+    ["removed Replace apron -3.50 -297.50 agreed", "total -297.50"],
     ["added Replace apron 4.00 320.00", "total 320.00"],
   ]
 }
@@ -67,12 +67,12 @@ test "an agreed line is free while it's included, and then comes back as agreed"
   changes = `[{ "add_operations": ["support"] }, { "drop_operations": ["support"] }]`
   expect printed(agreed_lamp_then(changes)) == [
     [
-      "changed Remove and refit headlamp -0.80 -48.00 0.80 h off, included in support",
+      "changed Remove and refit headlamp -0.80 -48.00 0.80 h off, included in support; agreed",
       "added Replace radiator support 6.00 360.00",
       "total 312.00",
     ],
     [
-      "changed Remove and refit headlamp 0.80 48.00",
+      "changed Remove and refit headlamp 0.80 48.00 agreed",
       "removed Replace radiator support -6.00 -360.00",
       "total -312.00",
     ],

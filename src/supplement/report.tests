@@ -26,3 +26,9 @@ test "a description can't forge a line of the report" {
   report = report_with("Apron", `Apron\nTo date 0.00`)
   expect report.lines().count(line => line.starts_with("To date")) == 2
 }
+
+test "the original estimate marks its agreed lines" {
+  report = report_with(`"amount": 72.00`, `"amount": 72.00, "agreed": true`)
+  expect report.contains("approved  Replace front bumper        1.20   72.00  agreed\n")
+  expect report.count("agreed") == 1
+}
