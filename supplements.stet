@@ -26,6 +26,7 @@ pub type Estimate = repair.Estimate
 pub type ApprovedOperation = repair.ApprovedOperation
 pub type Part = parts.Part
 pub type Change = repair.Change
+pub type AgreedOperation = plan.AgreedOperation
 
 // What it gets back.
 pub type Supplement = repair.Supplement

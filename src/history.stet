@@ -1,6 +1,6 @@
 // What the shop has said about a repair's operations. Claims use this to state the rules without
 // relying on what the library recorded.
-import ./plan { Plan, Task }
+import ./plan { Agreement, Plan, agreement_in }
 import ./repair { ApprovedOperation, Change }
 import ./tables { Tables }
 
@@ -14,15 +14,9 @@ pub spec fn History.then(self, change: Change) -> History {
 // Whether an operation was approved or added, and hasn't been dropped since.
 pub spec fn History.lists(self, id: Str) -> Bool { is_listed(@approved, @changes, id) }
 
-// Whether these figures were approved and marked as agreed, and their line was never dropped.
-pub spec fn History.has_agreed(self, operation: ApprovedOperation) -> Bool {
-  operation.agreed
-    and @approved.has(operation)
-    and every change in @changes { not change.drop_operations.has(operation.id) }
-}
-
-pub spec fn History.has_agreement_for(self, id: Str) -> Bool {
-  any operation in @approved { operation.id == id and @has_agreed(operation) }
+// The latest figures that were agreed for an operation, unless it has been dropped since.
+pub spec fn History.agreement(self, id: Str) -> Agreement? {
+  latest_agreement(@approved, @changes, id)
 }
 
 // Whether a change reported an operation as done.
@@ -42,26 +36,26 @@ pub spec fn History.is_recorded_in(self, plan: Plan, tables: Tables) -> Bool {
     and (every id: Text {
       if @has_finished(id) { @lists(id) }
     })
-    and (every operation in @approved {
-      if @has_agreed(operation) { @lists(operation.id) }
+    and (every id: Text {
+      if @agreement(id) is not none { @lists(id) }
     })
     and every task in plan.tasks {
       task.is_from(tables)
         and task.added_by == last_addition(@changes, task.operation.id)
         and task.done_by != 0
         and (task.done_by else 0) == first_report(@changes, task.operation.id)
-        and @gives_agreement_of(task)
+        and task.agreement == @agreement(task.operation.id)
     }
 }
 
-// Whether a task has the figures that are agreed for it, and none if there are none.
-spec fn History.gives_agreement_of(self, task: Task) -> Bool {
-  (task.agreement is not none) == @has_agreement_for(task.operation.id)
-    and every operation in @approved {
-      if operation.id == task.operation.id and task.agreement is some(agreed) {
-        agreed.hours == operation.hours and agreed.amount == operation.amount
-      }
-    }
+spec fn latest_agreement(approved: [ApprovedOperation], changes: [Change], id: Str) -> Agreement? {
+  last = changes.last() else {
+    marked = try approved.first_where(operation => operation.id == id and operation.agreed)
+    return Agreement { hours: marked.hours, amount: marked.amount }
+  }
+
+  if last.drop_operations.has(id) { return none }
+  agreement_in(last.agree, id) else latest_agreement(approved, changes[..changes.size - 1], id)
 }
 
 spec fn is_listed(approved: [ApprovedOperation], changes: [Change], id: Str) -> Bool {

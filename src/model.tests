@@ -4,6 +4,7 @@ import random
 import ./bill { Kind }
 import ./coverage { Policy }
 import ./parts { Part }
+import ./plan { AgreedOperation }
 import ./repair { ApprovedOperation, Change, Estimate, Repair }
 import ./samples { front_end, shop_rates }
 import ./tables { Listing, Tables }
@@ -45,6 +46,7 @@ type Step =
   | order(Item)
   | reprice(Item)
   | cancel(Item)
+  | agree(Work, u8, u16)  // in tenths and cents
   | submit
 
 // What the insurer approved, whose figures have nothing to do with the tables.
@@ -215,6 +217,13 @@ fn Shop.change_work(edit self, steps: [Step], edit change: Change) {
   }
 }
 
+fn Shop.agree(edit self, work: Work, tenths: Int, cents: Int, edit change: Change) {
+  if not @work.has(work) or change.agree.any(each => each.id == work.id) { return }
+  @agreed[work] = (tenths, cents)
+  hours = Hours.units(tenths * 10)
+  change.agree.push(AgreedOperation { id: work.id, hours, amount: Money.units(cents) })
+}
+
 fn Shop.make_change(edit self, steps: [Step]) -> Change {
   var change = Change {}
   @change_work(steps, edit change)
@@ -233,6 +242,10 @@ fn Shop.make_change(edit self, steps: [Step]) -> Change {
   for step in steps {
     if step is :reprice(item) { @reprice(item, edit change) }
     if step is :cancel(item) { @cancel(item, edit change) }
+  }
+
+  for step in steps {
+    if step is :agree(work, tenths, cents) { @agree(work, tenths, cents, edit change) }
   }
 
   change
@@ -272,6 +285,7 @@ fn shuffled(take change: Change, edit rng: random.Rng) -> Change {
   rng.shuffle(edit change.add_operations)
   rng.shuffle(edit change.done)
   rng.shuffle(edit change.drop_operations)
+  rng.shuffle(edit change.agree)
   change
 }
 

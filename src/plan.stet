@@ -2,8 +2,11 @@
 import ./tables { Operation, Tables }
 import ./units { Amount, Hours }
 
-// Figures that were negotiated for an approved line, in place of the tables' and the rates'.
+// Figures that were negotiated for a line, in place of the tables' and the rates'.
 pub data Agreement { hours: Hours, amount: Amount }
+
+// Such figures, as the insurer's answer gives them.
+pub data AgreedOperation { id: Text, hours: Hours, amount: Amount }
 
 // An operation on the estimate. Changes are numbered from 1, and the approved estimate is 0.
 pub data Task {
@@ -25,6 +28,7 @@ pub type PlanError =
   | already_on_estimate(Text)
   | not_on_estimate(Text)
   | already_finished(Text)
+  | answered_twice(Text)
 
 pub PlanError is Shown {
   fn text(self) -> Text {
@@ -33,6 +37,7 @@ pub PlanError is Shown {
       :already_on_estimate(id) => "operation {id} is already on the estimate"
       :not_on_estimate(id) => "operation {id} isn't on the estimate"
       :already_finished(id) => "operation {id} is finished, so it can't be dropped"
+      :answered_twice(id) => "operation {id} is in one list of the answer twice"
     }
   }
 }
@@ -164,6 +169,43 @@ pub fn Plan.revised(self, tables: Tables, add: [Text], done: [Text], drop: [Text
   next
 }
 
+// Returns the plan with the insurer's answer, which comes after a change's additions and drops.
+pub fn Plan.answered(take self, agree: [AgreedOperation]) -> Plan {
+  claim if succeeds { result.records_answer(old self, agree) }
+
+  // An answer is refused only if it names the wrong operations.
+  claim succeeds == (old self).allows_answer(agree)
+
+  @check_answer(agree.map(each => each.id))
+
+  for edit task in @tasks {
+    if agree.first_where(each => each.id == task.operation.id) is some(agreed) {
+      task.agreement = Agreement { hours: agreed.hours, amount: agreed.amount }
+    }
+  }
+
+  self
+}
+
+pub spec fn Plan.allows_answer(self, agree: [AgreedOperation]) -> Bool {
+  agree.all_distinct(each => each.id) and every each in agree { @has(each.id) }
+}
+
+// Whether these are the tasks of `before`, with just what the answer says of each.
+pub spec fn Plan.records_answer(self, before: Plan, agree: [AgreedOperation]) -> Bool {
+  @change_count == before.change_count
+    and @tasks.size == before.tasks.size
+    and every at, was in before.tasks {
+      identical(@tasks[at], Task { ..was, agreement: @tasks[at].agreement })
+        and @tasks[at].agreement == (agreement_in(agree, was.operation.id) else was.agreement)
+    }
+}
+
+pub spec fn agreement_in(agree: [AgreedOperation], id: Str) -> Agreement? {
+  agreed = try agree.first_where(each => each.id == id)
+  Agreement { hours: agreed.hours, amount: agreed.amount }
+}
+
 pub spec fn Plan.allows(self, tables: Tables, add: [Text], done: [Text], drop: [Text]) -> Bool {
   add.all_distinct(id => id)
     and drop.all_distinct(id => id)
@@ -272,6 +314,15 @@ pub spec fn Plan.keeps_finished_work_of(self, before: Plan) -> Bool {
 
 fn Plan.position_of(self, id: Str) -> Int {
   @tasks.find_where(task => task.operation.id == id) else fail PlanError.not_on_estimate(id)
+}
+
+fn Plan.check_answer(self, ids: [Text]) {
+  claim succeeds == (ids.all_distinct(id => id) and every id in ids { @has(id) })
+
+  for at, id in ids {
+    if not @has(id) { fail PlanError.not_on_estimate(id) }
+    if ids[..at].has(id) { fail PlanError.answered_twice(id) }
+  }
 }
 
 fn Plan.add(edit self, tables: Tables, id: Str, agreement: Agreement? = none) {

@@ -6,7 +6,7 @@ import ./coverage { Policy, Split, TotalLoss }
 import ./history { History }
 import ./labor { Reduction }
 import ./parts { Part, Parts, PartsError }
-import ./plan { Agreement, Plan, PlanError }
+import ./plan { AgreedOperation, Agreement, Plan, PlanError }
 import ./pricing { Rates }
 import ./tables { Operation, Tables }
 import ./units { Amount, Hours, TooLarge }
@@ -27,7 +27,7 @@ pub data ApprovedOperation {
   agreed: Bool = false,  // The figures were negotiated, so the tables don't correct them.
 }
 
-// What the shop has done so far, and what it has found.
+// What the shop has done so far, what it has found, and how the insurer has answered.
 pub data Change {
   description: Text = "",
   done: List<Text> = [],     // operations that were finished before this change
@@ -36,6 +36,9 @@ pub data Change {
   drop_operations: List<Text> = [],
   add_parts: List<Part> = [],
   drop_parts: List<Text> = [],
+
+  // The answer applies to what's on the estimate after all of the above.
+  agree: List<AgreedOperation> = [],
 }
 
 // Where the whole repair stands.
@@ -172,6 +175,9 @@ pub fn Repair.revise(edit self, change: Change) -> Supplement
   // A change that names the right operations and parts is refused only for the size of an amount.
   claim if fails PlanError(_) {
     not @plan.allows(@tables, change.add_operations, change.done, change.drop_operations)
+      or @plan.revised(
+        @tables, change.add_operations, change.done, change.drop_operations,
+      ) returns plan and not plan.allows_answer(change.agree)
   }
 
   claim if fails PartsError(_) {
@@ -194,6 +200,7 @@ pub fn Repair.revise(edit self, change: Change) -> Supplement
   }
 
   plan = @plan.revised(@tables, change.add_operations, change.done, change.drop_operations)
+    .answered(change.agree)
   parts = @parts.revised(plan, change.add_parts, change.ordered, change.drop_parts)
   rebuilt = pricing.rebuild(@tables, @rates, plan, parts)
   to_date = standing(@policy, rebuilt)

@@ -26,18 +26,18 @@ pub proof fn included_work_is_free(repair: Repair, id: Text, outer: Text) {
   }
 }
 
-// An agreed line is paid exactly what was approved, unless it's dropped or included in another.
-pub proof fn agreed_work_is_paid_as_approved(repair: Repair, approved: ApprovedOperation) {
+// An agreed line is paid exactly its latest figures, unless it's dropped or included in another.
+pub proof fn agreed_work_is_paid_as_agreed(repair: Repair, id: Text, agreed: Agreement) {
   require not repair.supplements.is_empty()
-  require repair.history.has_agreed(approved)
+  require repair.history.agreement(id) == agreed
   require every outer: Text {
-    if repair.history.lists(outer) and repair.tables.includes(outer, approved.id) {
-      repair.history.finished_before(approved.id, outer)
+    if repair.history.lists(outer) and repair.tables.includes(outer, id) {
+      repair.history.finished_before(id, outer)
     }
   }
 
   claim any line in repair.current.lines {
-    is_for(line, approved.id) and line.hours == approved.hours and line.amount == approved.amount
+    is_for(line, id) and line.hours == agreed.hours and line.amount == agreed.amount
   }
 }
 
@@ -45,7 +45,7 @@ pub proof fn agreed_work_is_paid_as_approved(repair: Repair, approved: ApprovedO
 // it. Whatever was added after it was finished takes nothing off it, even by including it.
 pub proof fn other_work_is_paid_in_full(repair: Repair, id: Text, row: Operation) {
   require not repair.supplements.is_empty()
-  require repair.tables.operation(id) == row, not repair.history.has_agreement_for(id)
+  require repair.tables.operation(id) == row, repair.history.agreement(id) is none
   require every other: Text {
     if repair.history.lists(other) and can_take_time_off(repair.tables, other, id) {
       repair.history.finished_before(id, other)
@@ -99,6 +99,7 @@ spec fn Change.is_reordering_of(self, other: Change) -> Bool {
   is_permutation(@add_operations, other.add_operations)
     and is_permutation(@done, other.done)
     and is_permutation(@drop_operations, other.drop_operations)
+    and is_permutation(@agree, other.agree)
     and (@description, @ordered) == (other.description, other.ordered)
     and (@add_parts, @drop_parts) == (other.add_parts, other.drop_parts)
 }

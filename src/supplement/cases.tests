@@ -153,3 +153,30 @@ test "a part that's swapped for another at the same price is listed, and costs n
     == [["changed Part: Bumper cover, aftermarket 0.00", "total 0.00"]]
   expect printed(cover_swapped_for("Bumper cover")) == [["No line has changed.", "total 0.00"]]
 }
+
+test "an answer agrees a time, and a later one replaces it even if the work is finished" {
+  source = example_estimate_then(`
+    { "add_operations": ["fender"], "agree": [{ "id": "fender", "hours": 3.5, "amount": 210 }] },
+    { "done": ["fender"], "agree": [{ "id": "fender", "hours": 5.0, "amount": 300 }] },
+    { "agree": [{ "id": "bumper", "hours": 1.2, "amount": 72 }] }
+    `)
+
+  expect printed(source) == [
+    ["added Repair fender 3.50 210.00 agreed", "total 210.00"],
+    ["changed Repair fender 1.50 90.00 agreed", "total 90.00"],
+    ["changed Replace front bumper 0.00 0.00 agreed", "total 0.00"],
+  ]
+}
+
+fn refusal_of(change: Str) -> Text {
+  _ = job.run(example_estimate_then(change)) catch refusal { return refusal.message }
+  "accepted"
+}
+
+test "an agreement has to name an operation that's on the estimate, once" {
+  lamp = `{ "id": "lamp", "hours": 1, "amount": 60 }`
+  expect refusal_of(`{ "drop_operations": ["lamp"], "agree": [` + lamp + "] }")
+    == "change 1: operation lamp isn't on the estimate"
+  expect refusal_of(`{ "agree": [` + lamp + ", " + lamp + "] }")
+    == "change 1: operation lamp is in one list of the answer twice"
+}
