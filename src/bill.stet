@@ -19,10 +19,11 @@ pub type Bill {
   pub readonly lines: List<Line> = [],
   pub readonly total: Amount = 0,
   pub readonly betterment: Amount = 0,
+  pub readonly not_covered: Amount = 0,
 }
   claim @total.units == @lines.sum(line => line.amount.units)
   claim @betterment.units == @lines.sum(line => line.betterment.units)
-  claim @betterment <= @total
+  claim @betterment.units + @not_covered.units <= @total.units
 
 internal fn Bill.new() -> Bill { Bill {} }
 
@@ -32,6 +33,14 @@ internal fn Bill.add(edit self, take line: Line) {
   @total = plus(@total, line.amount)
   @betterment += line.betterment
   @lines.push(line)
+}
+
+// Records how much of this bill is more than that of the covered repair.
+internal fn Bill.cover_up_to(edit self, covered: Bill) {
+  proved require covered.betterment == @betterment
+  claim @not_covered.units == max(@total.units - covered.total.units, 0)
+
+  @not_covered = @total - min(covered.total, @total)
 }
 
 pub type Action = added | changed | removed

@@ -13,28 +13,31 @@ pub data Policy {
 pub data Split {
   total: Money,
   insurer: Money,
-  owner: Money,  // the deductible and the betterment
+  owner: Money,  // the sum of the three below
   deductible: Money,
   betterment: Money,
+  not_covered: Money,
 }
 
 pub fn Policy.split(self, bill: Bill) -> Split {
   claim result.total == bill.total and result.betterment == bill.betterment
-  claim result.deductible == min(@deductible, bill.total - bill.betterment)
-  claim result.owner == result.deductible + result.betterment
+  claim result.not_covered == bill.not_covered
+  claim result.deductible == min(@deductible, bill.total - bill.betterment - bill.not_covered)
+  claim result.owner == result.deductible + result.betterment + result.not_covered
   claim result.insurer + result.owner == result.total
 
   // Neither of them is ever paid for having the car repaired.
   claim result.insurer >= 0 and result.owner >= 0
 
-  covered = bill.total - bill.betterment
-  deductible = min(@deductible, covered)
+  insured = bill.total - bill.betterment - bill.not_covered
+  deductible = min(@deductible, insured)
   Split {
     total: bill.total,
-    insurer: covered - deductible,
-    owner: deductible + bill.betterment,
+    insurer: insured - deductible,
+    owner: deductible + bill.betterment + bill.not_covered,
     deductible,
     betterment: bill.betterment,
+    not_covered: bill.not_covered,
   }
 }
 
@@ -45,6 +48,7 @@ internal fn Split.minus(self, earlier: Split) -> Split {
     owner: @owner - earlier.owner,
     deductible: @deductible - earlier.deductible,
     betterment: @betterment - earlier.betterment,
+    not_covered: @not_covered - earlier.not_covered,
   }
 }
 

@@ -76,7 +76,7 @@ pub type Repair {
   // The estimate stands as approved until the first change, and is priced afresh from then on.
   claim @supplements.size == @history.changes.size
   claim if @supplements.is_empty() {
-    @current == @approved
+    @current == @approved and @current.not_covered == 0
   } else {
     pricing.is_bill_for(@current.lines, @tables, @rates, @plan.tasks, @parts)
   }
@@ -91,16 +91,21 @@ pub type Repair {
 
   // The deductible is charged once over all the supplements.
   claim @original.split.deductible.units + @supplements.sum(each => each.split.deductible.units)
-    == min(@policy.deductible.units, @current.total.units - @current.betterment.units)
+    == min(
+      @policy.deductible.units,
+      @current.total.units - @current.betterment.units - @current.not_covered.units,
+    )
 
-  // However it's labeled, the owner never pays more than one deductible and the betterment.
+  // However it's labeled, the owner pays only one deductible, the betterment and what's not
+  // covered.
   claim @original.split.owner.units + @supplements.sum(each => each.split.owner.units)
-    <= @policy.deductible.units + @current.betterment.units
+    <= @policy.deductible.units + @current.betterment.units + @current.not_covered.units
 
   // Each supplement is paid in full by the two of them, and its lines explain all of it.
   claim every each in @supplements {
     each.split.insurer.units + each.split.owner.units == each.split.total.units
-      and each.split.deductible.units + each.split.betterment.units == each.split.owner.units
+      and each.split.deductible.units + each.split.betterment.units + each.split.not_covered.units
+        == each.split.owner.units
       and each.lines.sum(line => line.amount.units) == each.split.total.units
   }
 
