@@ -12,7 +12,8 @@ pub data Line {
   amount: Amount,
   betterment: Amount = 0,  // the part of the amount that only the owner pays
   reductions: List<Reduction> = [],
-  agreed: Bool = false,  // The operation's figures were negotiated.
+  agreed: Bool = false,     // The operation's figures were negotiated.
+  allowed: Amount? = none,  // the most that the insurer accepts, where there's a limit
 } where betterment <= amount
 
 pub type Bill {
@@ -38,9 +39,15 @@ internal fn Bill.add(edit self, take line: Line) {
 // Records how much of this bill is more than that of the covered repair.
 internal fn Bill.cover_up_to(edit self, covered: Bill) {
   proved require covered.betterment == @betterment
-  claim @not_covered.units == max(@total.units - covered.total.units, 0)
+  claim @is_covered_as(covered)
 
   @not_covered = @total - min(covered.total, @total)
+}
+
+// Whether this bill leaves just that much not covered, and has the covered repair's betterment.
+pub spec fn Bill.is_covered_as(self, covered: Bill) -> Bool {
+  @not_covered.units == max(@total.units - covered.total.units, 0)
+    and @betterment == covered.betterment
 }
 
 pub type Action = added | changed | removed
@@ -81,8 +88,8 @@ pub fn differences(before: Bill, after: Bill) -> List<Difference> {
 }
 
 fn Line.shows_the_same_as(self, other: Line) -> Bool {
-  (@description, @hours, @amount, @betterment, @agreed)
-    == (other.description, other.hours, other.amount, other.betterment, other.agreed)
+  (@description, @hours, @amount, @betterment, @agreed, @allowed)
+    == (other.description, other.hours, other.amount, other.betterment, other.agreed, other.allowed)
 }
 
 spec fn Line.is_known_from(self, before: Bill, listed: [Difference]) -> Bool {

@@ -19,6 +19,9 @@ pub spec fn History.agreement(self, id: Str) -> Agreement? {
   latest_agreement(@approved, @changes, id)
 }
 
+// Whether an operation was denied, and hasn't been covered or dropped since.
+pub spec fn History.denies(self, id: Str) -> Bool { is_denied(@changes, id) }
+
 // Whether a change reported an operation as done.
 pub spec fn History.has_finished(self, id: Str) -> Bool { first_report(@changes, id) > 0 }
 
@@ -37,7 +40,7 @@ pub spec fn History.is_recorded_in(self, plan: Plan, tables: Tables) -> Bool {
       if @has_finished(id) { @lists(id) }
     })
     and (every id: Text {
-      if @agreement(id) is not none { @lists(id) }
+      if @agreement(id) is not none or @denies(id) { @lists(id) }
     })
     and every task in plan.tasks {
       task.is_from(tables)
@@ -45,6 +48,7 @@ pub spec fn History.is_recorded_in(self, plan: Plan, tables: Tables) -> Bool {
         and task.done_by != 0
         and (task.done_by else 0) == first_report(@changes, task.operation.id)
         and task.agreement == @agreement(task.operation.id)
+        and task.is_denied == @denies(task.operation.id)
     }
 }
 
@@ -56,6 +60,12 @@ spec fn latest_agreement(approved: [ApprovedOperation], changes: [Change], id: S
 
   if last.drop_operations.has(id) { return none }
   agreement_in(last.agree, id) else latest_agreement(approved, changes[..changes.size - 1], id)
+}
+
+spec fn is_denied(changes: [Change], id: Str) -> Bool {
+  last = changes.last() else return false
+  if last.drop_operations.has(id) or last.cover_operations.has(id) { return false }
+  last.deny_operations.has(id) or is_denied(changes[..changes.size - 1], id)
 }
 
 spec fn is_listed(approved: [ApprovedOperation], changes: [Change], id: Str) -> Bool {

@@ -47,6 +47,8 @@ type Step =
   | reprice(Item)
   | cancel(Item)
   | agree(Work, u8, u16)  // in tenths and cents
+  | deny(Work)
+  | cover(Work)
   | submit
 
 // What the insurer approved, whose figures have nothing to do with the tables.
@@ -70,9 +72,12 @@ data Shop {
   finished: List<Work> = [],
   finished_before: List<(Work, Work)> = [],  // The first was finished before the second was added.
   agreed: Map<Work, (Int, Int)> = Map(),     // in tenths and cents
+  denied: List<Work> = [],
   prices: Map<Item, Int> = Map(),
   ordered: List<Item> = [],
   fees: List<(Item, Int)> = [],
+  covered_fees: List<(Item, Int)> = [],
+  covered_before: Map<Item, Int> = Map(),  // of each price, before the change that's being made
 }
 
 fn percent(cents: Int, rate: Int) -> Int { (cents * rate + 50) / 100 }
@@ -125,9 +130,23 @@ fn Shop.ledger(self) -> Ledger {
   ledger
 }
 
-fn Shop.owner(self, total: Int) -> Int {
-  betterment = @prices.map((item, cents) => percent(cents, item.betterment_percent)).sum()
-  min(total, betterment + 500_00)
+// Returns the job that the insurer accepts.
+fn Shop.covered(self) -> Shop {
+  var covered = copy self
+  covered.work.retain(work => not @denied.has(work))
+  covered.fees = @covered_fees
+  for item, edit cents in covered.prices {
+    if item.work is some(work) and @denied.has(work) { cents = 0 }
+  }
+
+  covered
+}
+
+fn Shop.not_covered(self) -> Int { max(@ledger().total() - @covered().ledger().total(), 0) }
+
+fn Shop.owner(self, total: Int, not_covered: Int) -> Int {
+  betterment = @covered().prices.map((item, cents) => percent(cents, item.betterment_percent)).sum()
+  min(total, not_covered + betterment + 500_00)
 }
 
 fn Shop.has_work_for(self, item: Item) -> Bool { @work.has(item.work else return true) }
@@ -150,6 +169,7 @@ fn Shop.drop(edit self, work: Work, edit change: Change) {
   @work.retain(each => each != work)
   @finished_before.retain(((_, added)) => added != work)
   @agreed.swap_remove(work)
+  @denied.retain(each => each != work)
   change.drop_operations.push(work.id)
 }
 
@@ -192,7 +212,12 @@ fn Shop.cancel(edit self, item: Item, edit change: Change) {
 
 fn Shop.send_back(edit self, item: Item) {
   cents = @prices.swap_remove(item) else return
-  if @ordered.has(item) { @fees.push((item, percent(cents, item.fee_percent else 15))) }
+  if @ordered.has(item) {
+    rate = item.fee_percent else 15
+    @fees.push((item, percent(cents, rate)))
+    @covered_fees.push((item, percent(@covered_before[item], rate)))
+  }
+
   @ordered.retain(each => each != item)
 }
 
@@ -224,8 +249,25 @@ fn Shop.agree(edit self, work: Work, tenths: Int, cents: Int, edit change: Chang
   change.agree.push(AgreedOperation { id: work.id, hours, amount: Money.units(cents) })
 }
 
+fn Shop.can_answer(self, work: Work, change: Change) -> Bool {
+  @work.has(work) and not (change.deny_operations + change.cover_operations).has(work.id)
+}
+
+fn Shop.deny(edit self, work: Work, edit change: Change) {
+  if not @can_answer(work, change) { return }
+  @denied.push_unique(work)
+  change.deny_operations.push(work.id)
+}
+
+fn Shop.cover(edit self, work: Work, edit change: Change) {
+  if not @can_answer(work, change) { return }
+  @denied.retain(each => each != work)
+  change.cover_operations.push(work.id)
+}
+
 fn Shop.make_change(edit self, steps: [Step]) -> Change {
   var change = Change {}
+  @covered_before = @covered().prices
   @change_work(steps, edit change)
   for step in steps {
     if step is :need(item) { @need(item, item.cents, edit change) }
@@ -246,6 +288,8 @@ fn Shop.make_change(edit self, steps: [Step]) -> Change {
 
   for step in steps {
     if step is :agree(work, tenths, cents) { @agree(work, tenths, cents, edit change) }
+    if step is :deny(work) { @deny(work, edit change) }
+    if step is :cover(work) { @cover(work, edit change) }
   }
 
   change
@@ -286,6 +330,8 @@ fn shuffled(take change: Change, edit rng: random.Rng) -> Change {
   rng.shuffle(edit change.done)
   rng.shuffle(edit change.drop_operations)
   rng.shuffle(edit change.agree)
+  rng.shuffle(edit change.deny_operations)
+  rng.shuffle(edit change.cover_operations)
   change
 }
 
@@ -308,19 +354,22 @@ test "each supplement, and who pays it, agrees with the model" (
   }
 
   expect ledger == approved
-  expect repair.original.split.owner.units == shop.owner(approved.total())
+  expect repair.original.split.owner.units == shop.owner(approved.total(), 0)
 
+  var not_covered = 0
   for run in steps.split_where(step => step is :submit) {
     total_before = ledger.total()
-    owner_before = shop.owner(total_before)
+    owner_before = shop.owner(total_before, not_covered)
     supplement = repair.revise(shop.make_change(run))
     for each in supplement.lines {
       ledger.post(each.line.kind, each.line.id, each.hours.units / 10, each.amount.units)
     }
 
     expect ledger == shop.ledger()
+    not_covered += supplement.split.not_covered.units
+    expect not_covered == shop.not_covered()
     total = ledger.total() - total_before
-    owner = shop.owner(ledger.total()) - owner_before
+    owner = shop.owner(ledger.total(), not_covered) - owner_before
     expect supplement.split.total.units == total
     expect supplement.split.owner.units == owner
     expect supplement.split.insurer.units == total - owner

@@ -11,7 +11,12 @@ pub data Part {
   restocking_percent: Percent? = none,  // in place of the usual fee, and 100 if it can't go back
 }
 
-pub data Return { id: Text, description: Text, fee: Amount }
+pub data Return {
+  id: Text,
+  description: Text,
+  fee: Amount,
+  allowed: Amount? = none,  // how much of the fee is covered, if the part had a limit
+}
 
 pub type PartsError = already_on_estimate(Text) | not_on_estimate(Text) | operation_missing(Text)
 
@@ -52,12 +57,38 @@ pub fn Parts.new(plan: Plan, approved: [Part], restocking_percent: Percent) -> P
   parts
 }
 
-// Returns the parts after a change, given the plan after that change. A part that leaves and is
+// Returns the most that the insurer accepts for a part, if there's a limit.
+pub fn Parts.allowed(self, plan: Plan, part: Part) -> Amount? {
+  claim result == @allowance(plan, part)
+
+  if part.operation is some(id) and plan.denies(id) { 0 } else { none }
+}
+
+pub fn Part.covered_price(self, allowed: Amount?) -> Amount { min(@price, allowed else @price) }
+
+// Returns the parts and the fees in the covered repair.
+pub fn Parts.covered(self, plan: Plan) -> Parts {
+  claim result.are_covered_of(self, plan)
+
+  var covered = copy self
+  for _, edit part in covered.needed { part.price = part.covered_price(@allowed(plan, part)) }
+  for edit returned in covered.returns { returned.fee = returned.allowed else returned.fee }
+  covered
+}
+
+// Returns the parts after a change, given the plans before and after it. A part that leaves and is
 // added back by the same change stays in the shop, so that it can move to another operation or
 // take a new price without a fee.
-pub fn Parts.revised(self, plan: Plan, add: [Part], ordered: [Text], drop: [Text]) -> Parts {
+pub fn Parts.revised(
+  self,
+  old_plan: Plan,
+  plan: Plan,
+  add: [Part],
+  ordered: [Text],
+  drop: [Text],
+) -> Parts {
   proved require @orders_are_needed()
-  claim if succeeds { result.follows(self, plan, add, ordered, drop) }
+  claim if succeeds { result.follows(self, old_plan, plan, add, ordered, drop) }
 
   // A change is refused only if it names the wrong parts.
   claim succeeds == @allows(plan, add, ordered, drop)
@@ -103,11 +134,14 @@ pub fn Parts.revised(self, plan: Plan, add: [Part], ordered: [Text], drop: [Text
 
     invariant next.has_charged_for(
       self,
+      old_plan,
       @needed.values()[..@needed.size - _rest.size()]
         .filter(each => next.sends_back(self, ordered, each)),
     )
 
-    if not next.needed.has(id) and next.ordered.swap_remove(id) { next.send_back(part) }
+    if not next.needed.has(id) and next.ordered.swap_remove(id) {
+      next.send_back(part, @allowed(old_plan, part))
+    }
   }
 
   next
@@ -121,6 +155,7 @@ pub spec fn Parts.orders_are_needed(self) -> Bool {
 pub spec fn Parts.follows(
   self,
   before: Parts,
+  old_plan: Plan,
   plan: Plan,
   add: [Part],
   ordered: [Text],
@@ -133,6 +168,7 @@ pub spec fn Parts.follows(
     })
     and @has_charged_for(
       before,
+      old_plan,
       before.needed.values().filter(part => @sends_back(before, ordered, part)),
     )
 }
@@ -150,20 +186,52 @@ spec fn Parts.sends_back(self, before: Parts, ordered: [Text], part: Part) -> Bo
 }
 
 // Whether the returns are those of `before`, and then one for each of these parts.
-spec fn Parts.has_charged_for(self, before: Parts, sent_back: [Part]) -> Bool {
+spec fn Parts.has_charged_for(self, before: Parts, old_plan: Plan, sent_back: [Part]) -> Bool {
   before.returns.is_prefix_of(@returns)
     and @returns.size == before.returns.size + sent_back.size
     and every at, part in sent_back {
-      @returns[before.returns.size + at].is_for(part, before.restocking_percent)
+      @returns[before.returns.size + at].is_for(
+        part,
+        before.restocking_percent,
+        before.allowance(old_plan, part),
+      )
     }
 }
 
-spec fn Return.is_for(self, part: Part, usual: Percent) -> Bool {
+spec fn Return.is_for(self, part: Part, usual: Percent, allowed: Amount?) -> Bool {
+  percent = part.restocking_percent else usual
   @id == part.id
     and @description == part.description
-    and @fee.units
-      == (part.price.units * (part.restocking_percent else usual).units + 500_000) / 1_000_000
+    and @fee.units == (part.price.units * percent.units + 500_000) / 1_000_000
     and @fee <= part.price
+    and (@allowed is none) == (allowed is none)
+    and if @allowed is some(covered) {
+      covered.units == (covered_cents(part, allowed) * percent.units + 500_000) / 1_000_000
+    }
+}
+
+// What's allowed for a part.
+pub spec fn Parts.allowance(self, plan: Plan, part: Part) -> Amount? {
+  if any task in plan.tasks { task.is_denied and part.operation == task.operation.id } { return 0 }
+  none
+}
+
+pub spec fn covered_cents(part: Part, allowed: Amount?) -> Int {
+  if allowed is some(limit) and limit < part.price { limit.units } else { part.price.units }
+}
+
+// Whether these are the parts and the fees of `whole`, each at what's covered of it.
+pub spec fn Parts.are_covered_of(self, whole: Parts, plan: Plan) -> Bool {
+  @needed.size == whole.needed.size
+    and (every at, part in whole.needed.values() {
+      covered = @needed.values()[at]
+      covered == Part { ..part, price: covered.price }
+        and covered.price.units == covered_cents(part, whole.allowance(plan, part))
+    })
+    and @returns.size == whole.returns.size
+    and every at, returned in whole.returns {
+      @returns[at] == Return { ..returned, fee: returned.allowed else returned.fee }
+    }
 }
 
 pub spec fn Parts.allows(self, plan: Plan, add: [Part], ordered: [Text], drop: [Text]) -> Bool {
@@ -185,9 +253,14 @@ fn Parts.add(edit self, plan: Plan, part: Part) {
   @needed[part.id] = part
 }
 
-fn Parts.send_back(edit self, part: Part) {
-  fee = percent_of(part.price, part.restocking_percent else @restocking_percent)
-  @returns.push(Return { id: part.id, description: part.description, fee })
+fn Parts.send_back(edit self, part: Part, allowed: Amount?) {
+  percent = part.restocking_percent else @restocking_percent
+  @returns.push(Return {
+    id: part.id,
+    description: part.description,
+    fee: percent_of(part.price, percent),
+    allowed: allowed.map(limit => percent_of(part.covered_price(limit), percent)),
+  })
 }
 
 fn has_its_operation(plan: Plan, part: Part) -> Bool { plan.has(part.operation else return true) }

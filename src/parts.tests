@@ -14,7 +14,8 @@ fn Parts.then(
   drop: List<Text> = [],
   operations: List<Text> = ["bumper"],
 ) -> Parts {
-  @revised(Plan(front_end_tables(), operations), add, ordered, drop)
+  tables = front_end_tables()
+  @revised(Plan(tables, ["bumper"]), Plan(tables, operations), add, ordered, drop)
 }
 
 fn Parts.fees(self) -> List<Amount> { @returns.map(returned => returned.fee) }

@@ -15,6 +15,7 @@ pub data Task {
   added_by: Int,         // the change that added it
   done_by: Int? = none,  // the first change that reported it as already done
   agreement: Agreement? = none,
+  is_denied: Bool = false,
 }
 
 // Whether this was finished before the change that added the other task. Tasks that one change
@@ -29,6 +30,7 @@ pub type PlanError =
   | not_on_estimate(Text)
   | already_finished(Text)
   | answered_twice(Text)
+  | denied_and_covered(Text)
 
 pub PlanError is Shown {
   fn text(self) -> Text {
@@ -38,6 +40,7 @@ pub PlanError is Shown {
       :not_on_estimate(id) => "operation {id} isn't on the estimate"
       :already_finished(id) => "operation {id} is finished, so it can't be dropped"
       :answered_twice(id) => "operation {id} is in one list of the answer twice"
+      :denied_and_covered(id) => "operation {id} is both denied and covered"
     }
   }
 }
@@ -75,6 +78,17 @@ pub fn Plan.new(tables: Tables, ids: [Text], agreements: Map<Text, Agreement> = 
 }
 
 pub fn Plan.has(self, id: Str) -> Bool { @tasks.any(task => task.operation.id == id) }
+
+pub fn Plan.denies(self, id: Str) -> Bool {
+  @tasks.any(task => task.is_denied and task.operation.id == id)
+}
+
+// Returns the work in the covered repair.
+pub fn Plan.covered(self) -> Plan {
+  claim identical(result.tasks, @tasks.filter(task => not task.is_denied))
+
+  Plan { tasks: @tasks.filter(task => not task.is_denied), change_count: @change_count }
+}
 
 // Returns the plan after one more change. `done` may name an operation that the change adds, for
 // work that the shop did before it was on the estimate. Such work goes ahead of the new findings,
@@ -170,34 +184,58 @@ pub fn Plan.revised(self, tables: Tables, add: [Text], done: [Text], drop: [Text
 }
 
 // Returns the plan with the insurer's answer, which comes after a change's additions and drops.
-pub fn Plan.answered(take self, agree: [AgreedOperation]) -> Plan {
-  claim if succeeds { result.records_answer(old self, agree) }
+pub fn Plan.answered(take self, agree: [AgreedOperation], deny: [Text], cover: [Text]) -> Plan {
+  claim if succeeds { result.records_answer(old self, agree, deny, cover) }
 
   // An answer is refused only if it names the wrong operations.
-  claim succeeds == (old self).allows_answer(agree)
+  claim succeeds == (old self).allows_answer(agree, deny, cover)
 
   @check_answer(agree.map(each => each.id))
+  @check_answer(deny)
+  @check_answer(cover)
+  if deny.first_where(id => cover.has(id)) is some(id) { fail PlanError.denied_and_covered(id) }
 
   for edit task in @tasks {
     if agree.first_where(each => each.id == task.operation.id) is some(agreed) {
       task.agreement = Agreement { hours: agreed.hours, amount: agreed.amount }
     }
+
+    if deny.has(task.operation.id) { task.is_denied = true }
+    if cover.has(task.operation.id) { task.is_denied = false }
   }
 
   self
 }
 
-pub spec fn Plan.allows_answer(self, agree: [AgreedOperation]) -> Bool {
-  agree.all_distinct(each => each.id) and every each in agree { @has(each.id) }
+pub spec fn Plan.allows_answer(
+  self,
+  agree: [AgreedOperation],
+  deny: [Text],
+  cover: [Text],
+) -> Bool {
+  agree.all_distinct(each => each.id)
+    and deny.all_distinct(id => id)
+    and cover.all_distinct(id => id)
+    and (every each in agree { @has(each.id) })
+    and (every id in deny { @has(id) and not cover.has(id) })
+    and every id in cover { @has(id) }
 }
 
 // Whether these are the tasks of `before`, with just what the answer says of each.
-pub spec fn Plan.records_answer(self, before: Plan, agree: [AgreedOperation]) -> Bool {
+pub spec fn Plan.records_answer(
+  self,
+  before: Plan,
+  agree: [AgreedOperation],
+  deny: [Text],
+  cover: [Text],
+) -> Bool {
   @change_count == before.change_count
     and @tasks.size == before.tasks.size
     and every at, was in before.tasks {
-      identical(@tasks[at], Task { ..was, agreement: @tasks[at].agreement })
-        and @tasks[at].agreement == (agreement_in(agree, was.operation.id) else was.agreement)
+      id = was.operation.id
+      agreement = agreement_in(agree, id) else was.agreement
+      is_denied = deny.has(id) or was.is_denied and not cover.has(id)
+      identical(@tasks[at], Task { ..was, agreement, is_denied })
     }
 }
 
@@ -227,12 +265,14 @@ pub spec fn Task.follows(self, before: Plan, tables: Tables, add: [Text], done: 
       and @added_by == change
       and @is_done_as_reported(done, change)
       and @agreement is none
+      and not @is_denied
   } else {
     any was in before.tasks {
       @operation == was.operation
         and identical(@includes, was.includes)
         and @added_by == was.added_by
         and @agreement == was.agreement
+        and @is_denied == was.is_denied
         and if was.done_by is none {
           @is_done_as_reported(done, change)
         } else {
@@ -251,7 +291,7 @@ spec fn Task.is_done_as_reported(self, done: [Text], change: Int) -> Bool {
 }
 
 pub spec fn Task.is_new(self, tables: Tables, change: Int) -> Bool {
-  @is_from(tables) and @added_by == change and @done_by is none
+  @is_from(tables) and @added_by == change and @done_by is none and not @is_denied
 }
 
 // Whether this task has the tables' row for its operation, and includes what they say it does.

@@ -1,7 +1,7 @@
 // Builds a bill from the work and the parts that a repair needs.
 import ./bill { Bill, Kind, Line }
 import ./labor { Time }
-import ./parts { Part, Parts, Return }
+import ./parts { Part, Parts, Return, covered_cents }
 import ./plan { Plan, Task }
 import ./tables { Tables, Trade }
 import ./units { Amount, Hours, Percent, TooLarge, cost_of, percent_of, plus }
@@ -32,10 +32,37 @@ fn labor_cost(rates: Rates, task: Task, time: Time) -> Amount {
   cost_of(time.hours, rates.hourly(task.operation.trade))
 }
 
-// Prices the whole repair afresh.
+// Prices the whole repair afresh, and works out how much of it isn't covered.
+pub fn bill_for(tables: Tables, rates: Rates, plan: Plan, parts: Parts) -> Bill {
+  proved require every task in plan.tasks { task.is_from(tables) }
+  claim if succeeds { is_bill_for(result.lines, tables, rates, plan, parts) }
+  claim if succeeds {
+    result.is_covered_as(covered_repair(tables, rates, plan, parts))
+  }
+
+  var bill = rebuild(tables, rates, plan, parts)
+
+  // With no limits, the covered repair is the whole one, which needn't be priced twice.
+  if bill.lines.any(line => line.allowed is not none) {
+    bill.cover_up_to(covered_repair(tables, rates, plan, parts))
+  }
+
+  bill
+}
+
+// Prices what the insurer accepts, as if that were the whole job.
+pub fn covered_repair(tables: Tables, rates: Rates, plan: Plan, parts: Parts) -> Bill {
+  proved require every task in plan.tasks { task.is_from(tables) }
+
+  rebuild(tables, rates, plan.covered(), parts.covered(plan))
+}
+
+// Prices each line of a repair.
 pub fn rebuild(tables: Tables, rates: Rates, plan: Plan, parts: Parts) -> Bill {
   proved require every task in plan.tasks { task.is_from(tables) }
-  claim if succeeds { is_bill_for(result.lines, tables, rates, plan.tasks, parts) }
+  claim if succeeds {
+    is_bill_for(result.lines, tables, rates, plan, parts) and result.not_covered == 0
+  }
 
   var bill = Bill(), paint_hours: Hours = 0
   for at, time in labor.billed_times(tables, plan.tasks) {
@@ -56,6 +83,7 @@ pub fn rebuild(tables: Tables, rates: Rates, plan: Plan, parts: Parts) -> Bill {
       amount: labor_cost(rates, plan.tasks[at], time),
       reductions: time.reductions,
       agreed: plan.tasks[at].agreement is not none,
+      allowed: if plan.tasks[at].is_denied { 0 } else { none },
     })
   }
 
@@ -67,11 +95,12 @@ pub fn rebuild(tables: Tables, rates: Rates, plan: Plan, parts: Parts) -> Bill {
     invariant are_part_lines(
       bill.lines[labor_lines.size..],
       parts.needed.values()[..parts.needed.size - _rest.size()],
+      part => parts.allowance(plan, part),
     )
     invariant paint_hours.units == paint_time(bill.lines, tables)
     invariant taxable.units == materials.units + taxable_cents(bill.lines)
 
-    bill.add(part_line(part))
+    bill.add(part_line(part, parts.allowed(plan, part)))
     taxable = plus(taxable, part.price)
   }
 
@@ -82,8 +111,13 @@ pub fn rebuild(tables: Tables, rates: Rates, plan: Plan, parts: Parts) -> Bill {
     invariant paint_hours.units == paint_time(bill.lines, tables)
     invariant taxable.units == materials.units + taxable_cents(bill.lines)
 
-    description = "Return fee: {returned.description}"
-    bill.add(Line { kind: :returned_part, id: returned.id, description, amount: returned.fee })
+    bill.add(Line {
+      kind: :returned_part,
+      id: returned.id,
+      description: "Return fee: {returned.description}",
+      amount: returned.fee,
+      allowed: returned.allowed,
+    })
   }
 
   add_materials_and_tax(edit bill, materials, percent_of(taxable, rates.tax_percent))
@@ -96,14 +130,19 @@ pub spec fn is_bill_for(
   lines: [Line],
   tables: Tables,
   rates: Rates,
-  tasks: [Task],
+  plan: Plan,
   parts: Parts,
 ) -> Bool {
+  tasks = plan.tasks
   parts_end = tasks.size + parts.needed.size
   fees_end = parts_end + parts.returns.size
   lines.size == fees_end + 2
     and (every at in 0..tasks.size { is_line_for(lines[at], tables, rates, tasks, at) })
-    and are_part_lines(lines[tasks.size..parts_end], parts.needed.values())
+    and are_part_lines(
+      lines[tasks.size..parts_end],
+      parts.needed.values(),
+      part => parts.allowance(plan, part),
+    )
     and are_fee_lines(lines[parts_end..fees_end], parts.returns)
     and charges(lines[fees_end], :materials, cents_for(paint_time(lines, tables), rates.materials))
     and charges(lines[fees_end + 1], :tax, cents_at(taxable_cents(lines), rates.tax_percent))
@@ -125,22 +164,27 @@ spec fn is_line_for(line: Line, tables: Tables, rates: Rates, tasks: [Task], at:
     and charges(line, :operation, cents)
     and line.hours.units == hours
     and line.agreed == (task.agreement is not none)
+    and (if task.is_denied { line.allowed == 0 } else { line.allowed is none })
     and labor.accounts_for(line.hours, line.reductions, task)
     and labor.are_fair_cuts(tables, tasks, at, line.reductions)
 }
 
-pub spec fn are_part_lines(lines: [Line], parts: [Part]) -> Bool {
+pub spec fn are_part_lines(lines: [Line], parts: [Part], allowed: fn(Part) -> Amount?) -> Bool {
   lines.size == parts.size and every at, part in parts {
     lines[at].kind is :part
       and lines[at].id == part.id
       and lines[at].amount == part.price
-      and lines[at].betterment.units == cents_at(part.price.units, part.betterment_percent)
+      and lines[at].allowed == allowed(part)
+      and lines[at].betterment.units
+        == cents_at(covered_cents(part, allowed(part)), part.betterment_percent)
   }
 }
 
 spec fn are_fee_lines(lines: [Line], sent_back: [Return]) -> Bool {
   lines.size == sent_back.size and every at, returned in sent_back {
-    lines[at].id == returned.id and charges(lines[at], :returned_part, returned.fee.units)
+    lines[at].id == returned.id
+      and charges(lines[at], :returned_part, returned.fee.units)
+      and lines[at].allowed == returned.allowed
   }
 }
 
@@ -177,13 +221,14 @@ spec fn cents_at(cents: Int, percent: Percent) -> Int {
   (cents * percent.units + 500_000) / 1_000_000
 }
 
-pub fn part_line(part: Part) -> Line {
+pub fn part_line(part: Part, allowed: Amount? = none) -> Line {
   Line {
     kind: :part,
     id: part.id,
     description: part.description,
     amount: part.price,
-    betterment: percent_of(part.price, part.betterment_percent),
+    betterment: percent_of(part.covered_price(allowed), part.betterment_percent),
+    allowed,
   }
 }
 

@@ -6,7 +6,7 @@ test "each trade has its rate, and tax falls on parts and materials alone" {
   work = Plan(tables, ["lamp", "fender", "apron", "radiator", "paint-fender", "paint-door"])
   tire = Part { id: "tire", description: "Tire", price: 150.00, betterment_percent: 40 }
   hose = Part { id: "hose", description: "Hose", price: 30.00 }
-  needed = Parts(work, [tire, hose], 15).revised(work, [], ["hose"], ["hose"])
+  needed = Parts(work, [tire, hose], 15).revised(work, work, [], ["hose"], ["hose"])
 
   priced = rebuild(tables, shop_rates, work, needed)
   expect priced.lines.map(line => "{line.description} {line.amount}") == [

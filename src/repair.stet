@@ -39,6 +39,8 @@ pub data Change {
 
   // The answer applies to what's on the estimate after all of the above.
   agree: List<AgreedOperation> = [],
+  deny_operations: List<Text> = [],
+  cover_operations: List<Text> = [],  // takes back a denial
 }
 
 // Where the whole repair stands.
@@ -78,7 +80,8 @@ pub type Repair {
   claim if @supplements.is_empty() {
     @current == @approved and @current.not_covered == 0
   } else {
-    pricing.is_bill_for(@current.lines, @tables, @rates, @plan.tasks, @parts)
+    pricing.is_bill_for(@current.lines, @tables, @rates, @plan, @parts)
+      and @current.is_covered_as(pricing.covered_repair(@tables, @rates, @plan, @parts))
   }
 
   // The original plus its supplements is the current total, and the same goes for each share.
@@ -182,7 +185,8 @@ pub fn Repair.revise(edit self, change: Change) -> Supplement
     not @plan.allows(@tables, change.add_operations, change.done, change.drop_operations)
       or @plan.revised(
         @tables, change.add_operations, change.done, change.drop_operations,
-      ) returns plan and not plan.allows_answer(change.agree)
+      ) returns plan
+        and not plan.allows_answer(change.agree, change.deny_operations, change.cover_operations)
   }
 
   claim if fails PartsError(_) {
@@ -201,13 +205,20 @@ pub fn Repair.revise(edit self, change: Change) -> Supplement
 
   // Each ordered part that leaves the estimate costs its fee, once, and no other part does.
   claim if succeeds {
-    @parts.follows(old @parts, @plan, change.add_parts, change.ordered, change.drop_parts)
+    @parts.follows(
+      old @parts,
+      old @plan,
+      @plan,
+      change.add_parts,
+      change.ordered,
+      change.drop_parts,
+    )
   }
 
   plan = @plan.revised(@tables, change.add_operations, change.done, change.drop_operations)
-    .answered(change.agree)
-  parts = @parts.revised(plan, change.add_parts, change.ordered, change.drop_parts)
-  rebuilt = pricing.rebuild(@tables, @rates, plan, parts)
+    .answered(change.agree, change.deny_operations, change.cover_operations)
+  parts = @parts.revised(@plan, plan, change.add_parts, change.ordered, change.drop_parts)
+  rebuilt = pricing.bill_for(@tables, @rates, plan, parts)
   to_date = standing(@policy, rebuilt)
   supplement = Supplement {
     description: change.description,
@@ -256,7 +267,11 @@ fn approved_bill(plan: Plan, estimate: Estimate) -> Bill {
 
   spec labor_lines = bill.lines
   for at, part in estimate.parts {
-    invariant pricing.are_part_lines(bill.lines[labor_lines.size..], estimate.parts[..at])
+    invariant pricing.are_part_lines(
+      bill.lines[labor_lines.size..],
+      estimate.parts[..at],
+      _ => none,
+    )
 
     bill.add(pricing.part_line(part))
   }
@@ -270,7 +285,7 @@ spec fn Estimate.has_lines(self, lines: [Line]) -> Bool {
   parts_end = @operations.size + @parts.size
   lines.size == parts_end + 2
     and (every at, operation in @operations { operation.has_line(lines[at]) })
-    and pricing.are_part_lines(lines[@operations.size..parts_end], @parts)
+    and pricing.are_part_lines(lines[@operations.size..parts_end], @parts, _ => none)
     and pricing.charges(lines[parts_end], :materials, @materials.units)
     and pricing.charges(lines[parts_end + 1], :tax, @tax.units)
 }

@@ -100,6 +100,8 @@ spec fn Change.is_reordering_of(self, other: Change) -> Bool {
     and is_permutation(@done, other.done)
     and is_permutation(@drop_operations, other.drop_operations)
     and is_permutation(@agree, other.agree)
+    and is_permutation(@deny_operations, other.deny_operations)
+    and is_permutation(@cover_operations, other.cover_operations)
     and (@description, @ordered) == (other.description, other.ordered)
     and (@add_parts, @drop_parts) == (other.add_parts, other.drop_parts)
 }

@@ -180,3 +180,15 @@ test "an agreement has to name an operation that's on the estimate, once" {
   expect refusal_of(`{ "agree": [` + lamp + ", " + lamp + "] }")
     == "change 1: operation lamp is in one list of the answer twice"
 }
+
+test "a denial has to name an operation that's on the estimate, once, and not cover it too" {
+  list = each(`"deny_operations"`, `"cover_operations"`)
+  expect refusal_of("\{" + list + `: ["apron"] }`)
+    == "change 1: operation apron isn't on the estimate"
+  expect refusal_of(`{ "drop_operations": ["lamp"], ` + list + `: ["lamp"] }`)
+    == "change 1: operation lamp isn't on the estimate"
+  expect refusal_of("\{" + list + `: ["lamp", "lamp"] }`)
+    == "change 1: operation lamp is in one list of the answer twice"
+  expect refusal_of(`{ "deny_operations": ["lamp"], "cover_operations": ["lamp"] }`)
+    == "change 1: operation lamp is both denied and covered"
+}
