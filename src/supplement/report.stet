@@ -16,7 +16,7 @@ fn original_section(repair: Repair) -> Text {
   rows = repair.approved.lines.map(line => line_row("approved", line, line.hours, line.amount))
   "ORIGINAL ESTIMATE\n"
     + lines_table(rows)
-    + splits_table([split_row("Approved", repair.original.split)])
+    + splits_table([("Approved", repair.original.split)])
     + warning(repair.original.total_loss)
 }
 
@@ -28,10 +28,7 @@ fn supplement_section(number: Int, supplement: Supplement) -> Text {
 
   "SUPPLEMENT {number}{if description == "" { "" } else { ": " }}{description}\n"
     + lines_table(rows)
-    + splits_table([
-      split_row("Supplement", supplement.split),
-      split_row("To date", supplement.to_date.split),
-    ])
+    + splits_table([("Supplement", supplement.split), ("To date", supplement.to_date.split)])
     + warning(supplement.to_date.total_loss)
 }
 
@@ -45,6 +42,10 @@ fn line_row(action: Str, line: Line, hours: HoursChange, amount: Money) -> List<
   var notes = line.reductions.map(explanation)
   if line.betterment > 0 { notes.push("betterment of {line.betterment}") }
   if line.agreed { notes.push("agreed") }
+  if line.allowed is some(limit) {
+    notes.push(if limit == 0 { "denied" } else { "allowed {limit}" })
+  }
+
   [
     action,
     if line.kind is :part { "Part: {line.description}" } else { line.description },
@@ -65,9 +66,14 @@ fn explanation(reduction: Reduction) -> Text {
   "{reduction.hours} h off, {why}"
 }
 
-fn splits_table(rows: List<List<Text>>) -> Text {
-  heading: List<Text> = ["", "Total", "Insurer", "Owner", "Deductible", "Betterment"]
-  format_table([heading] + rows, [:left, :right, :right, :right, :right, :right])
+fn splits_table(splits: List<(Text, Split)>) -> Text {
+  heading: List<Text> = ["", "Total", "Insurer", "Owner", "Deductible", "Betterment", "Not covered"]
+  var rows = [heading] + splits.map(((title, split)) => split_row(title, split))
+  if splits.all(((_, split)) => split.not_covered == 0) {
+    for edit row in rows { _ = row.pop() }
+  }
+
+  format_table(rows, [:left, :right, :right, :right, :right, :right, :right])
 }
 
 fn split_row(title: Str, split: Split) -> List<Text> {
@@ -78,6 +84,7 @@ fn split_row(title: Str, split: Split) -> List<Text> {
     "{split.owner}",
     "{split.deductible}",
     "{split.betterment}",
+    "{split.not_covered}",
   ]
 }
 

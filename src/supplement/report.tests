@@ -32,3 +32,15 @@ test "the original estimate marks its agreed lines" {
   expect report.contains("approved  Replace front bumper        1.20   72.00  agreed\n")
   expect report.count("agreed") == 1
 }
+
+test "a line's notes end with the answer, and what's not covered gets a column" {
+  answer =
+    `"agree": [{ "id": "lamp", "hours": 1, "amount": 60 }], "deny_operations": ["lamp", "fender"]`
+  report = report_with(`"drop_parts"`, answer + `, "drop_parts"`)
+  expect report.contains("-30.00  1.00 h off, included in support; agreed; denied\n")
+  expect report.contains("""
+                  Total  Insurer   Owner  Deductible  Betterment  Not covered
+    Supplement  1295.61  1115.61  180.00        0.00       60.00       120.00
+    To date     2155.51  1475.51  680.00      500.00       60.00       120.00
+    """)
+}
