@@ -27,6 +27,7 @@ pub type ApprovedOperation = repair.ApprovedOperation
 pub type Part = parts.Part
 pub type Change = repair.Change
 pub type AgreedOperation = plan.AgreedOperation
+pub type AllowedPart = parts.AllowedPart
 
 // What it gets back.
 pub type Supplement = repair.Supplement

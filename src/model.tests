@@ -3,7 +3,7 @@
 import random
 import ./bill { Kind }
 import ./coverage { Policy }
-import ./parts { Part }
+import ./parts { AllowedPart, Part }
 import ./plan { AgreedOperation }
 import ./repair { ApprovedOperation, Change, Estimate, Repair }
 import ./samples { front_end, shop_rates }
@@ -49,6 +49,7 @@ type Step =
   | agree(Work, u8, u16)  // in tenths and cents
   | deny(Work)
   | cover(Work)
+  | allow(Item, u16?)  // in cents
   | submit
 
 // What the insurer approved, whose figures have nothing to do with the tables.
@@ -74,6 +75,7 @@ data Shop {
   agreed: Map<Work, (Int, Int)> = Map(),     // in tenths and cents
   denied: List<Work> = [],
   prices: Map<Item, Int> = Map(),
+  limits: Map<Item, Int> = Map(),
   ordered: List<Item> = [],
   fees: List<(Item, Int)> = [],
   covered_fees: List<(Item, Int)> = [],
@@ -136,6 +138,7 @@ fn Shop.covered(self) -> Shop {
   covered.work.retain(work => not @denied.has(work))
   covered.fees = @covered_fees
   for item, edit cents in covered.prices {
+    if @limits.get(item) is some(limit) { cents = min(cents, limit) }
     if item.work is some(work) and @denied.has(work) { cents = 0 }
   }
 
@@ -219,6 +222,7 @@ fn Shop.send_back(edit self, item: Item) {
   }
 
   @ordered.retain(each => each != item)
+  @limits.swap_remove(item)
 }
 
 // Takes what was already done first, then what was found, and then what's no longer needed. New
@@ -265,6 +269,15 @@ fn Shop.cover(edit self, work: Work, edit change: Change) {
   change.cover_operations.push(work.id)
 }
 
+fn Shop.allow(edit self, item: Item, cents: u16?, edit change: Change) {
+  if not @prices.has(item) or change.allow_parts.any(each => each.id == item.name) { return }
+  if cents is some(limit) { @limits[item] = limit } else { @limits.swap_remove(item) }
+  change.allow_parts.push(AllowedPart {
+    id: item.name,
+    price: cents.map(limit => Money.units(limit)),
+  })
+}
+
 fn Shop.make_change(edit self, steps: [Step]) -> Change {
   var change = Change {}
   @covered_before = @covered().prices
@@ -290,6 +303,7 @@ fn Shop.make_change(edit self, steps: [Step]) -> Change {
     if step is :agree(work, tenths, cents) { @agree(work, tenths, cents, edit change) }
     if step is :deny(work) { @deny(work, edit change) }
     if step is :cover(work) { @cover(work, edit change) }
+    if step is :allow(item, cents) { @allow(item, cents, edit change) }
   }
 
   change
@@ -324,7 +338,7 @@ fn Shop.approve(edit self, approval: Approval) -> (Estimate, Ledger) {
 
 const policy = Policy { deductible: 500, vehicle_value: 2400, total_loss_percent: 75 }
 
-// Returns the same change, with each list of operations in some other order.
+// Returns the same change, with each list of operations or answers in some other order.
 fn shuffled(take change: Change, edit rng: random.Rng) -> Change {
   rng.shuffle(edit change.add_operations)
   rng.shuffle(edit change.done)
@@ -332,6 +346,7 @@ fn shuffled(take change: Change, edit rng: random.Rng) -> Change {
   rng.shuffle(edit change.agree)
   rng.shuffle(edit change.deny_operations)
   rng.shuffle(edit change.cover_operations)
+  rng.shuffle(edit change.allow_parts)
   change
 }
 

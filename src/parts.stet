@@ -18,7 +18,14 @@ pub data Return {
   allowed: Amount? = none,  // how much of the fee is covered, if the part had a limit
 }
 
-pub type PartsError = already_on_estimate(Text) | not_on_estimate(Text) | operation_missing(Text)
+// The most that the insurer accepts for a part. Leaving out the price lifts the limit.
+pub data AllowedPart { id: Text, price: Amount? = none }
+
+pub type PartsError =
+  | already_on_estimate(Text)
+  | not_on_estimate(Text)
+  | operation_missing(Text)
+  | answered_twice(Text)
 
 pub PartsError is Shown {
   fn text(self) -> Text {
@@ -26,6 +33,7 @@ pub PartsError is Shown {
       :already_on_estimate(id) => "part {id} is already on the estimate"
       :not_on_estimate(id) => "part {id} isn't on the estimate"
       :operation_missing(id) => "part {id} is for an operation that isn't on the estimate"
+      :answered_twice(id) => "part {id} is in one list of the answer twice"
     }
   }
 }
@@ -34,6 +42,7 @@ pub type Parts {
   pub readonly needed: Map<Text, Part> = Map(),
   pub readonly returns: List<Return> = [],  // oldest first
   pub readonly ordered: Set<Text> = Set(),
+  pub readonly limits: Map<Text, Amount> = Map(),
   pub readonly restocking_percent: Percent,
 }
   claim every id, part in @needed { part.id == id }
@@ -45,7 +54,9 @@ pub fn Parts.new(plan: Plan, approved: [Part], restocking_percent: Percent) -> P
     result.needed.values() == approved and result.restocking_percent == restocking_percent
   }
 
-  claim if succeeds { result.ordered.is_empty() and result.returns.is_empty() }
+  claim if succeeds {
+    result.ordered.is_empty() and result.returns.is_empty() and result.limits.is_empty()
+  }
 
   var parts = Parts { restocking_percent }
   for at, part in approved {
@@ -61,7 +72,7 @@ pub fn Parts.new(plan: Plan, approved: [Part], restocking_percent: Percent) -> P
 pub fn Parts.allowed(self, plan: Plan, part: Part) -> Amount? {
   claim result == @allowance(plan, part)
 
-  if part.operation is some(id) and plan.denies(id) { 0 } else { none }
+  if part.operation is some(id) and plan.denies(id) { 0 } else { @limits.get(part.id) }
 }
 
 pub fn Part.covered_price(self, allowed: Amount?) -> Amount { min(@price, allowed else @price) }
@@ -89,6 +100,11 @@ pub fn Parts.revised(
 ) -> Parts {
   proved require @orders_are_needed()
   claim if succeeds { result.follows(self, old_plan, plan, add, ordered, drop) }
+  claim if succeeds {
+    every id: Text {
+      result.limits.get(id) == if result.needed.has(id) { @limits.get(id) } else { none }
+    }
+  }
 
   // A change is refused only if it names the wrong parts.
   claim succeeds == @allows(plan, add, ordered, drop)
@@ -144,7 +160,40 @@ pub fn Parts.revised(
     }
   }
 
+  next.limits.retain((id, _) => next.needed.has(id))
   next
+}
+
+// Returns the parts with the insurer's answer, which comes after a change's additions and drops.
+pub fn Parts.answered(take self, allow: [AllowedPart]) -> Parts {
+  claim if succeeds {
+    identical(result, Parts { ..old self, limits: result.limits })
+  }
+
+  claim if succeeds {
+    every id: Text { result.limits.get(id) == (old self).limit_after(allow, id) }
+  }
+
+  // An answer is refused only if it names the wrong parts.
+  claim succeeds
+    == (allow.all_distinct(each => each.id)
+      and every each in allow { (old self).needed.has(each.id) })
+
+  for at, AllowedPart { id, price } in allow {
+    if not @needed.has(id) { fail PartsError.not_on_estimate(id) }
+    if allow[..at].any(each => each.id == id) { fail PartsError.answered_twice(id) }
+    if price is some(limit) { @limits[id] = limit } else { @limits.swap_remove(id) }
+  }
+
+  self
+}
+
+pub spec fn Parts.limit_after(self, allow: [AllowedPart], id: Text) -> Amount? {
+  if allow.first_where(each => each.id == id) is some(answer) {
+    answer.price
+  } else {
+    @limits.get(id)
+  }
 }
 
 pub spec fn Parts.orders_are_needed(self) -> Bool {
@@ -213,7 +262,7 @@ spec fn Return.is_for(self, part: Part, usual: Percent, allowed: Amount?) -> Boo
 // What's allowed for a part.
 pub spec fn Parts.allowance(self, plan: Plan, part: Part) -> Amount? {
   if any task in plan.tasks { task.is_denied and part.operation == task.operation.id } { return 0 }
-  none
+  @limits.get(part.id)
 }
 
 pub spec fn covered_cents(part: Part, allowed: Amount?) -> Int {
@@ -239,6 +288,19 @@ pub spec fn Parts.allows(self, plan: Plan, add: [Part], ordered: [Text], drop: [
     and add.all_distinct(part => part.id)
     and (every part in add { is_wanted(plan, part) and not @keeps(plan, drop, part.id) })
     and every id in ordered { @needed.has(id) or add.any(part => part.id == id) }
+}
+
+// Whether an answer names only parts that its change leaves on the estimate, and each once.
+pub spec fn Parts.allows_answer(
+  self,
+  plan: Plan,
+  add: [Part],
+  drop: [Text],
+  allow: [AllowedPart],
+) -> Bool {
+  allow.all_distinct(each => each.id) and every each in allow {
+    @keeps(plan, drop, each.id) or add.any(part => part.id == each.id)
+  }
 }
 
 spec fn Parts.keeps(self, plan: Plan, drop: [Text], id: Text) -> Bool {

@@ -5,7 +5,7 @@ import ./bill { Bill, Difference, Line, differences }
 import ./coverage { Policy, Split, TotalLoss }
 import ./history { History }
 import ./labor { Reduction }
-import ./parts { Part, Parts, PartsError }
+import ./parts { AllowedPart, Part, Parts, PartsError }
 import ./plan { AgreedOperation, Agreement, Plan, PlanError }
 import ./pricing { Rates }
 import ./tables { Operation, Tables }
@@ -41,6 +41,7 @@ pub data Change {
   agree: List<AgreedOperation> = [],
   deny_operations: List<Text> = [],
   cover_operations: List<Text> = [],  // takes back a denial
+  allow_parts: List<AllowedPart> = [],
 }
 
 // Where the whole repair stands.
@@ -143,6 +144,7 @@ pub fn Repair.new(take tables: Tables, rates: Rates, policy: Policy, estimate: E
     result.parts.needed.values() == estimate.parts
       and result.parts.ordered.is_empty()
       and result.parts.returns.is_empty()
+      and result.parts.limits.is_empty()
   }
 
   claim if succeeds { result.original.split.total == estimate.total }
@@ -194,6 +196,7 @@ pub fn Repair.revise(edit self, change: Change) -> Supplement
       @tables, change.add_operations, change.done, change.drop_operations,
     ) returns plan {
       not @parts.allows(plan, change.add_parts, change.ordered, change.drop_parts)
+        or not @parts.allows_answer(plan, change.add_parts, change.drop_parts, change.allow_parts)
     }
   }
 
@@ -215,9 +218,22 @@ pub fn Repair.revise(edit self, change: Change) -> Supplement
     )
   }
 
+  // A limit lasts until it's replaced or its part leaves the estimate.
+  claim if succeeds {
+    every id: Text {
+      @parts.limits.get(id)
+        == if @parts.needed.has(id) {
+          (old @parts).limit_after(change.allow_parts, id)
+        } else {
+          none
+        }
+    }
+  }
+
   plan = @plan.revised(@tables, change.add_operations, change.done, change.drop_operations)
     .answered(change.agree, change.deny_operations, change.cover_operations)
   parts = @parts.revised(@plan, plan, change.add_parts, change.ordered, change.drop_parts)
+    .answered(change.allow_parts)
   rebuilt = pricing.bill_for(@tables, @rates, plan, parts)
   to_date = standing(@policy, rebuilt)
   supplement = Supplement {
