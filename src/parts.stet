@@ -75,11 +75,16 @@ pub fn Parts.allowed(self, plan: Plan, part: Part) -> Amount? {
   if part.operation is some(id) and plan.denies(id) { 0 } else { @limits.get(part.id) }
 }
 
+pub fn Parts.have_limits(self) -> Bool {
+  not @limits.is_empty() or @returns.any(returned => returned.allowed is not none)
+}
+
 pub fn Part.covered_price(self, allowed: Amount?) -> Amount { min(@price, allowed else @price) }
 
 // Returns the parts and the fees in the covered repair.
 pub fn Parts.covered(self, plan: Plan) -> Parts {
   claim result.are_covered_of(self, plan)
+  claim if not plan.has_denials() and not @have_limits() { identical(result, self) }
 
   var covered = copy self
   for _, edit part in covered.needed { part.price = part.covered_price(@allowed(plan, part)) }
@@ -271,7 +276,8 @@ pub spec fn covered_cents(part: Part, allowed: Amount?) -> Int {
 
 // Whether these are the parts and the fees of `whole`, each at what's covered of it.
 pub spec fn Parts.are_covered_of(self, whole: Parts, plan: Plan) -> Bool {
-  @needed.size == whole.needed.size
+  identical(@limits, whole.limits)
+    and @needed.size == whole.needed.size
     and (every at, part in whole.needed.values() {
       covered = @needed.values()[at]
       covered == Part { ..part, price: covered.price }

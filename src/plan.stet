@@ -83,6 +83,8 @@ pub fn Plan.denies(self, id: Str) -> Bool {
   @tasks.any(task => task.is_denied and task.operation.id == id)
 }
 
+pub fn Plan.has_denials(self) -> Bool { @tasks.any(task => task.is_denied) }
+
 // Returns the work in the covered repair.
 pub fn Plan.covered(self) -> Plan {
   claim identical(result.tasks, @tasks.filter(task => not task.is_denied))

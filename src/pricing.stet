@@ -43,8 +43,11 @@ pub fn bill_for(tables: Tables, rates: Rates, plan: Plan, parts: Parts) -> Bill 
   var bill = rebuild(tables, rates, plan, parts)
 
   // With no limits, the covered repair is the whole one, which needn't be priced twice.
-  if bill.lines.any(line => line.allowed is not none) {
+  if plan.has_denials() or parts.have_limits() {
     bill.cover_up_to(covered_repair(tables, rates, plan, parts))
+  } else {
+    prove identical(plan.covered(), plan)
+    prove identical(parts.covered(plan), parts)
   }
 
   bill
@@ -53,7 +56,9 @@ pub fn bill_for(tables: Tables, rates: Rates, plan: Plan, parts: Parts) -> Bill 
 // Prices what the insurer accepts, as if that were the whole job.
 pub fn covered_repair(tables: Tables, rates: Rates, plan: Plan, parts: Parts) -> Bill {
   proved require every task in plan.tasks { task.is_from(tables) }
+  claim if succeeds { result.betterment.units == betterment_cents(plan, parts) }
 
+  proof covered_parts_have_the_same_betterment(plan, parts)
   rebuild(tables, rates, plan.covered(), parts.covered(plan))
 }
 
@@ -64,11 +69,14 @@ pub fn rebuild(tables: Tables, rates: Rates, plan: Plan, parts: Parts) -> Bill {
     is_bill_for(result.lines, tables, rates, plan, parts) and result.not_covered == 0
   }
 
+  claim if succeeds { result.betterment.units == betterment_cents(plan, parts) }
+
   var bill = Bill(), paint_hours: Hours = 0
   for at, time in labor.billed_times(tables, plan.tasks) {
     invariant bill.lines.size == at
     invariant every i in 0..at { is_line_for(bill.lines[i], tables, rates, plan.tasks, i) }
     invariant paint_hours.units == paint_time(bill.lines, tables) and taxable_cents(bill.lines) == 0
+    invariant bill.betterment == 0
 
     operation = plan.tasks[at].operation
     if operation.trade is :paint {
@@ -99,6 +107,9 @@ pub fn rebuild(tables: Tables, rates: Rates, plan: Plan, parts: Parts) -> Bill {
     )
     invariant paint_hours.units == paint_time(bill.lines, tables)
     invariant taxable.units == materials.units + taxable_cents(bill.lines)
+    invariant bill.betterment.units
+      == parts.needed.values()[..parts.needed.size - _rest.size()]
+        .sum(part => betterment_on(part, parts.allowance(plan, part)))
 
     bill.add(part_line(part, parts.allowed(plan, part)))
     taxable = plus(taxable, part.price)
@@ -110,6 +121,7 @@ pub fn rebuild(tables: Tables, rates: Rates, plan: Plan, parts: Parts) -> Bill {
     invariant are_fee_lines(bill.lines[earlier_lines.size..], parts.returns[..at])
     invariant paint_hours.units == paint_time(bill.lines, tables)
     invariant taxable.units == materials.units + taxable_cents(bill.lines)
+    invariant bill.betterment.units == betterment_cents(plan, parts)
 
     bill.add(Line {
       kind: :returned_part,
@@ -175,8 +187,7 @@ pub spec fn are_part_lines(lines: [Line], parts: [Part], allowed: fn(Part) -> Am
       and lines[at].id == part.id
       and lines[at].amount == part.price
       and lines[at].allowed == allowed(part)
-      and lines[at].betterment.units
-        == cents_at(covered_cents(part, allowed(part)), part.betterment_percent)
+      and lines[at].betterment.units == betterment_on(part, allowed(part))
   }
 }
 
@@ -200,6 +211,18 @@ spec fn paint_time(lines: [Line], tables: Tables) -> Int {
       line.kind is :operation and tables.operation(line.id) is some(row) and row.trade is :paint
     if is_paint { line.hours.units } else { 0 }
   })
+}
+
+spec fn betterment_cents(plan: Plan, parts: Parts) -> Int {
+  parts.needed.values().sum(part => betterment_on(part, parts.allowance(plan, part)))
+}
+
+spec fn betterment_on(part: Part, allowed: Amount?) -> Int {
+  cents_at(covered_cents(part, allowed), part.betterment_percent)
+}
+
+proof fn covered_parts_have_the_same_betterment(plan: Plan, parts: Parts) {
+  claim betterment_cents(plan.covered(), parts.covered(plan)) == betterment_cents(plan, parts)
 }
 
 spec fn taxable_cents(lines: [Line]) -> Int {

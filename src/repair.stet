@@ -264,7 +264,7 @@ fn Estimate.agreements(self) -> Map<Text, Agreement> {
 
 // `plan` has a task for each of the estimate's operations, in the same order.
 fn approved_bill(plan: Plan, estimate: Estimate) -> Bill {
-  claim if succeeds { estimate.has_lines(result.lines) }
+  claim if succeeds { estimate.has_lines(result.lines) and result.not_covered == 0 }
 
   var bill = Bill()
   for at, operation in estimate.operations {

@@ -24,6 +24,11 @@ pub proof fn included_work_is_free(repair: Repair, id: Text, outer: Text) {
   claim every line in repair.current.lines {
     if is_for(line, id) { line.hours == 0 and line.amount == 0 }
   }
+
+  prove repair.plan.has(outer)
+  prove every task in repair.plan.tasks {
+    if task.operation.id == id { labor.is_included(repair.plan.tasks, task) }
+  }
 }
 
 // An agreed line is paid exactly its latest figures, unless it's dropped or included in another.
@@ -89,6 +94,7 @@ pub fn order_never_changes_a_bill(repair: Repair, a: Change, b: Change) -> Bool 
   claim result
 
   proof reordering_gives_the_same_plan(repair.plan, repair.tables, a, b)
+  proof reordering_gives_the_same_answer(repair.plan, repair.tables, a, b)
   var first = copy repair, second = copy repair
   _ = first.revise(a) catch _ {}
   _ = second.revise(b) catch _ {}
@@ -104,6 +110,7 @@ spec fn Change.is_reordering_of(self, other: Change) -> Bool {
     and is_permutation(@cover_operations, other.cover_operations)
     and (@description, @ordered) == (other.description, other.ordered)
     and (@add_parts, @drop_parts) == (other.add_parts, other.drop_parts)
+    and @allow_parts == other.allow_parts
 }
 
 // A step in the proof above.
@@ -128,6 +135,24 @@ proof fn reordering_gives_the_same_plan(plan: Plan, tables: Tables, a: Change, b
       prove every id: Text { first_ids.has(id) == second_ids.has(id) }
       same_members_sorted(first_ids, second_ids, (x, y) => plan.puts_ahead(tables, a.done, x, y))
       prove first.tasks.size == second.tasks.size
+    }
+  }
+}
+
+// Another such step.
+proof fn reordering_gives_the_same_answer(plan: Plan, tables: Tables, a: Change, b: Change) {
+  require a.is_reordering_of(b)
+
+  claim if plan.revised(tables, a.add_operations, a.done, a.drop_operations) returns revised {
+    revised.allows_answer(a.agree, a.deny_operations, a.cover_operations)
+      == revised.allows_answer(b.agree, b.deny_operations, b.cover_operations)
+  }
+
+  claim if plan.revised(tables, a.add_operations, a.done, a.drop_operations) returns revised {
+    if revised.answered(a.agree, a.deny_operations, a.cover_operations) returns first {
+      if revised.answered(b.agree, b.deny_operations, b.cover_operations) returns second {
+        identical(first, second)
+      }
     }
   }
 }
