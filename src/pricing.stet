@@ -40,6 +40,8 @@ pub fn bill_for(tables: Tables, rates: Rates, plan: Plan, parts: Parts) -> Bill 
     result.is_covered_as(covered_repair(tables, rates, plan, parts))
   }
 
+  claim if succeeds and result.not_covered > 0 { plan.has_denials() or parts.have_limits() }
+
   var bill = rebuild(tables, rates, plan, parts)
 
   // With no limits, the covered repair is the whole one, which needn't be priced twice.
@@ -57,6 +59,9 @@ pub fn bill_for(tables: Tables, rates: Rates, plan: Plan, parts: Parts) -> Bill 
 pub fn covered_repair(tables: Tables, rates: Rates, plan: Plan, parts: Parts) -> Bill {
   proved require every task in plan.tasks { task.is_from(tables) }
   claim if succeeds { result.betterment.units == betterment_cents(plan, parts) }
+  claim if succeeds {
+    is_bill_for(result.lines, tables, rates, plan.covered(), parts.covered(plan))
+  }
 
   proof covered_parts_have_the_same_betterment(plan, parts)
   rebuild(tables, rates, plan.covered(), parts.covered(plan))

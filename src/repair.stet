@@ -75,6 +75,7 @@ pub type Repair {
   // The plan is what the tables, the approved estimate and the accepted changes say it is.
   claim @history.is_recorded_in(@plan, @tables) and @plan.has_finished_work_first()
   claim @parts.orders_are_needed() and @parts.restocking_percent == @rates.restocking_percent
+  claim every id, _ in @parts.limits { @parts.needed.has(id) }
 
   // The estimate stands as approved until the first change, and is priced afresh from then on.
   claim @supplements.size == @history.changes.size
@@ -83,6 +84,7 @@ pub type Repair {
   } else {
     pricing.is_bill_for(@current.lines, @tables, @rates, @plan, @parts)
       and @current.is_covered_as(pricing.covered_repair(@tables, @rates, @plan, @parts))
+      and (@current.not_covered == 0 or @plan.has_denials() or @parts.have_limits())
   }
 
   // The original plus its supplements is the current total, and the same goes for each share.
@@ -92,6 +94,8 @@ pub type Repair {
     == @policy.split(@current).insurer.units
   claim @original.split.owner.units + @supplements.sum(each => each.split.owner.units)
     == @policy.split(@current).owner.units
+  claim @original.split.not_covered.units + @supplements.sum(each => each.split.not_covered.units)
+    == @current.not_covered.units
 
   // The deductible is charged once over all the supplements.
   claim @original.split.deductible.units + @supplements.sum(each => each.split.deductible.units)

@@ -1,5 +1,5 @@
-// Rules 1, 5, 8, 10 and 11 as the shop and the insurer see them. They speak only of the tables,
-// what was approved, the changes, and the lines of the estimate after any supplement.
+// Rules 1, 5, 8 and 10 to 13 as the shop and the insurer see them. They speak only of the tables,
+// what was approved, the changes, the covered repair, and the estimate after any supplement.
 part of repair
 
 // Each operation that's on the estimate has one line, and no other has any. That takes in every
@@ -86,6 +86,14 @@ proof fn cut_has_a_cause(repair: Repair, at: Int, cut: Reduction) {
     not task.was_finished_before(other)
       and can_take_time_off(repair.tables, other.operation.id, task.operation.id)
   }
+
+  prove labor.are_fair_cuts(
+    repair.tables,
+    repair.plan.tasks,
+    at,
+    repair.current.lines[at].reductions,
+  )
+  prove every each in repair.plan.tasks { each.is_from(repair.tables) }
 }
 
 // The order in which a change lists its operations never changes a bill, or gets it refused.
@@ -155,6 +163,39 @@ proof fn reordering_gives_the_same_answer(plan: Plan, tables: Tables, a: Change,
       }
     }
   }
+}
+
+// An operation's line is marked as the insurer last answered, unless it has been dropped since.
+pub proof fn lines_show_the_latest_answer(repair: Repair, id: Text) {
+  require not repair.supplements.is_empty()
+
+  claim every line in repair.current.lines {
+    if is_for(line, id) {
+      line.agreed == (repair.history.agreement(id) is not none)
+        and if repair.history.denies(id) { line.allowed == 0 } else { line.allowed is none }
+    }
+  }
+}
+
+// The insurer pays what it would if the covered repair were the whole job, unless the whole repair
+// costs less. It then pays no more than that.
+pub proof fn insurer_pays_for_the_covered_repair(repair: Repair) {
+  require not repair.supplements.is_empty()
+
+  spec covered = pricing.covered_repair(repair.tables, repair.rates, repair.plan, repair.parts)
+  spec due = max(covered.total.units - covered.betterment.units - repair.policy.deductible.units, 0)
+  spec paid =
+    repair.original.split.insurer.units + repair.supplements.sum(each => each.split.insurer.units)
+  claim 0 <= paid <= due
+  claim if covered.total <= repair.current.total { paid == due }
+}
+
+// The owner is never charged for what's not covered, unless a line shows a denial or a limit.
+pub proof fn owner_pays_more_only_for_a_marked_line(repair: Repair) {
+  require every line in repair.current.lines { line.allowed is none }
+
+  claim repair.original.split.owner.units + repair.supplements.sum(each => each.split.owner.units)
+    <= repair.policy.deductible.units + repair.current.betterment.units
 }
 
 spec fn is_for(line: Line, id: Str) -> Bool { line.kind is :operation and line.id == id }
