@@ -1,6 +1,7 @@
 #!/bin/sh
 # Runs a job far larger than any real repair through the built program, $PROGRAM: tables of 30,000
-# operations, and 100 changes that bring the estimate to 900 operations and 300 parts.
+# operations, and 100 changes that bring the estimate to 900 operations and 300 parts. Then it
+# runs the same job with an answer in every change.
 set -eu
 
 scratch=$(mktemp -d)
@@ -9,7 +10,7 @@ cd "$scratch"
 
 # The tables have groups of three: a panel, the trim that it includes, and its paint. Each panel
 # overlaps the one before it, and each is painted beside the one before it.
-awk -v groups=10000 -v changes=100 '
+program='
 function comma(n) { return n > 0 ? "," : "" }
 BEGIN {
   print "{\"tables\": {\"operations\": ["
@@ -36,14 +37,29 @@ BEGIN {
       operations = operations sprintf("%s\"trim%d\", \"panel%d\", \"paint%d\"", comma(k), n, n, n)
       parts = parts sprintf("%s{\"id\": \"%d\", \"description\": \"\", \"price\": 9}", comma(k), n)
     }
-    printf "%s{\"add_operations\": [%s], \"add_parts\": [%s]}\n", comma(change), operations, parts
+    printf "%s{\"add_operations\": [%s], \"add_parts\": [%s]", comma(change), operations, parts
+    if (has_answers) {
+      printf ", \"agree\": [{\"id\": \"panel%d\", \"hours\": 1.5, \"amount\": 100}]", n
+      printf ", \"deny_operations\": [\"paint%d\"]", n
+      printf ", \"allow_parts\": [{\"id\": \"%d\", \"price\": 4}]", n
+    }
+    print "}"
   }
   print "]}"
-}' > job.json
+}'
 
-"$PROGRAM" job.json > report
+last_row() {
+  awk -v groups=10000 -v changes=100 -v has_answers="$1" "$program" > job.json
+  "$PROGRAM" job.json > report
+  grep '^To date' report | tail -n 1 | tr -s ' ' > last
+}
 
 # Body labor is 2 + 299 * 1.5 hours, or 27,030. Paint is 3 + 299 * 2.6 hours, or 50,726, with
 # materials of 31,216. The parts are 2,700, and the tax is 3,391.60.
-grep '^To date' report | tail -n 1 | tr -s ' ' > last
+last_row 0
 echo 'To date 115063.60 114563.60 500.00 500.00 0.00' | diff - last
+
+# The agreed panels add 1,000. The covered repair has 100 runs of two panels, which is 560 hours of
+# paint, or 36,400, with materials of 22,400. Its parts are 2,200, and its tax is 2,460.
+last_row 1
+echo 'To date 116063.60 90990.00 25073.60 500.00 0.00 24573.60' | diff - last

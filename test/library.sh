@@ -12,7 +12,8 @@ stet add "$library" shop/supplements
 
 cat > src/main.stet <<'END'
 import shop/supplements {
-  ApprovedOperation, Change, Estimate, Listing, Operation, PlanError, Policy, Rates, Repair, Tables,
+  AgreedOperation, AllowedPart, ApprovedOperation, Change, Estimate, Listing, Operation, Part,
+  PlanError, Policy, Rates, Repair, Tables,
 }
 
 fn main() {
@@ -38,6 +39,13 @@ fn main() {
   _ = repair.revise(Change { drop_operations: ["bumper"] }) catch PlanError(e) {
     Console.print("{e}")
   }
+
+  answered = repair.revise(Change {
+    add_parts: [Part { id: "rail", description: "Rail", price: 300 }],
+    agree: [AgreedOperation { id: "support", hours: 7, amount: 420 }],
+    allow_parts: [AllowedPart { id: "rail", price: 200 }],
+  })
+  Console.print("insurer {answered.split.insurer}, not covered {answered.split.not_covered}")
 }
 END
 
@@ -46,4 +54,5 @@ diff - printed <<'END'
 insurer 332.00, owner 28.00
 likely total loss: true
 operation bumper is finished, so it can't be dropped
+insurer 276.50, not covered 108.25
 END

@@ -39,6 +39,22 @@ sed 's/"hours": 6.0/"hours": 1.1/' "$example" > unsound.json
 expect_exit 1 "$PROGRAM" unsound.json
 expect_text err 'support is shorter than bumper'
 
+# Writes answer.json, which is the example with these fields in its last change.
+answer_with() {
+  sed "s/\"Apron is buckled\",/& $1,/" "$example" > answer.json
+}
+
+answer_with '"deny_operations": ["fender"]'
+expect_exit 0 "$PROGRAM" --json answer.json
+expect_text out '"not_covered": 120.00'
+expect_text out '"agreed": false'
+[ "$(grep -c '"allowed": 0.00' out)" = 2 ] # in the supplement, and in the estimate as it stands
+[ "$(grep -c '"allowed"' out)" = 2 ]
+
+answer_with '"deny_operations": ["lamp"], "cover_operations": ["lamp"]'
+expect_exit 1 "$PROGRAM" answer.json
+expect_text err 'operation lamp is both denied and covered'
+
 expect_exit 2 "$PROGRAM" missing
 expect_text err 'no such file or folder'
 
