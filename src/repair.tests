@@ -118,6 +118,14 @@ test "denied work still counts toward a total loss" {
   expect supplement.to_date.total_loss == :reaches_threshold
 }
 
+test "a covered repair that's too large is refused, even if the whole one fits" {
+  var repair = open()
+  priceless = AgreedOperation { id: "bumper", hours: 1, amount: Money.units(Int.max_value()) }
+  _ = repair.revise(Change { add_operations: ["support"], agree: [priceless] })
+  expect repair.revise(Change { deny_operations: ["support"] }) fails TooLarge {}
+  expect repair.revise(Change {}).lines == []
+}
+
 test "an estimate whose lines don't add up is refused" {
   expect open(Estimate { ..estimate, total: 288.51 }) fails WrongTotal {
     stated: 288.51,
