@@ -3,8 +3,8 @@
 A library, written in Stet, that revises an approved repair estimate as hidden damage appears. For
 each change it rebuilds the estimate, removes duplicated labor, cuts the paint time of neighboring
 panels and charges for returned parts. It returns a supplement, split between insurer and owner, and
-flags a likely total loss. [NOTES.md](NOTES.md) has the rules that it follows where the spec is
-silent.
+flags a likely total loss. A change can also record the insurer's answer. [NOTES.md](NOTES.md) has
+the rules that it follows where the spec is silent.
 
 ## The command
 
@@ -24,7 +24,7 @@ It exits with 1 if the job is refused, 2 if it can't be read, and 3 if the outpu
 | `rates` | Hourly rates, tax and the usual return fee | `Rates` in src/pricing.stet |
 | `policy` | The deductible, the car's value and the total loss threshold | `Policy` in src/coverage.stet |
 | `estimate` | The lines and the total, as they were approved | `Estimate` in src/repair.stet |
-| `changes` | Work done, parts ordered and new findings, oldest first | `Change` in src/repair.stet |
+| `changes` | Work done, parts ordered, findings and answers, oldest first | `Change` in src/repair.stet |
 
 Mark a negotiated operation in the estimate with `"agreed": true`, and it keeps its approved hours
 and amount. Without the mark, the first supplement corrects it to the tables and the rates.
@@ -44,6 +44,48 @@ Tables are refused for any of these contradictions, even if the job uses none of
 No other contradiction is looked for. Equal times are fine, and an assembly or an overlap that's
 shorter than the sum of its parts counts as it's written.
 
+## The insurer's answer
+
+A change carries the answer in four optional lists, which apply after its additions and drops:
+
+| List | Each item | What it does |
+|-|-|-|
+| `agree` | `id`, `hours` and `amount` | Makes the operation an agreed line with these figures |
+| `deny_operations` | An id | The work stays, but the insurer won't pay for it or its parts |
+| `cover_operations` | An id | Takes back a denial |
+| `allow_parts` | `id` and `price` | Limits a part. A price of 0 denies it, and none lifts the limit |
+
+The *covered repair* is the estimate without the denied operations, and with each part at no more
+than what's allowed. The owner pays whatever the whole repair costs beyond that, which each split
+gives as `not_covered`. Each line in the results has `agreed`, and `allowed` if a limit applies.
+
+Adding this change to the end of the example:
+
+```json
+{
+  "description": "The insurer's answer",
+  "agree": [{ "id": "apron", "hours": 3.5, "amount": 280.00 }],
+  "deny_operations": ["fender"],
+  "allow_parts": [{ "id": "cover", "price": 220.00 }]
+}
+```
+
+prints one more supplement:
+
+```
+SUPPLEMENT 3: The insurer's answer
+                             Hours  Amount
+changed  Repair fender        0.00    0.00  denied
+changed  Replace apron        0.50   40.00  agreed
+changed  Part: Bumper cover           0.00  allowed 220.00
+
+              Total  Insurer   Owner  Deductible  Betterment  Not covered
+Supplement    40.00  -188.25  228.25        0.00        0.00       228.25
+To date     3095.83  2307.58  788.25      500.00       60.00       228.25
+
+LIKELY TOTAL LOSS: the repair reaches the policy's share of the car's value.
+```
+
 ## The library
 
 Add it to a project with `stet add PATH shop/supplements`. supplements.stet lists its types, and
@@ -61,13 +103,14 @@ is_likely_total_loss = supplement.to_date.total_loss is not none
 ## What's proved
 
 These hold for every listing, estimate and change that the library accepts. The numbers are those of
-the rules in NOTES.md. Rules 1, 5, 8, 10 and 11 are stated in src/rules.stet, in terms of the
-shop's tables and the whole history of changes, and apply from the first supplement on.
+the rules in NOTES.md. Rules 1, 5, 8 and 10 to 12 are stated in src/rules.stet, in terms of the
+shop's tables, the whole history of changes and the covered repair, and apply from the first
+supplement on.
 
 1. An operation that's included in another, directly or through others, costs nothing, unless it was
    first reported done no later than the change that added the other, and not together with it.
-2. Over the original and all supplements, the deductible is charged exactly once, or as much of it as
-   the repair reaches. The owner never pays more than that and the betterment.
+2. Over the original and all supplements, the deductible is charged exactly once, or as much of it
+   as remains after betterment and what's not covered.
 3. The original plus its supplements equals the current total to the cent, and so does each share.
 4. A supplement's lines add up to its total, and so do the insurer's and the owner's shares.
 5. Each operation that was approved or added, and not dropped since, has exactly one line, and no
@@ -80,14 +123,22 @@ shop's tables and the whole history of changes, and apply from the first supplem
    finished don't count. Otherwise, its hours and its listed cuts add up to the tables' time. Each
    cut for shared labor is for work on an earlier billed line, and is no longer than the tables say.
    There's at most one cut for paint, of at most the tables' saving, and it needs a neighbor that's
-   painted along with it. An operation that was dropped and added again isn't agreed.
+   painted along with it. Dropping an operation ends its agreement.
 9. A part stays on the estimate until it or its operation is dropped. If it was ordered and isn't
    added back by that change, it then costs one fee, at its own percentage or else the usual one. No
    other part costs any, and a fee is never taken back.
-10. An agreed line that was never dropped has exactly its approved hours and amount, unless it's
-    free by rule 1. Its agreed hours are then what's listed as cut.
-11. Two changes that differ only in the order of their added, done or dropped operations give the
-    same bill and the same supplement, or are both refused.
+10. An agreed line that hasn't been dropped since has exactly the hours and amount that were last
+    agreed, in the estimate or an answer, unless it's free by rule 1. Its agreed hours are then
+    what's listed as cut.
+11. Two changes that differ only in the order of their added, done, dropped, agreed, denied or
+    covered operations give the same bill and the same supplement, or are both refused.
+12. Over the original and all supplements, the insurer pays the covered repair less its betterment
+    and the deductible, or nothing if those come to more. If the whole repair costs less than the
+    covered one, it pays no more than that. The covered repair is priced by the same code as the
+    whole, from the operations that aren't denied and what's covered of each part and return fee.
+13. The owner pays only that one deductible, the betterment and what's not covered. That last is
+    exactly what the whole repair costs beyond the covered one, and is zero unless a line shows a
+    denial or a limit.
 
 These are proved too:
 
@@ -96,20 +147,27 @@ These are proved too:
   includes, and no overlap is shorter than one that both of its sides include, at any depth.
 - A change leaves the earlier operations in their order. Its new ones follow in the tables' order,
   with those that it reports done first.
-- The original estimate has the hours and amounts that were approved.
+- The original estimate has the hours and amounts that were approved, and marks its agreed lines.
+- An operation's line is marked as agreed or denied exactly when the insurer's latest word says so
+  and it hasn't been dropped since. A part's limit lasts until it's replaced or the part leaves the
+  estimate, and its line shows that limit, or 0 while its operation is denied.
+- Betterment is a percentage of what's covered of a part. A return fee is covered at its percentage
+  of what was covered of the part before the change that sent it back.
 - After a change, labor that isn't agreed is each line's hours at its trade's rate, and parts,
   betterment, fees, materials and tax have the right amounts to the cent. There are no other lines.
 - When two bills are compared for a supplement, each line of the new one is listed, unless the old
-  one had it with the same description, hours, amount and betterment.
-- A change is refused only if it names the wrong operations or parts, or with "too large".
+  one had it with the same description, hours, amount, betterment and marks.
+- A change is refused only if it or its answer names the wrong operations or parts, names one twice,
+  or both denies and covers one, or with "too large".
 
 ## What's only tested
 
 - That every cut for overlaps and neighboring panels is taken, at its full size, and that none for
-  labor is taken twice. They're compared with cases worked by hand, and with plain models on generated
-  input (src/overlaps.tests and src/paint.tests). In those tables, no assembly or overlap is shorter
-  than its parts.
+  labor is taken twice. They're compared with cases worked by hand, and with plain models on
+  generated input (src/overlaps.tests and src/paint.tests). In those tables, no assembly or overlap
+  is shorter than its parts.
 - That an agreement leaves every other operation's price as it would have been (src/model.tests).
+- That a denial or a limit leaves every cut in the whole repair as it was (src/model.tests).
 - Which line of a supplement shows each change in hours and money. src/model.tests compares those,
   and who pays, with a model of whole repairs.
 - That sound tables and estimates are accepted, the other reasons for refusing tables, and what a

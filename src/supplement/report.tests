@@ -44,3 +44,12 @@ test "a line's notes end with the answer, and what's not covered gets a column" 
     To date     2155.51  1475.51  680.00      500.00       60.00       120.00
     """)
 }
+
+const readme: Str = embed "../../README.md"
+
+test "the answer in README.md prints what it shows" {
+  blocks = readme.split_text("```").list()
+  answer = blocks[1].trim_prefix("json")
+  (changes, _) = example_job.cut_last(']')
+  expect text(job.run("{changes}, {answer}]}")) == example_report + blocks[3]
+}
