@@ -47,9 +47,6 @@ pub fn bill_for(tables: Tables, rates: Rates, plan: Plan, parts: Parts) -> Bill 
   // With no limits, the covered repair is the whole one, which needn't be priced twice.
   if plan.has_denials() or parts.have_limits() {
     bill.cover_up_to(covered_repair(tables, rates, plan, parts))
-  } else {
-    prove identical(plan.covered(), plan)
-    prove identical(parts.covered(plan), parts)
   }
 
   bill

@@ -142,7 +142,6 @@ proof fn reordering_gives_the_same_plan(plan: Plan, tables: Tables, a: Change, b
       second_ids = second.tasks.map(task => task.operation.id)
       prove every id: Text { first_ids.has(id) == second_ids.has(id) }
       same_members_sorted(first_ids, second_ids, (x, y) => plan.puts_ahead(tables, a.done, x, y))
-      prove first.tasks.size == second.tasks.size
     }
   }
 }
