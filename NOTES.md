@@ -1,11 +1,7 @@
 # Notes
 
 ## Open questions about the spec
-- Should a lower limit on a part ever raise the insurer's share? It can while the covered repair
-  costs more than the whole, since the part's betterment falls and still nothing is left not
-  covered. With a lamp agreed at 540.00 inside a denied support, denying a 150.00 battery with 40%
-  betterment takes the insurer from 0.00 to 22.38. That's what the rules below give, so it stands
-  for now.
+None.
 
 ## Rules that must always hold
 1. An operation that's included in another is never billed separately, unless it was finished
@@ -53,6 +49,8 @@
   just before the change that sent it back. No later answer changes that.
 - What's not covered is the whole repair less the covered repair, or zero if the covered one would
   cost more. So denying work that's included in a covered operation costs the owner only its parts.
+- While the covered repair costs more than the whole, a lower limit on a part may raise the
+  insurer's share, since the part's betterment falls. It still pays no more than rule 12 allows.
 - "Finished before the change" means before the one that added the including operation. Both are
   then billed in full. Work that's finished while it's already included stays included.
 - Such work stays free when the operation that included it gives way to a larger one. A grille

@@ -329,7 +329,6 @@ test "a part is allowed 0 while its operation is denied, and then has its own li
     == ["changed Part: Bumper cover 0.00 denied", "changed Part: Bumper cover 0.00 allowed 220.00"]
 }
 
-// This is the open question in NOTES.md.
 test "a denied part costs the owner nothing while the covered repair costs more than the whole" {
   changes = `
     [{ "add_operations": ["support"], "deny_operations": ["support"], "add_parts": [BATTERY] },
