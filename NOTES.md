@@ -15,7 +15,8 @@ None.
    rewritten.
 7. A repair that reaches the total loss threshold is always flagged.
 8. An operation that isn't agreed is paid the tables' time at its trade's rate, less only what it
-   shares with other work. Nothing that's added after it was finished counts as such work.
+   shares with other work. Nothing that's added after it was finished counts as such work. If that
+   comes to less than the minimum charge, it's raised to it, unless it's free by rule 1.
 9. An ordered part that leaves the estimate costs its return fee once, and no other part does.
 10. An agreed line is paid exactly its latest agreed hours and amount, unless it's dropped or
     included in another operation.
@@ -23,10 +24,20 @@ None.
 12. The insurer pays just what it would if the covered repair were the whole job, unless the whole
     repair costs less. It never pays more.
 13. The owner pays only one deductible, the betterment and what's not covered.
+14. A raised line is paid exactly the minimum charge, once, however many supplements follow.
+15. A job with no minimum charge, or one of 0, has the figures and the report that the other rules
+    give it.
 
 ## Other rules
 - The estimate stands as approved until the first supplement. That corrects each operation that
-  isn't agreed to the tables and the rates, even if it's finished.
+  isn't agreed to the tables, the rates and the minimum charge, even if it's finished.
+- The minimum charge is the same for every trade. It applies after the cuts for shared labor and
+  neighboring panels, even if they leave no time, to the amount as it's rounded to the cent.
+- The minimum never raises an included line or an agreed one, since rules 1 and 10 come first. It
+  does raise a denied line, and one that's billed because it was finished before it was included.
+- Only a raised line's amount rises. Its hours and cuts stay, and materials follow the hours. Parts
+  and return fees have no minimum.
+- A line has `minimum` true only while it's raised, so not if it comes to exactly the minimum.
 - An agreed line takes no cut for shared labor or a neighboring panel. Every other operation is
   priced as if it weren't agreed. Agreed paint hours earn materials.
 - While an agreed line is included in another operation, it's free, and its agreed hours are shown
@@ -43,8 +54,9 @@ None.
   covered.
 - Denials and limits change no line's hours or amount.
 - The covered repair is today's estimate without the denied operations, and with each part at the
-  lesser of its price and what's allowed. It's priced by all the usual rules, with materials and
-  tax, so work that's free or cut only because of a denied operation counts in it uncut.
+  lesser of its price and what's allowed. It's priced by all the usual rules, with the minimum
+  charge, materials and tax, so work that's free or cut only because of a denied operation counts in
+  it uncut.
 - A return fee counts in the covered repair as the same percentage of what was covered of the part
   just before the change that sent it back. No later answer changes that.
 - What's not covered is the whole repair less the covered repair, or zero if the covered one would
@@ -80,10 +92,12 @@ None.
   give it a new price, or move it to another operation.
 - A part stays on the estimate when its operation becomes included in another.
 - A part can go back for the usual fee even after its operation is finished.
-- A supplement lists a line as changed only if its description, hours, amount, betterment, `agreed`
-  or `allowed` changed. So a line whose description or mark alone changed is listed for 0.00.
+- A supplement lists a line as changed only if its description, hours, amount, betterment,
+  `minimum`, `agreed` or `allowed` changed. So a line whose description or mark alone changed is
+  listed for 0.00.
 - A line has `allowed` wherever a limit applies, even one above its price. That's 0 for a denied
   operation, what's allowed for a part, and the covered amount for a limited part's return fee.
+- The report notes "minimum charge" straight after a raised line's cuts.
 - The report notes "agreed" after a line's other notes, in the original estimate too, and then
   "denied" if it's allowed 0, or else "allowed 220.00". A supplement has a last column, "Not
   covered", only if that isn't zero for it or to date.
@@ -96,8 +110,8 @@ None.
   difference back.
 - A total loss is likely when the whole repair reaches a given percentage of the car's value, or the
   repair and the salvage together reach that value. It's a flag, and stops nothing.
-- The total loss check counts the whole repair, including betterment, what's not covered and work
-  that's already done.
+- The total loss check counts the whole repair, including betterment, what's not covered, minimum
+  charges and work that's already done.
 - An amount that doesn't fit in 64 bits of cents is refused, in the covered repair too, and so is a
   fraction of a cent. Hours can have two decimal places, and a percentage four. Any finer figure is
   refused.
