@@ -5,6 +5,7 @@ import ./bill { Kind }
 import ./coverage { Policy }
 import ./parts { AllowedPart, Part }
 import ./plan { AgreedOperation }
+import ./pricing { Rates }
 import ./repair { ApprovedOperation, Change, Estimate, Repair }
 import ./samples { front_end, shop_rates }
 import ./tables { Listing, Tables }
@@ -69,6 +70,7 @@ fn Ledger.total(self) -> Int { @lines.values().sum(((_, cents)) => cents) }
 
 data Shop {
   saving: Int,
+  minimum: Int = 0,       // in cents
   work: List<Work> = [],  // oldest first
   finished: List<Work> = [],
   finished_before: List<(Work, Work)> = [],  // The first was finished before the second was added.
@@ -104,7 +106,8 @@ fn Shop.pay(self, work: Work) -> (Int, Int) {
     if inclusions.has((outer, work)) and not @finished_before.has((work, outer)) { return (0, 0) }
   }
 
-  @agreed.get(work) else (@usual_tenths(work), @usual_tenths(work) * work.cents_per_tenth)
+  tenths = @usual_tenths(work)
+  @agreed.get(work) else (tenths, max(tenths * work.cents_per_tenth, @minimum))
 }
 
 fn Shop.usual_tenths(self, work: Work) -> Int {
@@ -354,13 +357,15 @@ type Saving = Int where 0 <= it <= 20  // in tenths, up to the whole time of the
 
 test "each supplement, and who pays it, agrees with the model" (
   saving: Saving,
+  minimum: u16,
   approval: Approval,
   steps: List<Step>,
 ) {
-  var shop = Shop { saving }
+  var shop = Shop { saving, minimum }
   (estimate, approved) = shop.approve(approval)
   tables = Tables(Listing { ..front_end(), neighbor_saving: Hours.units(saving * 10) })
-  var repair = Repair(tables, shop_rates, policy, estimate)
+  rates = Rates { ..shop_rates, minimum_charge: Money.units(minimum) }
+  var repair = Repair(tables, rates, policy, estimate)
 
   // This is what a reader knows, who has only the approved lines and those of the supplements.
   var ledger = Ledger {}

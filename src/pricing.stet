@@ -15,6 +15,7 @@ pub data Rates {
   materials: Amount,            // for each hour of paint time
   tax_percent: Percent,         // on parts and materials
   restocking_percent: Percent,  // of the price of a part that's returned
+  minimum_charge: Amount = 0,   // for an operation that's billed by the hour
 }
 
 fn Rates.hourly(self, trade: Trade) -> Amount {
@@ -26,10 +27,12 @@ fn Rates.hourly(self, trade: Trade) -> Amount {
   }
 }
 
-// An agreed amount needn't be the hours at any rate, and is due even if they're zero.
+// The minimum applies neither to included work, which is free, nor to an agreed amount. That
+// needn't be the hours at any rate, and is due even if they're zero.
 fn labor_cost(rates: Rates, task: Task, time: Time) -> Amount {
-  if task.agreement is some(agreed) and not time.is_included() { return agreed.amount }
-  cost_of(time.hours, rates.hourly(task.operation.trade))
+  if time.is_included() { return 0 }
+  if task.agreement is some(agreed) { return agreed.amount }
+  max(cost_of(time.hours, rates.hourly(task.operation.trade)), rates.minimum_charge)
 }
 
 // Prices the whole repair afresh, and works out how much of it isn't covered.
