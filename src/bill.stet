@@ -12,6 +12,7 @@ pub data Line {
   amount: Amount,
   betterment: Amount = 0,  // the part of the amount that only the owner pays
   reductions: List<Reduction> = [],
+  minimum: Bool = false,    // The amount was raised to the minimum charge.
   agreed: Bool = false,     // The operation's figures were negotiated.
   allowed: Amount? = none,  // the most that the insurer accepts, where there's a limit
 } where betterment <= amount
@@ -88,8 +89,9 @@ pub fn differences(before: Bill, after: Bill) -> List<Difference> {
 }
 
 fn Line.shows_the_same_as(self, other: Line) -> Bool {
-  (@description, @hours, @amount, @betterment, @agreed, @allowed)
-    == (other.description, other.hours, other.amount, other.betterment, other.agreed, other.allowed)
+  (@description, @hours, @amount, @betterment)
+      == (other.description, other.hours, other.amount, other.betterment)
+    and (@minimum, @agreed, @allowed) == (other.minimum, other.agreed, other.allowed)
 }
 
 spec fn Line.is_known_from(self, before: Bill, listed: [Difference]) -> Bool {

@@ -100,12 +100,19 @@ fn Shop.are_in_one_run(self, a: Work, b: Work) -> Bool {
     and [a, b].all(panel => panel is :fender or @are_painted_together(panel, :fender))
 }
 
+fn Shop.is_included(self, work: Work) -> Bool {
+  @work.any(outer => inclusions.has((outer, work)) and not @finished_before.has((work, outer)))
+}
+
+fn Shop.is_raised(self, work: Work) -> Bool {
+  not @is_included(work)
+    and not @agreed.has(work)
+    and @usual_tenths(work) * work.cents_per_tenth < @minimum
+}
+
 // Returns the tenths of an hour and the cents that a line is paid.
 fn Shop.pay(self, work: Work) -> (Int, Int) {
-  for outer in @work {
-    if inclusions.has((outer, work)) and not @finished_before.has((work, outer)) { return (0, 0) }
-  }
-
+  if @is_included(work) { return (0, 0) }
   tenths = @usual_tenths(work)
   @agreed.get(work) else (tenths, max(tenths * work.cents_per_tenth, @minimum))
 }
@@ -386,6 +393,8 @@ test "each supplement, and who pays it, agrees with the model" (
     }
 
     expect ledger == shop.ledger()
+    expect repair.current.lines.filter(line => line.minimum).map(line => line.id)
+      == shop.work.filter(work => shop.is_raised(work)).map(work => copy work.id)
     not_covered += supplement.split.not_covered.units
     expect not_covered == shop.not_covered()
     total = ledger.total() - total_before

@@ -27,12 +27,15 @@ fn Rates.hourly(self, trade: Trade) -> Amount {
   }
 }
 
+data LaborCost { amount: Amount, is_raised: Bool = false }
+
 // The minimum applies neither to included work, which is free, nor to an agreed amount. That
 // needn't be the hours at any rate, and is due even if they're zero.
-fn labor_cost(rates: Rates, task: Task, time: Time) -> Amount {
-  if time.is_included() { return 0 }
-  if task.agreement is some(agreed) { return agreed.amount }
-  max(cost_of(time.hours, rates.hourly(task.operation.trade)), rates.minimum_charge)
+fn labor_cost(rates: Rates, task: Task, time: Time) -> LaborCost {
+  if time.is_included() { return LaborCost { amount: 0 } }
+  if task.agreement is some(agreed) { return LaborCost { amount: agreed.amount } }
+  usual = cost_of(time.hours, rates.hourly(task.operation.trade))
+  LaborCost { amount: max(usual, rates.minimum_charge), is_raised: usual < rates.minimum_charge }
 }
 
 // Prices the whole repair afresh, and works out how much of it isn't covered.
@@ -88,13 +91,15 @@ pub fn rebuild(tables: Tables, rates: Rates, plan: Plan, parts: Parts) -> Bill {
       paint_hours = paint_hours.checked_add(time.hours) else fail TooLarge {}
     }
 
+    cost = labor_cost(rates, plan.tasks[at], time)
     bill.add(Line {
       kind: :operation,
       id: operation.id,
       description: operation.description,
       hours: time.hours,
-      amount: labor_cost(rates, plan.tasks[at], time),
+      amount: cost.amount,
       reductions: time.reductions,
+      minimum: cost.is_raised,
       agreed: plan.tasks[at].agreement is not none,
       allowed: if plan.tasks[at].is_denied { 0 } else { none },
     })

@@ -40,6 +40,7 @@ fn lines_table(rows: List<List<Text>>) -> Text {
 
 fn line_row(action: Str, line: Line, hours: HoursChange, amount: Money) -> List<Text> {
   var notes = line.reductions.map(explanation)
+  if line.minimum { notes.push("minimum charge") }
   if line.betterment > 0 { notes.push("betterment of {line.betterment}") }
   if line.agreed { notes.push("agreed") }
   if line.allowed is some(limit) {
