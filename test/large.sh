@@ -1,7 +1,7 @@
 #!/bin/sh
 # Runs a job far larger than any real repair through the built program, $PROGRAM: tables of 30,000
 # operations, and 100 changes that bring the estimate to 900 operations and 300 parts. Then it
-# runs the same job with an answer in every change.
+# runs the same job with an answer in every change, and then with a minimum charge as well.
 set -eu
 
 scratch=$(mktemp -d)
@@ -27,6 +27,7 @@ BEGIN {
   print "], \"neighbors\": ["
   for (n = 1; n < groups; n++) printf "%s[\"paint%d\", \"paint%d\"]\n", comma(n - 1), n - 1, n
   print "]}, \"rates\": {\"body\": 60, \"frame\": 80, \"mechanical\": 110, \"paint\": 65,"
+  if (minimum) printf "\"minimum_charge\": %d,", minimum
   print "\"materials\": 40, \"tax_percent\": 10, \"restocking_percent\": 15},"
   print "\"policy\": {\"deductible\": 500, \"vehicle_value\": 90000, \"total_loss_percent\": 75},"
   print "\"estimate\": {\"total\": 0}, \"changes\": ["
@@ -49,7 +50,7 @@ BEGIN {
 }'
 
 last_row() {
-  awk -v groups=10000 -v changes=100 -v has_answers="$1" "$program" > job.json
+  awk -v groups=10000 -v changes=100 -v has_answers="$1" -v minimum="${2:-0}" "$program" > job.json
   "$PROGRAM" job.json > report
   grep '^To date' report | tail -n 1 | tr -s ' ' > last
 }
@@ -63,3 +64,8 @@ echo 'To date 115063.60 114563.60 500.00 500.00 0.00' | diff - last
 # paint, or 36,400, with materials of 22,400. Its parts are 2,200, and its tax is 2,460.
 last_row 1
 echo 'To date 116063.60 90990.00 25073.60 500.00 0.00 24573.60' | diff - last
+
+# The trim stays free, and the 100 agreed panels stay at 100 each. The other 500 lines are raised to
+# 200, and 400 of those are covered. Materials, parts and tax are as they were.
+last_row 1 200
+echo 'To date 147307.60 116560.00 30747.60 500.00 0.00 30247.60' | diff - last

@@ -55,6 +55,22 @@ answer_with '"deny_operations": ["lamp"], "cover_operations": ["lamp"]'
 expect_exit 1 "$PROGRAM" answer.json
 expect_text err 'operation lamp is both denied and covered'
 
+# Writes minimum.json, which is the example with this minimum charge.
+minimum_of() {
+  sed "s/\"body\"/\"minimum_charge\": $1, &/" "$example" > minimum.json
+}
+
+minimum_of 80.00
+expect_exit 0 "$PROGRAM" --json minimum.json
+[ "$(grep -c '"minimum": true' out)" = 2 ] # the bumper, in supplement 1 and as it stands
+[ "$(grep -c '"minimum": ' out)" = "$(grep -c '"kind": ' out)" ]
+
+for minimum in -1 0.001; do
+  minimum_of "$minimum"
+  expect_exit 1 "$PROGRAM" minimum.json
+  expect_text err minimum_charge
+done
+
 expect_exit 2 "$PROGRAM" missing
 expect_text err 'no such file or folder'
 
