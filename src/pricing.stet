@@ -171,20 +171,26 @@ pub spec fn is_bill_for(
 }
 
 // A task's line is free if another includes it. Otherwise it has the figures that were agreed, or
-// else the tables' hours less fair cuts, at its trade's rate.
+// else the tables' hours less fair cuts, at its trade's rate, or the minimum if that's more.
 spec fn is_line_for(line: Line, tables: Tables, rates: Rates, tasks: [Task], at: Int) -> Bool {
   task = tasks.get(at) else return false
-  (hours, cents) = if labor.is_included(tasks, task) {
-    (0, 0)
+  by_the_hour = cents_for(line.hours.units, rate_for(rates, task.operation.trade))
+  (hours, cents, is_raised) = if labor.is_included(tasks, task) {
+    (0, 0, false)
   } else if task.agreement is some(agreed) {
-    (agreed.hours.units, agreed.amount.units)
+    (agreed.hours.units, agreed.amount.units, false)
+  } else if by_the_hour < rates.minimum_charge.units {
+    (line.hours.units, rates.minimum_charge.units, true)
   } else {
-    (line.hours.units, cents_for(line.hours.units, rate_for(rates, task.operation.trade)))
+    (line.hours.units, by_the_hour, false)
   }
 
-  line.id == task.operation.id
-    and charges(line, :operation, cents)
+  line.kind is :operation
+    and line.id == task.operation.id
     and line.hours.units == hours
+    and line.amount.units == cents
+    and line.betterment == 0
+    and line.minimum == is_raised
     and line.agreed == (task.agreement is not none)
     and (if task.is_denied { line.allowed == 0 } else { line.allowed is none })
     and labor.accounts_for(line.hours, line.reductions, task)
@@ -196,6 +202,7 @@ pub spec fn are_part_lines(lines: [Line], parts: [Part], allowed: fn(Part) -> Am
     lines[at].kind is :part
       and lines[at].id == part.id
       and lines[at].amount == part.price
+      and not lines[at].minimum
       and lines[at].allowed == allowed(part)
       and lines[at].betterment.units == betterment_on(part, allowed(part))
   }
@@ -209,9 +216,9 @@ spec fn are_fee_lines(lines: [Line], sent_back: [Return]) -> Bool {
   }
 }
 
-// Only a part can have betterment.
+// Whether a line is for just this amount, with no betterment and no minimum charge.
 pub spec fn charges(line: Line, kind: Kind, cents: Int) -> Bool {
-  line.kind == kind and line.amount.units == cents and line.betterment == 0
+  line.kind == kind and line.amount.units == cents and line.betterment == 0 and not line.minimum
 }
 
 // In hundredths of an hour.

@@ -46,8 +46,9 @@ pub proof fn agreed_work_is_paid_as_agreed(repair: Repair, id: Text, agreed: Agr
   }
 }
 
-// Any other is paid all of the tables' time at its trade's rate, unless another shares time with
-// it. Whatever was added after it was finished takes nothing off it, even by including it.
+// Any other is paid all of the tables' time at its trade's rate, or the minimum if that's more,
+// unless another shares time with it. Whatever was added after it was finished takes nothing off
+// it, even by including it.
 pub proof fn other_work_is_paid_in_full(repair: Repair, id: Text, row: Operation) {
   require not repair.supplements.is_empty()
   require repair.tables.operation(id) == row, repair.history.agreement(id) is none
@@ -60,8 +61,10 @@ pub proof fn other_work_is_paid_in_full(repair: Repair, id: Text, row: Operation
   claim every line in repair.current.lines {
     if is_for(line, id) {
       line.hours == row.hours
-        and line.amount.units
-          == pricing.cents_for(row.hours.units, pricing.rate_for(repair.rates, row.trade))
+        and line.amount.units == max(
+          pricing.cents_for(row.hours.units, pricing.rate_for(repair.rates, row.trade)),
+          repair.rates.minimum_charge.units,
+        )
     }
   }
 
