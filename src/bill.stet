@@ -61,6 +61,11 @@ pub fn differences(before: Bill, after: Bill) -> List<Difference> {
   // The lines explain every cent of the change in the total.
   claim result.sum(each => each.amount.units) == after.total.units - before.total.units
 
+  // And each operation's share of it is listed under that operation.
+  claim every id: Text {
+    listed_for(result, id) == billed_for(after.lines, id) - billed_for(before.lines, id)
+  }
+
   // No change is hidden. A line that isn't listed was there before, apart from why it's cut.
   claim every line in after.lines { line.is_known_from(before, result) }
 
@@ -68,6 +73,11 @@ pub fn differences(before: Bill, after: Bill) -> List<Difference> {
   for done, line in after.lines {
     invariant found.sum(each => each.amount.units) - unmatched.sum(each => each.amount.units)
       == after.lines[..done].sum(each => each.amount.units) - before.total.units
+    invariant every id: Text {
+      listed_for(found, id) - billed_for(unmatched, id)
+        == billed_for(after.lines[..done], id) - billed_for(before.lines, id)
+    }
+
     invariant every each in unmatched { before.lines.has(each) }
     invariant every each in after.lines[..done] { each.is_known_from(before, found) }
 
@@ -81,7 +91,12 @@ pub fn differences(before: Bill, after: Bill) -> List<Difference> {
     }
   }
 
-  for line in unmatched {
+  for done, line in unmatched {
+    invariant every id: Text {
+      listed_for(found, id) - billed_for(unmatched[done..], id)
+        == billed_for(after.lines, id) - billed_for(before.lines, id)
+    }
+
     found.push(Difference { action: :removed, hours: -line.hours, amount: -line.amount, line })
   }
 
@@ -97,4 +112,16 @@ fn Line.shows_the_same_as(self, other: Line) -> Bool {
 spec fn Line.is_known_from(self, before: Bill, listed: [Difference]) -> Bool {
   listed.any(each => each.line == self)
     or before.lines.any(was => Line { ..was, reductions: @reductions } == self)
+}
+
+pub spec fn is_for(line: Line, id: Str) -> Bool { line.kind is :operation and line.id == id }
+
+// The cents that a bill's lines charge for one operation.
+pub spec fn billed_for(lines: [Line], id: Str) -> Int {
+  lines.sum(line => if is_for(line, id) { line.amount.units } else { 0 })
+}
+
+// The cents that a supplement's lines add for one operation, or take off.
+pub spec fn listed_for(lines: [Difference], id: Str) -> Int {
+  lines.sum(each => if is_for(each.line, id) { each.amount.units } else { 0 })
 }

@@ -1,7 +1,7 @@
 // A repair is opened with the approved estimate, and revised for each change.
 part rules
 
-import ./bill { Bill, Difference, Line, differences }
+import ./bill { Bill, Difference, Line, billed_for, differences, is_for, listed_for }
 import ./coverage { Policy, Split, TotalLoss }
 import ./history { History }
 import ./labor { Reduction }
@@ -96,6 +96,9 @@ pub type Repair {
     == @policy.split(@current).owner.units
   claim @original.split.not_covered.units + @supplements.sum(each => each.split.not_covered.units)
     == @current.not_covered.units
+
+  // It goes for each operation too.
+  claim every id: Text { @paid_for(id) == billed_for(@current.lines, id) }
 
   // The deductible is charged once over all the supplements.
   claim @original.split.deductible.units + @supplements.sum(each => each.split.deductible.units)
@@ -256,6 +259,11 @@ pub fn Repair.revise(edit self, change: Change) -> Supplement
 }
 
 spec fn Repair.latest(self) -> Standing { @supplements.last()?.to_date else @original }
+
+// The cents that the original and all of the supplements charge for one operation.
+spec fn Repair.paid_for(self, id: Str) -> Int {
+  billed_for(@approved.lines, id) + @supplements.sum(each => listed_for(each.lines, id))
+}
 
 fn standing(policy: Policy, bill: Bill) -> Standing {
   Standing { split: policy.split(bill), total_loss: policy.total_loss(bill.total) }

@@ -1,4 +1,4 @@
-// Rules 1, 5, 8 and 10 to 13 as the shop and the insurer see them. They speak only of the tables,
+// Rules 1, 5, 8 and 10 to 15 as the shop and the insurer see them. They speak only of the tables,
 // what was approved, the changes, the covered repair, and the estimate after any supplement.
 part of repair
 
@@ -200,7 +200,39 @@ pub proof fn owner_pays_more_only_for_a_marked_line(repair: Repair) {
     <= repair.policy.deductible.units + repair.current.betterment.units
 }
 
-spec fn is_for(line: Line, id: Str) -> Bool { line.kind is :operation and line.id == id }
+// Over the original and all of the supplements, a raised line is paid exactly the minimum.
+pub proof fn raised_work_is_paid_the_minimum_once(repair: Repair, line: Line) {
+  require not repair.supplements.is_empty()
+  require repair.current.lines.has(line), line.minimum
+
+  claim line.kind is :operation and line.amount == repair.rates.minimum_charge
+  claim repair.paid_for(line.id) == repair.rates.minimum_charge.units
+
+  each_operation_has_one_line(repair, line.id)
+}
+
+// The shop never gets less than its minimum for an operation, however much is cut, unless the
+// figures were agreed or another operation includes it.
+pub proof fn no_work_is_paid_less_than_the_minimum(repair: Repair, id: Text) {
+  require not repair.supplements.is_empty()
+  require repair.history.agreement(id) is none
+  require every outer: Text {
+    if repair.history.lists(outer) and repair.tables.includes(outer, id) {
+      repair.history.finished_before(id, outer)
+    }
+  }
+
+  claim every line in repair.current.lines {
+    if is_for(line, id) { line.amount >= repair.rates.minimum_charge }
+  }
+}
+
+pub proof fn nothing_is_raised_without_a_minimum(repair: Repair) {
+  require not repair.supplements.is_empty()
+  require repair.rates.minimum_charge == 0
+
+  claim every line in repair.current.lines { not line.minimum }
+}
 
 // Whether `other` includes this operation or touches it, or lies outside it and has time in common.
 spec fn can_take_time_off(tables: Tables, other: Str, id: Str) -> Bool {
