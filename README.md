@@ -21,7 +21,7 @@ It exits with 1 if the job is refused, 2 if it can't be read, and 3 if the outpu
 | Part | What it holds | Fields |
 |-|-|-|
 | `tables` | Labor times, what includes or overlaps what, and which panels touch | `Listing` in src/tables.stet |
-| `rates` | Hourly rates, tax and the usual return fee | `Rates` in src/pricing.stet |
+| `rates` | Hourly rates, tax, the usual return fee and a minimum | `Rates` in src/pricing.stet |
 | `policy` | The deductible, the car's value and the total loss threshold | `Policy` in src/coverage.stet |
 | `estimate` | The lines and the total, as they were approved | `Estimate` in src/repair.stet |
 | `changes` | Work done, parts ordered, findings and answers, oldest first | `Change` in src/repair.stet |
@@ -43,6 +43,20 @@ Tables are refused for any of these contradictions, even if the job uses none of
 
 No other contradiction is looked for. Equal times are fine, and an assembly or an overlap that's
 shorter than the sum of its parts counts as it's written.
+
+## A minimum charge
+
+Add `"minimum_charge": 40.00` to the rates, and an operation's line that would come to less is
+raised to 40.00. It's 0 if it's left out. It's the same for every trade, and applies after cuts for
+overlaps and neighboring panels, even if they leave no time. Only the amount rises, so paint
+materials still follow the hours. It counts in the covered repair and the total loss check.
+
+The original estimate stands as approved, and the first supplement raises its short lines. An
+operation that's included in another stays free, and an agreed line keeps its agreed amount, however
+small. Parts and return fees have no minimum.
+
+The report notes "minimum charge" on a raised line. Each line in the results has `minimum`, which is
+true only if it was raised.
 
 ## The insurer's answer
 
@@ -103,8 +117,8 @@ is_likely_total_loss = supplement.to_date.total_loss is not none
 ## What's proved
 
 These hold for every listing, estimate and change that the library accepts. The numbers are those of
-the rules in NOTES.md. Rules 1, 5, 8 and 10 to 12 are stated in src/rules.stet, in terms of the
-shop's tables, the whole history of changes and the covered repair, and apply from the first
+the rules in NOTES.md. Rules 1, 5, 8, 10 to 12, 14 and 15 are stated in src/rules.stet, in terms of
+the shop's tables, the whole history of changes and the covered repair, and apply from the first
 supplement on.
 
 1. An operation that's included in another, directly or through others, costs nothing, unless it was
@@ -112,6 +126,7 @@ supplement on.
 2. Over the original and all supplements, the deductible is charged exactly once, or as much of it
    as remains after betterment and what's not covered.
 3. The original plus its supplements equals the current total to the cent, and so does each share.
+   Each operation's amounts add up in the same way, to its current line.
 4. A supplement's lines add up to its total, and so do the insurer's and the owner's shares.
 5. Each operation that was approved or added, and not dropped since, has exactly one line, and no
    other has any. One that was ever reported done is among them.
@@ -139,6 +154,11 @@ supplement on.
 13. The owner pays only that one deductible, the betterment and what's not covered. That last is
     exactly what the whole repair costs beyond the covered one, and is zero unless a line shows a
     denial or a limit.
+14. Only an operation's line is marked as raised. Its amounts in the original and all supplements
+    then add up to exactly the minimum. No operation is paid less, unless it's agreed or free by
+    rule 1.
+15. With a minimum of 0, no line is raised, so labor that isn't agreed is just its hours at its
+    trade's rate.
 
 These are proved too:
 
@@ -148,13 +168,15 @@ These are proved too:
 - A change leaves the earlier operations in their order. Its new ones follow in the tables' order,
   with those that it reports done first.
 - The original estimate has the hours and amounts that were approved, and marks its agreed lines.
+  None of its lines is raised.
 - An operation's line is marked as agreed or denied exactly when the insurer's latest word says so
   and it hasn't been dropped since. A part's limit lasts until it's replaced or the part leaves the
   estimate, and its line shows that limit, or 0 while its operation is denied.
 - Betterment is a percentage of what's covered of a part. A return fee is covered at its percentage
   of what was covered of the part before the change that sent it back.
-- After a change, labor that isn't agreed is each line's hours at its trade's rate, and parts,
-  betterment, fees, materials and tax have the right amounts to the cent. There are no other lines.
+- After a change, labor that isn't agreed or included is each line's hours at its trade's rate, or
+  the minimum if that's more. Just those raised lines are marked. Parts, betterment, fees, materials
+  and tax have the right amounts to the cent. There are no other lines.
 - When two bills are compared for a supplement, each line of the new one is listed, unless the old
   one had it with the same description, hours, amount, betterment and marks.
 - A change is refused only if it or its answer names the wrong operations or parts, names one twice,
@@ -168,8 +190,10 @@ These are proved too:
   is shorter than its parts.
 - That an agreement leaves every other operation's price as it would have been (src/model.tests).
 - That a denial or a limit leaves every cut in the whole repair as it was (src/model.tests).
-- Which line of a supplement shows each change in hours and money. src/model.tests compares those,
-  and who pays, with a model of whole repairs.
+- That the minimum leaves every line's hours as they would have been (src/model.tests), and that a
+  job without one prints the report that it did before there was such a setting.
+- Which line of a supplement shows each change in hours, or in an amount that isn't labor.
+  src/model.tests compares those, and who pays, with a model of whole repairs.
 - That sound tables and estimates are accepted, the other reasons for refusing tables, and what a
   refusal names. Rule 8 relies on one of those, since an operation that included itself would be
   free.
