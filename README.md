@@ -117,48 +117,59 @@ is_likely_total_loss = supplement.to_date.total_loss is not none
 ## What's proved
 
 These hold for every listing, estimate and change that the library accepts. The numbers are those of
-the rules in NOTES.md. Rules 1, 5, 8, 10 to 12, 14 and 15 are stated in src/rules.stet, in terms of
-the shop's tables, the whole history of changes and the covered repair, and apply from the first
-supplement on.
+the rules in NOTES.md. The original estimate stands as approved, so the rules on what work costs
+apply from the first supplement on.
 
-1. An operation that's included in another, directly or through others, costs nothing, unless it was
-   first reported done no later than the change that added the other, and not together with it.
-2. Over the original and all supplements, the deductible is charged exactly once, or as much of it
-   as remains after betterment and what's not covered.
+**How much time comes off for overlaps and neighboring panels is only tested.** Each cut is proved
+to have a reason and a limit (rule 8). It isn't proved that every cut is taken, or that a line's
+cuts add up to no more than the time that it shares. [REVIEWS.md](REVIEWS.md) has a job in which too
+much comes off. The amounts below, for the whole repair and the covered one, are proved for the
+hours that are left after the cuts.
+
+1. An operation that's included in another, directly or through others, has no labor charge, unless
+   it was finished first. That means it was reported done before or in the change that added the
+   other. If one change is the first to report both done, the included one stays free.
+2. Over the original and all supplements, the deductible is charged exactly once. It's less only if
+   less remains of the repair after betterment and what's not covered.
 3. The original plus its supplements equals the current total to the cent, and so does each share.
    Each operation's amounts add up in the same way, to its current line.
 4. A supplement's lines add up to its total, and so do the insurer's and the owner's shares.
 5. Each operation that was approved or added, and not dropped since, has exactly one line, and no
-   other has any. One that was ever reported done is among them.
-6. A refused change leaves the repair as it was, and no method rewrites the approved estimate or an
-   earlier supplement.
+   other has any. Finished work always keeps its line.
+6. A refused change leaves the repair as it was, and no change rewrites the approved estimate or an
+   earlier supplement. Editing a job's rates or tables does, since the command prices it all again.
 7. A repair is flagged exactly when it reaches the threshold, or the car's value less its salvage.
-8. An operation that isn't agreed is paid all of the tables' time, unless one on the estimate
-   includes it, has time in common with it or touches it. Those that were added after it was
-   finished don't count. Otherwise, its hours and its listed cuts add up to the tables' time. Each
-   cut for shared labor is for work on an earlier billed line, and is no longer than the tables say.
-   There's at most one cut for paint, of at most the tables' saving, and it needs a neighbor that's
-   painted along with it. Dropping an operation ends its agreement.
-9. A part stays on the estimate until it or its operation is dropped. If it was ordered and isn't
-   added back by that change, it then costs one fee, at its own percentage or else the usual one. No
-   other part costs any, and a fee is never taken back.
-10. An agreed line that hasn't been dropped since has exactly the hours and amount that were last
-    agreed, in the estimate or an answer, unless it's free by rule 1. Its agreed hours are then
-    what's listed as cut.
-11. Two changes that differ only in the order of their added, done, dropped, agreed, denied or
-    covered operations give the same bill and the same supplement, or are both refused.
+8. An operation that isn't agreed is paid all of the tables' time, unless another on the estimate
+   includes it, shares time with it or touches it. Work that's added after it was finished takes
+   nothing off it. Where time does come off:
+   - The line's hours and its listed cuts add up to the tables' time.
+   - Each cut for shared labor is for work on an earlier billed line. Taken alone, it's no longer
+     than the tables say.
+   - There's at most one cut for paint, of at most the tables' saving, and it needs a neighbor
+     that's painted along with it.
+9. A part stays on the estimate until it or its operation is dropped. If it was ordered, and that
+   change doesn't add a part with the same id, it then costs one fee, at its own percentage or else
+   the usual one. No other part costs any, and a fee is never taken back.
+10. An agreed line has exactly the hours and amount that were last agreed, in the estimate or an
+    answer. While it's free by rule 1, its agreed hours are listed as cut. Dropping it ends the
+    agreement.
+11. Reordering a change's added, done, dropped, agreed, denied or covered operations changes neither
+    the bill nor the supplement, nor whether the change is refused.
 12. Over the original and all supplements, the insurer pays the covered repair less its betterment
-    and the deductible, or nothing if those come to more. If the whole repair costs less than the
-    covered one, it pays no more than that. The covered repair is priced by the same code as the
-    whole, from the operations that aren't denied and what's covered of each part and return fee.
-13. The owner pays only that one deductible, the betterment and what's not covered. That last is
-    exactly what the whole repair costs beyond the covered one, and is zero unless a line shows a
-    denial or a limit.
-14. Only an operation's line is marked as raised. Its amounts in the original and all supplements
-    then add up to exactly the minimum. No operation is paid less, unless it's agreed or free by
+    and the deductible, or nothing if those come to more. It never pays more, and can pay less only
+    if the whole repair costs less than the covered one. The covered repair is priced by the same
+    code as the whole, from the operations that aren't denied and what's covered of each part and
+    return fee.
+13. The owner pays only that one deductible, the betterment and what's not covered. What's not
+    covered is exactly what the whole repair costs beyond the covered one, and is zero unless a line
+    shows a denial or a limit.
+14. A raised line is paid exactly the minimum, over the original and all supplements. Only an
+    operation is ever raised, and none is paid less than the minimum unless it's agreed or free by
     rule 1.
 15. With a minimum of 0, no line is raised, so labor that isn't agreed is just its hours at its
     trade's rate.
+
+Rules 1, 5, 8 and 10 to 15 are stated in src/rules.stet, and the rest start in src/repair.stet.
 
 These are proved too:
 
@@ -177,17 +188,17 @@ These are proved too:
 - After a change, labor that isn't agreed or included is each line's hours at its trade's rate, or
   the minimum if that's more. Just those raised lines are marked. Parts, betterment, fees, materials
   and tax have the right amounts to the cent. There are no other lines.
-- When two bills are compared for a supplement, each line of the new one is listed, unless the old
-  one had it with the same description, hours, amount, betterment and marks.
+- When two bills are compared for a supplement, every new line is listed, and so is every line whose
+  description, hours, amount, betterment or marks have changed.
 - A change is refused only if it or its answer names the wrong operations or parts, names one twice,
-  or both denies and covers one, or with "too large".
+  or both denies and covers one. The one other refusal is "too large".
 
 ## What's only tested
 
 - That every cut for overlaps and neighboring panels is taken, at its full size, and that none for
   labor is taken twice. They're compared with cases worked by hand, and with plain models on
   generated input (src/overlaps.tests and src/paint.tests). In those tables, no assembly or overlap
-  is shorter than its parts.
+  is shorter than the sum of its parts, so they miss the bug in REVIEWS.md.
 - That an agreement leaves every other operation's price as it would have been (src/model.tests).
 - That a denial or a limit leaves every cut in the whole repair as it was (src/model.tests).
 - That the minimum leaves every line's hours as they would have been (src/model.tests), and that a
