@@ -75,3 +75,83 @@ first keeps its changes.
   output as its input, and a full disk.
 - Ten changes on large tables: three assemblies that share 1,000 parts (1.3 s), 200 levels (0.2 s),
   100 operations that all overlap (2 s), and 300 panels that all touch (9 s).
+
+## 2027-01-09, a second look (c433ba5)
+
+One more bug was found, and the one above is still there. They show up in similar tables, but err in
+opposite directions, so check a fix against both.
+
+### Bug: shared time is billed twice, depending on the order of a list in the tables
+
+The insurer or the owner is overcharged, with no warning.
+
+```json
+{
+  "tables": { "operations": [
+    { "id": "lamp", "description": "Lamp", "hours": 1.0 },
+    { "id": "grille", "description": "Grille", "hours": 1.0 },
+    { "id": "bumper", "description": "Bumper", "hours": 1.2, "includes": ["lamp", "grille"] },
+    { "id": "support", "description": "Support", "hours": 5.0, "includes": ["lamp", "grille"] },
+    { "id": "left", "description": "Left rail", "hours": 9.0, "includes": ["bumper", "support"] },
+    { "id": "right", "description": "Right rail", "hours": 9.0, "includes": ["bumper", "support"] }
+  ] },
+  "rates": { "body": 60, "frame": 80, "mechanical": 110, "paint": 65,
+    "materials": 40, "tax_percent": 0, "restocking_percent": 15 },
+  "policy": { "deductible": 0, "vehicle_value": 4000, "total_loss_percent": 75 },
+  "estimate": { "operations": [{ "id": "left", "hours": 9.0, "amount": 540 }], "total": 540 },
+  "changes": [{ "add_operations": ["right"] }]
+}
+```
+
+**The right answer** is a supplement of at most 4.0 hours and 240.00. Both rails include the 5.0 h
+support, and NOTES.md says that "an operation that two billed operations both include is paid for
+once". README.md accepts these tables.
+
+**The program** bills 4.8 hours and 288.00 ("1.20 h off, bumper is already paid for; 3.00 h off,
+support is already paid for"). Write the right rail's `includes` as `["support", "bumper"]`, which
+means the same, and it bills 240.00.
+
+Listed overlaps do it too, with no short assembly. A bumper and a fender, of 2.0 h each, both include
+a 0.5 h lamp, and are on the estimate. A 4.0 h apron, in the same trade, is found later. It overlaps
+the lamp by 0.5 h, the bumper by 0.2 h and the fender by 0.6 h, listed in that order. It should lose
+at least the fender's 0.6 h, but loses 0.3 h and is billed 222.00. With `overlaps` reversed, it's
+204.00.
+
+### For the owner to decide
+
+Each follows a written rule, but could hurt a user. All but the last use examples/front-end.json
+without its changes.
+
+1. **An overlap that's already out of an agreed line can come off again.** Approve only apron, agreed
+   at 3.0 h (its 4.0 less the overlap), and then support at 6.0 h. An empty change takes the same hour
+   off the support, for -60.00. Paint-fender agreed at 1.6 h, ahead of paint-hood, likewise costs the
+   shop 43.32. An agreed line that already has its cut has to be listed second, and nothing says so.
+2. **Finished work goes unpaid if the shop reports it along with the assembly.** Add support, with
+   `"done": ["bumper", "support"]`. The approved bumper's 72.00 is taken back, even if it was finished
+   before the damage was found. Reporting the support done one change later keeps it.
+3. **Negotiated materials can't be kept.** Approve materials at 90.00 and tax at 40.43, with every
+   operation agreed. An empty change bills 32.47 more. Only an operation can be marked as agreed.
+4. **The insurer can't refuse a return fee, and pays the owner's betterment in it.** Order a 150.00
+   battery with 40% betterment and a fee of 100%. The insurer pays 102.38 if it's fitted, and 150.00
+   if it's dropped. An answer that then names the part is refused.
+5. **Repricing a denied part can lift its denial.** Deny bumper. Then drop cover and add it back at
+   330.00, leaving out `operation`. The insurer pays 298.73 more, and the line has no note.
+6. **A panel loses its saving when its neighbor's paint becomes included.** Add paint-fender, and then
+   a 3.5 h paint operation that includes paint-hood. The fender goes back up by 0.4 h, though the hood
+   is still painted. Overlaps carry over to an assembly, but neighbors don't.
+7. **The order of earlier findings can change a run's saving.** Four 2.0 h panels touch in a row, A to
+   D. Add A, D and B in three changes, and then add C and report A done. That's 714.00 at the example's
+   rates, without tax. Find D before A, and it's 756.00.
+
+### Also tried, with nothing wrong
+
+- 20,000 random jobs, with tables built from a known answer, against a separate model that works out
+  the cuts too. They mixed trades, paint, finished and dropped work, parts, returns, answers and
+  minimums. Every total, insurer's share, betterment and amount not covered matched to the cent.
+- The library from another project: a trial change on a copy, going on after refused changes,
+  catching its errors, a supplement through JSON and back, and 20,000 changes to one repair.
+- Each value in a full job left out, or replaced by null, a wrong type, or a negative or huge number
+  (2,368 jobs). None panicked, and no negative figure was accepted.
+- Ids that are empty or have control, wide or text-direction characters, in reports and refusals.
+- A byte order mark, CRLF, UTF-16, a pipe, a folder and odd file names.
+- 100 changes, some with denials, on 6,200 operations in three levels with 3,000 overlaps (3 s).
