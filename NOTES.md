@@ -27,6 +27,8 @@ None.
 14. A raised line is paid exactly the minimum charge, once, however many supplements follow.
 15. A job with no minimum charge, or one of 0, has the figures and the report that the other rules
     give it.
+16. Cuts for shared labor never bring the operations that share it, taken together, below the hours
+    of the longest of them alone. An agreed line counts here as if it weren't agreed.
 
 ## Other rules
 - The estimate stands as approved until the first supplement. That corrects each operation that

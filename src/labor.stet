@@ -68,9 +68,9 @@ pub fn billed_times(tables: Tables, tasks: [Task]) -> List<Time> {
       time.reduce(:included_in(outer.operation.id), time.hours)
     } else if task.agreement is not none {
       // It takes no cuts, but later lines still do for what they share with it.
-      earlier.add(tables, task.operation.id)
+      _ = earlier.add(tables, task.operation.id)
     } else {
-      for share in earlier.shared_with(tables, task.operation.id) {
+      for share in earlier.add(tables, task.operation.id) {
         invariant every cut in time.reductions { is_shared_labor(tables, tasks, at, cut) }
 
         time.reduce(
@@ -82,8 +82,6 @@ pub fn billed_times(tables: Tables, tasks: [Task]) -> List<Time> {
       if paint.painted_with(tables, panels, task) is some(first) {
         time.reduce(:painted_with(first), tables.neighbor_saving)
       }
-
-      earlier.add(tables, task.operation.id)
     }
 
     times.push(time)

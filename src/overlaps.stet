@@ -1,4 +1,5 @@
 // Finds the labor that an operation would repeat from the lines billed before it.
+import ./groups { Groups }
 import ./net_times { NetTimes }
 import ./tables { Tables, inclusion_is_transitive }
 import ./units { Hours, HoursChange, add_hours, subtract_hours }
@@ -13,12 +14,45 @@ pub fn Share.is_repeat(self) -> Bool { @own == @earlier }
 pub type BilledWork {
   // For each operation, the billed operations that contain it. One that's billed contains itself.
   containers: Map<Text, List<Text>> = Map(),
+  groups: Groups = Groups(),  // with the hours that each line would have if it weren't agreed
 }
   claim every _, lines in @containers { not lines.is_empty() }
 
 pub fn BilledWork.new() -> BilledWork { BilledWork {} }
 
-pub fn BilledWork.add(edit self, tables: Tables, id: Str) {
+// Adds an operation's line, and returns the time that comes off it for the work so far.
+pub fn BilledWork.add(edit self, tables: Tables, id: Str) -> List<Share> {
+  claim every line: Text, work: Text {
+    if @has(line, work) {
+      (old self).has(line, work) or line == id and tables.takes(id, work)
+    }
+  }
+
+  claim if succeeds and (old self).follows(tables) {
+    every share in result { (old self).justifies(tables, id, share) }
+  }
+
+  includes = tables.included_in(id)
+  found = @repeated_operations(tables, includes) + @listed_overlaps(tables, id, includes)
+  proof inclusion_is_transitive(tables, id)
+  prove every work, lines in @containers { @has(lines[0], work) }
+
+  // Where the tables' times don't add up, the shares can come to more than the earlier lines have
+  // to give. A line never loses more to one than that takes, or more than their group is billed.
+  listed = outermost(tables, found)
+  partners = @time_shared_by_line(listed, includes)
+  takes = partners.map((line, shared) => min(shared, hours_of(tables, line).units)).sum()
+  billed = @groups.join(id, partners.keys())
+  cuts = cut_down_to(counted_once(tables, listed, found), min(takes, billed))
+
+  var hours = hours_of(tables, id)
+  for cut in cuts { hours -= min(cut.hours, hours) }
+  @groups.bill(id, hours)
+  @add_work(tables, id)
+  cuts
+}
+
+fn BilledWork.add_work(edit self, tables: Tables, id: Str) {
   claim every line: Text, work: Text {
     if @has(line, work) {
       (old self).has(line, work) or line == id and tables.takes(id, work)
@@ -37,28 +71,27 @@ pub fn BilledWork.add(edit self, tables: Tables, id: Str) {
   }
 }
 
-// Returns the time that this operation shares with the work so far, counting nothing twice.
-pub fn BilledWork.shared_with(self, tables: Tables, id: Str) -> List<Share> {
-  claim if succeeds and @follows(tables) {
-    every share in result { @justifies(tables, id, share) }
+// Returns each earlier line that has work in these shares, and their sum in hundredths of an hour.
+// It leaves out the lines among `includes`, whose work is done again.
+fn BilledWork.time_shared_by_line(self, shares: [Share], includes: Set<Text>) -> Map<Text, i128> {
+  var times = Map<Text, i128>()
+  for share in shares {
+    for line in @containers.get(share.earlier) else panic("a share is with billed work") {
+      if not includes.has(line) { times.get_or_insert(line, 0) += share.hours.units }
+    }
   }
 
-  includes = tables.included_in(id)
-  found = @repeated_operations(tables, includes) + @listed_overlaps(tables, id, includes)
-  proof inclusion_is_transitive(tables, id)
-  prove every work, lines in @containers { @has(lines[0], work) }
+  times
+}
 
-  var shares = outermost(tables, found)
+// Some of a share's time may be in one before it, or have come off another line, in which case it
+// isn't among those that were found. So each share is worth just what it adds to the time so far.
+fn counted_once(tables: Tables, take shares: List<Share>, found: [Share]) -> List<Share> {
+  claim if succeeds { are_within(result, old shares) }
+
   net = NetTimes(tables, work_behind(tables, shares))
-
-  // Some of a share's time may be in one before it, or have come off another line, in which case it
-  // wasn't found for this one. So each share is worth just what it adds to the time found so far.
   var counted = Set<Share>(), time_so_far: HoursChange = 0
   for edit share in shares {
-    invariant if @follows(tables) {
-      every each in shares { @justifies(tables, id, each) }
-    }
-
     counted.extend(shares_inside(tables, share, found))
     time = time_in(net, counted)
     share.hours = subtract_hours(time, time_so_far).clamp(0, share.hours)
@@ -66,6 +99,32 @@ pub fn BilledWork.shared_with(self, tables: Tables, id: Str) -> List<Share> {
   }
 
   shares
+}
+
+// Shortens the last of these shares, so that they come to no more than this time in all.
+fn cut_down_to(take shares: List<Share>, hundredths: i128) -> List<Share> {
+  claim are_within(result, old shares)
+
+  var left = hundredths
+  for edit share in shares {
+    if share.hours.units > left { share.hours = Hours.units(Int(left)) }
+    left -= share.hours.units
+  }
+
+  shares
+}
+
+// Whether these are the same shares as `limits`, and none of them is any longer.
+spec fn are_within(shares: [Share], limits: [Share]) -> Bool {
+  shares.size == limits.size and every at, share in shares {
+    share.own == limits[at].own
+      and share.earlier == limits[at].earlier
+      and share.hours <= limits[at].hours
+  }
+}
+
+fn hours_of(tables: Tables, id: Str) -> Hours {
+  tables.operation(id)?.hours else panic("the tables list all work that's billed")
 }
 
 // Whether a line is billed for this work.
@@ -144,8 +203,7 @@ fn BilledWork.repeated_operations(self, tables: Tables, includes: Set<Text>) -> 
   for id in includes {
     containers = @containers.get(id) else continue
     if containers.all(container => includes.has(container)) { continue }
-    operation = tables.operation(id) else panic("the tables list every included operation")
-    shares.push(Share { own: id, earlier: id, hours: operation.hours })
+    shares.push(Share { own: id, earlier: id, hours: hours_of(tables, id) })
   }
 
   shares
