@@ -566,3 +566,31 @@ test "a line loses no more for its parts' overlaps with another than that one ta
     ],
   ]
 }
+
+test "a line loses all of the longest operation that it repeats, in either order" {
+  includes = each(`["bumper", "support"]`, `["support", "bumper"]`)
+  rails = [operation("left", 9.0, `["bumper", "support"]`), operation("right", 9.0, includes)]
+  changes = `[{ "add_operations": ["right"] }]`
+  added = job.run(body_job(short_bumper() + rails, [], [("left", 9.0)], changes)).supplements[0]
+  expect added.lines.map(each => (each.hours, each.amount)) == [(4.00, 240.00)]
+}
+
+test "a line loses all of its longest overlap, in any order" {
+  operations = [
+    operation("lamp", 0.5),
+    operation("bumper", 2.0, `["lamp"]`),
+    operation("fender", 2.0, `["lamp"]`),
+    operation("apron", 4.0),
+  ]
+
+  var overlaps: List<Text> = [
+    overlap("apron", "lamp", 0.5),
+    overlap("apron", "bumper", 0.2),
+    overlap("apron", "fender", 0.6),
+  ]
+  overlaps.swap(0, each(0..3))
+  overlaps.swap(1, each(1..3))
+  approved: List<(Text, Hours)> = [("bumper", 2.0), ("fender", 1.5)]
+  expect printed(body_job(operations, overlaps, approved, `[{ "add_operations": ["apron"] }]`))
+    == [["added apron 3.40 204.00 0.60 h off, overlaps fender", "total 204.00"]]
+}
