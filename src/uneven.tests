@@ -137,3 +137,46 @@ test "agreeing a line changes no other line's hours" (seed: u64, hours: u8) {
       == listing.billed(tasks).filter(line => not agreed.has(line.id))
   }
 }
+
+test "a line loses at least the longest time that it's known to repeat" (seed: u64) {
+  var rng = random.new(seed)
+  for _ in 0..jobs_per_seed {
+    listing = draw_listing(edit rng)
+    lines = listing.billed(draw_plan(edit rng, listing).tasks)
+    for at, line in lines {
+      if lines[..at].any(finished => listing.work_in(line.id).has(finished.id)) { continue }
+      lost = line.full - line.hours
+      for earlier in lines[..at] {
+        expect lost >= longest(listing.in_both(line.id, earlier.id))
+        for overlap in listing.overlaps {
+          if [(line.id, earlier.id), (earlier.id, line.id)].has(overlap.between) {
+            expect lost >= overlap.hours
+          }
+        }
+      }
+    }
+  }
+}
+
+// Returns the same tables, with each `includes`, the overlaps and their two ids in some other
+// order.
+fn shuffled(take listing: Listing, edit rng: random.Rng) -> Listing {
+  for edit operation in listing.operations { rng.shuffle(edit operation.includes) }
+  rng.shuffle(edit listing.overlaps)
+  for edit overlap in listing.overlaps {
+    if rng.chance(0.5) { overlap.between = (overlap.between.1, overlap.between.0) }
+  }
+
+  listing
+}
+
+test "the order of the tables' lists never changes a line's hours" (seed: u64) {
+  var rng = random.new(seed)
+  for _ in 0..jobs_per_seed {
+    listing = draw_listing(edit rng)
+    twin = shuffled(listing, edit rng)
+    var same_draws = copy rng
+    expect twin.billed(draw_plan(edit same_draws, twin).tasks)
+      == listing.billed(draw_plan(edit rng, listing).tasks)
+  }
+}
