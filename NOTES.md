@@ -29,6 +29,8 @@ None.
     give it.
 16. Cuts for shared labor never bring the operations that share it, taken together, below the hours
     of the longest of them alone. An agreed line counts here as if it weren't agreed.
+17. The order of `includes`, `overlaps` or `neighbors`, or of the two ids in a pair, never changes a
+    line's hours or amount.
 
 ## Other rules
 - The estimate stands as approved until the first supplement. That corrects each operation that
@@ -86,6 +88,7 @@ None.
   has already come off, only the rest does.
 - When three operations all overlap, each pair shares different time, so the third line loses both
   of its overlaps. To say that it's the same, list that work as an operation that all three include.
+- The order of a list in the tables can change how a line's cut is split among its notes.
 - In a run of touching panels, the first on the estimate takes its full paint time, and each other
   takes the saving once. A panel saves nothing beside one that was painted before it was added,
   and no run passes between those two.

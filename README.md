@@ -44,6 +44,26 @@ Tables are refused for any of these contradictions, even if the job uses none of
 No other contradiction is looked for. Equal times are fine, and an assembly or an overlap that's
 shorter than the sum of its parts counts as it's written.
 
+## Times that don't add up
+
+An assembly or an overlap can be shorter than the sum of its parts, and an operation shorter than
+the sum of its overlaps. Such times can't settle the exact cut for shared labor. So a line loses the
+time that it has in common with the earlier lines, worked out as usual, but kept between two bounds:
+
+- **At least its longest single share.** That's an operation that it and an earlier billed line both
+  include, or an overlap. An overlap between parts doesn't count if one between their assemblies
+  replaces it, and no overlap counts if finished work is billed on top of the line.
+- **At most what the earlier lines have to give.** Each counts for no more than its own time in the
+  tables, or the shares that are with it. Nor does the line lose more than is billed so far for all
+  the lines that it shares time with, directly or through others. An agreed line counts here as if
+  it weren't agreed.
+
+If the two disagree, the first wins. Where the times add up, neither changes anything.
+
+**The limit of this rule** is that it only bounds the cut. A line with several shares may still be
+billed for some time twice, or lose too much, and the total can depend on which line came first. To
+settle it, correct the tables or agree the line.
+
 ## A minimum charge
 
 Add `"minimum_charge": 40.00` to the rates, and an operation's line that would come to less is
@@ -122,9 +142,8 @@ apply from the first supplement on.
 
 **How much time comes off for overlaps and neighboring panels is only tested.** Each cut is proved
 to have a reason and a limit (rule 8). It isn't proved that every cut is taken, or that a line's
-cuts add up to no more than the time that it shares. [REVIEWS.md](REVIEWS.md) has a job in which too
-much comes off. The amounts below, for the whole repair and the covered one, are proved for the
-hours that are left after the cuts.
+cuts add up to no more than the time that it shares. The amounts below, for the whole repair and the
+covered one, are proved for the hours that are left after the cuts.
 
 1. An operation that's included in another, directly or through others, has no labor charge, unless
    it was finished first. That means it was reported done before or in the change that added the
@@ -197,8 +216,10 @@ These are proved too:
 
 - That every cut for overlaps and neighboring panels is taken, at its full size, and that none for
   labor is taken twice. They're compared with cases worked by hand, and with plain models on
-  generated input (src/overlaps.tests and src/paint.tests). In those tables, no assembly or overlap
-  is shorter than the sum of its parts, so they miss the bug in REVIEWS.md.
+  generated input (src/overlaps.tests and src/paint.tests). The times in those tables add up.
+- The two bounds on a cut where the times don't add up, and rules 16 and 17: operations that share
+  labor are paid at least the hours of the longest, and the order of the tables' lists changes no
+  line's hours (src/uneven.tests).
 - That an agreement leaves every other operation's price as it would have been (src/model.tests).
 - That a denial or a limit leaves every cut in the whole repair as it was (src/model.tests).
 - That the minimum leaves every line's hours as they would have been (src/model.tests), and that a

@@ -43,7 +43,13 @@ pub fn BilledWork.add(edit self, tables: Tables, id: Str) -> List<Share> {
   partners = @time_shared_by_line(listed, includes)
   takes = partners.map((line, shared) => min(shared, hours_of(tables, line).units)).sum()
   billed = @groups.join(id, partners.keys())
-  cuts = cut_down_to(counted_once(tables, listed, found), min(takes, billed))
+  var cuts = counted_once(tables, listed, found, min(takes, billed))
+
+  // They can also come to too little, and the line then loses its longest share alone. That's
+  // within the group's hours, since those are at least the hours of each of its lines.
+  if @longest_whole_share(id, includes, listed, found) is some(longest) {
+    if hundredths_in(cuts) < longest.hours.units { cuts = [longest] }
+  }
 
   var hours = hours_of(tables, id)
   for cut in cuts { hours -= min(cut.hours, hours) }
@@ -84,13 +90,39 @@ fn BilledWork.time_shared_by_line(self, shares: [Share], includes: Set<Text>) ->
   times
 }
 
-// Some of a share's time may be in one before it, or have come off another line, in which case it
-// isn't among those that were found. So each share is worth just what it adds to the time so far.
-fn counted_once(tables: Tables, take shares: List<Share>, found: [Share]) -> List<Share> {
-  claim if succeeds { are_within(result, old shares) }
+// Returns the longest share that has to come off a line in full. That's any repeated operation, and
+// an overlap that's listed for the two lines, or that no other replaces. But if finished work is
+// billed on top of the line, some of an overlap may have come off for that already.
+fn BilledWork.longest_whole_share(
+  self,
+  id: Str,
+  includes: Set<Text>,
+  listed: [Share],
+  found: [Share],
+) -> Share? {
+  claim if result is some(share) { found.has(share) or listed.has(share) }
 
-  net = NetTimes(tables, work_behind(tables, shares))
-  var counted = Set<Share>(), time_so_far: HoursChange = 0
+  var whole = found.filter(share => share.is_repeat())
+  if not includes.any(inner => @is_line(inner)) {
+    whole += listed + found.filter(share => share.own == id and @is_line(share.earlier))
+  }
+
+  whole.max_by(share => share.hours)
+}
+
+fn BilledWork.is_line(self, id: Str) -> Bool {
+  @containers.get(id) is some(lines) and lines.has(id)
+}
+
+// Returns the `listed` shares, shortened to the time in all that were found, or to `most`
+// hundredths of an hour. Their order decides only how that time is split among them.
+fn counted_once(tables: Tables, listed: [Share], found: [Share], most: i128) -> List<Share> {
+  claim if succeeds { are_within(result, listed) }
+
+  // Some of a share's time may be in one before it, or have come off another line, in which case it
+  // wasn't found for this one. So each share is worth just what it adds to the time found so far.
+  net = NetTimes(tables, work_behind(tables, listed))
+  var shares = copy listed, counted = Set<Share>(), time_so_far: HoursChange = 0
   for edit share in shares {
     counted.extend(shares_inside(tables, share, found))
     time = time_in(net, counted)
@@ -98,8 +130,12 @@ fn counted_once(tables: Tables, take shares: List<Share>, found: [Share]) -> Lis
     time_so_far = time
   }
 
-  shares
+  // Where the times don't add up, the sum of those steps depends on their order. The whole doesn't.
+  whole = i128(time_so_far.units).clamp(0, most)
+  cut_down_to(if hundredths_in(shares) >= whole { shares } else { copy listed }, whole)
 }
+
+fn hundredths_in(shares: [Share]) -> i128 { shares.sum(share => i128(share.hours.units)) }
 
 // Shortens the last of these shares, so that they come to no more than this time in all.
 fn cut_down_to(take shares: List<Share>, hundredths: i128) -> List<Share> {
