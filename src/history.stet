@@ -32,6 +32,12 @@ pub spec fn History.finished_before(self, id: Str, other: Str) -> Bool {
   0 < done_by <= last_addition(@changes, other) and done_by != first_report(@changes, other)
 }
 
+// Whether an operation was finished while it was included, and each change since then has left some
+// operation that includes it.
+pub spec fn History.keeps_free(self, tables: Tables, id: Str) -> Bool {
+  is_kept_free(tables, @approved, @changes, id)
+}
+
 // Whether a plan's tasks are the operations that are listed, with the facts that the shop gave.
 pub spec fn History.is_recorded_in(self, plan: Plan, tables: Tables) -> Bool {
   plan.change_count == @changes.size
@@ -72,6 +78,29 @@ spec fn is_listed(approved: [ApprovedOperation], changes: [Change], id: Str) -> 
   last = changes.last() else return approved.any(operation => operation.id == id)
   (last.add_operations.has(id) or is_listed(approved, changes[..changes.size - 1], id))
     and not last.drop_operations.has(id)
+}
+
+// A change reports work that came before it, so what it drops was still there, and what it adds
+// wasn't, unless that's reported done too.
+spec fn is_kept_free(
+  tables: Tables,
+  approved: [ApprovedOperation],
+  changes: [Change],
+  id: Str,
+) -> Bool {
+  last = changes.last() else return false
+  earlier = changes[..changes.size - 1]
+  was_free = if first_report(changes, id) == changes.size {
+    any outer: Text {
+      tables.includes(outer, id) and (is_listed(approved, earlier, outer) or last.done.has(outer))
+    }
+  } else {
+    is_kept_free(tables, approved, earlier, id)
+  }
+
+  was_free and any outer: Text {
+    tables.includes(outer, id) and is_listed(approved, changes, outer)
+  }
 }
 
 // The last change that added an operation, or 0 if none did.

@@ -74,6 +74,7 @@ data Shop {
   work: List<Work> = [],  // oldest first
   finished: List<Work> = [],
   finished_before: List<(Work, Work)> = [],  // The first was finished before the second was added.
+  free: List<Work> = [],                     // finished while included, and included ever since
   agreed: Map<Work, (Int, Int)> = Map(),     // in tenths and cents
   denied: List<Work> = [],
   prices: Map<Item, Int> = Map(),
@@ -101,7 +102,9 @@ fn Shop.are_in_one_run(self, a: Work, b: Work) -> Bool {
 }
 
 fn Shop.is_included(self, work: Work) -> Bool {
-  @work.any(outer => inclusions.has((outer, work)) and not @finished_before.has((work, outer)))
+  @work.any(outer => {
+    inclusions.has((outer, work)) and (@free.has(work) or not @finished_before.has((work, outer)))
+  })
 }
 
 fn Shop.is_raised(self, work: Work) -> Bool {
@@ -251,9 +254,12 @@ fn Shop.change_work(edit self, steps: [Step], edit change: Change) {
     if steps.has(:add(work)) { @add(work, @finished, edit change) }
   }
 
+  @free = @finished.filter(work => @is_included(work))
   for step in steps {
     if step is :drop(work) { @drop(work, edit change) }
   }
+
+  @free = @free.filter(work => @is_included(work))
 }
 
 fn Shop.agree(edit self, work: Work, tenths: Int, cents: Int, edit change: Change) {

@@ -72,6 +72,7 @@ data Garage {
   lines: List<Name> = [],  // oldest first
   finished: List<Name> = [],
   finished_before: List<(Name, Name)> = [],  // The first was finished before the second was found.
+  free: List<Name> = [],                     // finished while included, and included ever since
 }
 
 fn ids_of(names: [Name]) -> List<Text> { names.map(name => copy name.name) }
@@ -93,9 +94,11 @@ fn Garage.receive(edit self, visit: Visit, edit work: Plan) {
   }
 
   @finished += done
+  @free = @finished.filter(name => not @billed().has(name))
   dropped = @lines.filter(name => visit.dropped.has(name) and not @finished.has(name))
   @lines.retain(name => not dropped.has(name))
   @finished_before.retain(((_, later)) => not dropped.has(later))
+  @free = @free.filter(name => @lines.any(outer => @is_inside(name, outer)))
   work = work.revised(@car.tables(), ids_of(found), ids_of(done), ids_of(dropped))
 }
 
@@ -105,7 +108,8 @@ fn Garage.is_inside(self, inner: Name, outer: Name) -> Bool {
 
 fn Garage.billed(self) -> List<Name> {
   @lines.filter(name => {
-    @lines.all(outer => not @is_inside(name, outer) or @finished_before.has((name, outer)))
+    not @free.has(name)
+      and @lines.all(outer => not @is_inside(name, outer) or @finished_before.has((name, outer)))
   })
 }
 

@@ -31,6 +31,27 @@ pub proof fn included_work_is_free(repair: Repair, id: Text, outer: Text) {
   }
 }
 
+// Work that was finished while it was included stays free, so long as each change leaves some
+// operation that includes it.
+pub proof fn finished_work_stays_free(repair: Repair, id: Text) {
+  require repair.history.keeps_free(repair.tables, id)
+
+  claim every line in repair.current.lines {
+    if is_for(line, id) { line.hours == 0 and line.amount == 0 }
+  }
+}
+
+// It's free in the covered repair too, if any operation that includes it isn't denied.
+pub proof fn finished_work_stays_free_for_the_insurer(repair: Repair, id: Text, outer: Text) {
+  require repair.history.keeps_free(repair.tables, id), repair.tables.includes(outer, id)
+  require repair.history.lists(outer), not repair.history.denies(outer)
+
+  spec covered = pricing.covered_repair(repair.tables, repair.rates, repair.plan, repair.parts)
+  claim every line in covered.lines {
+    if is_for(line, id) { line.hours == 0 and line.amount == 0 }
+  }
+}
+
 // An agreed line is paid exactly its latest figures, unless it's dropped or included in another.
 pub proof fn agreed_work_is_paid_as_agreed(repair: Repair, id: Text, agreed: Agreement) {
   require not repair.supplements.is_empty()

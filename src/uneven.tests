@@ -49,19 +49,20 @@ fn draw_listing(edit rng: random.Rng) -> Listing {
   listing
 }
 
-// Returns the work after a few changes, each of which may add, finish and drop some.
-fn draw_plan(edit rng: random.Rng, listing: Listing) -> Plan {
-  tables = Tables(listing)
+// Returns the work after one more change, which may add, finish and drop some.
+fn draw_change(edit rng: random.Rng, listing: Listing, work: Plan) -> Plan {
   ids = listing.operations.map(each => each.id)
-  var work = Plan(tables, rng.sample(ids, rng.below(4)))
-  for _ in 0..3 {
-    add = ids.filter(id => not work.has(id) and rng.chance(0.25))
-    done = ids.filter(id => (work.has(id) or add.has(id)) and rng.chance(0.15))
-    open = work.tasks.filter(task => task.done_by is none).map(task => task.operation.id)
-    drop = open.filter(id => not done.has(id) and rng.chance(0.15))
-    work = work.revised(tables, add, done, drop)
-  }
+  add = ids.filter(id => not work.has(id) and rng.chance(0.25))
+  done = ids.filter(id => (work.has(id) or add.has(id)) and rng.chance(0.15))
+  open = work.tasks.filter(task => task.done_by is none).map(task => task.operation.id)
+  drop = open.filter(id => not done.has(id) and rng.chance(0.15))
+  work.revised(Tables(listing), add, done, drop)
+}
 
+fn draw_plan(edit rng: random.Rng, listing: Listing) -> Plan {
+  ids = listing.operations.map(each => each.id)
+  var work = Plan(Tables(listing), rng.sample(ids, rng.below(4)))
+  for _ in 0..3 { work = draw_change(edit rng, listing, work) }
   work
 }
 
@@ -178,5 +179,22 @@ test "the order of the tables' lists never changes a line's hours" (seed: u64) {
     var same_draws = copy rng
     expect twin.billed(draw_plan(edit same_draws, twin).tasks)
       == listing.billed(draw_plan(edit rng, listing).tasks)
+  }
+}
+
+test "finished work is billed just if it was before, or nothing now includes it" (seed: u64) {
+  var rng = random.new(seed)
+  for _ in 0..jobs_per_seed {
+    listing = draw_listing(edit rng)
+    before = draw_plan(edit rng, listing)
+    after = draw_change(edit rng, listing, before)
+    (was_billed, is_billed) = (listing.billed(before.tasks), listing.billed(after.tasks))
+    for task in before.tasks {
+      if task.done_by is none { continue }
+      id = task.operation.id
+      is_alone = not after.tasks.any(outer => outer.includes.has(id))
+      expect is_billed.any(line => line.id == id)
+        == (was_billed.any(line => line.id == id) or is_alone)
+    }
   }
 }
