@@ -1,7 +1,10 @@
 # Notes
 
 ## Open questions about the spec
-None.
+- Does a denial end finished work's time as free, in the covered repair? It's taken not to, since
+  denied work stays on the estimate. Finish a grille inside a bumper job, deny the bumper, and later
+  add a support that includes both. The covered repair counts the grille while only the bumper
+  includes it, and has it free again under the support, as if the support had come first.
 
 ## Rules that must always hold
 1. An operation that's included in another is never billed separately, unless it was finished
@@ -15,8 +18,9 @@ None.
    rewritten.
 7. A repair that reaches the total loss threshold is always flagged.
 8. An operation that isn't agreed is paid the tables' time at its trade's rate, less only what it
-   shares with other work. Nothing that's added after it was finished counts as such work. If that
-   comes to less than the minimum charge, it's raised to it, unless it's free by rule 1.
+   shares with other work. Nothing that's added after it was finished counts as such work, unless
+   it's free by rule 18. If that comes to less than the minimum charge, it's raised to it, unless
+   it's free by rule 1 or 18.
 9. An ordered part that leaves the estimate costs its return fee once, and no other part does.
 10. An agreed line is paid exactly its latest agreed hours and amount, unless it's dropped or
     included in another operation.
@@ -31,6 +35,7 @@ None.
     of the longest of them alone. An agreed line counts here as if it weren't agreed.
 17. The order of `includes`, `overlaps` or `neighbors`, or of the two ids in a pair, never changes a
     line's hours or amount.
+18. Finished work that's free stays free until a change leaves nothing that includes it.
 
 ## Other rules
 - The estimate stands as approved until the first supplement. That corrects each operation that
@@ -69,8 +74,11 @@ None.
   insurer's share, since the part's betterment falls. It still pays no more than rule 12 allows.
 - "Finished before the change" means before the one that added the including operation. Both are
   then billed in full. Work that's finished while it's already included stays included.
-- Such work stays free when the operation that included it gives way to a larger one. A grille
-  that's finished inside a bumper job isn't paid when a support takes in both.
+- Such work stays free so long as each change leaves some operation that includes it, whichever one
+  that is, and in the covered repair too. Once a change leaves none, it's billed, and is like any
+  other finished work from then on.
+- Work that a change reports as done was finished while included if an operation that the same
+  change drops includes it.
 - Work that was part of a finished operation isn't paid again if it's done again. A support that
   includes the lamp loses the lamp's time to a finished fender that includes it too. It loses
   nothing to a finished lamp.

@@ -53,6 +53,7 @@ pub spec fn History.is_recorded_in(self, plan: Plan, tables: Tables) -> Bool {
         and task.added_by == last_addition(@changes, task.operation.id)
         and task.done_by != 0
         and (task.done_by else 0) == first_report(@changes, task.operation.id)
+        and task.stays_free == @keeps_free(tables, task.operation.id)
         and task.agreement == @agreement(task.operation.id)
         and task.is_denied == @denies(task.operation.id)
     }

@@ -90,11 +90,15 @@ pub fn billed_times(tables: Tables, tasks: [Task]) -> List<Time> {
   times
 }
 
-// Whether another task includes this one, which wasn't finished before the change that added it.
+// Whether another task includes this one, which stays free or wasn't finished before the change
+// that added it.
 pub spec fn is_included(tasks: [Task], task: Task) -> Bool {
   any outer in tasks {
     outer.includes.has(task.operation.id)
-      and (task.done_by is not some(change) or change > outer.added_by or outer.done_by == change)
+      and (task.stays_free
+        or task.done_by is not some(change)
+        or change > outer.added_by
+        or outer.done_by == change)
   }
 }
 
@@ -165,7 +169,8 @@ fn including_task(tasks: [Task], task: Task) -> read Task? {
   claim (result is not none) == is_included(tasks, task)
 
   tasks.first_where(outer => {
-    outer.includes.has(task.operation.id) and not task.was_finished_before(outer)
+    outer.includes.has(task.operation.id)
+      and (task.stays_free or not task.was_finished_before(outer))
   })
 }
 

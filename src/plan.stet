@@ -11,9 +11,10 @@ pub data AgreedOperation { id: Text, hours: Hours, amount: Amount }
 // An operation on the estimate. Changes are numbered from 1, and the approved estimate is 0.
 pub data Task {
   operation: Operation,
-  includes: Set<Text>,   // directly or through other operations
-  added_by: Int,         // the change that added it
-  done_by: Int? = none,  // the first change that reported it as already done
+  includes: Set<Text>,       // directly or through other operations
+  added_by: Int,             // the change that added it
+  done_by: Int? = none,      // the first change that reported it as already done
+  stays_free: Bool = false,  // It was finished while it was included, and has been ever since.
   agreement: Agreement? = none,
   is_denied: Bool = false,
 }
@@ -182,6 +183,7 @@ pub fn Plan.revised(self, tables: Tables, add: [Text], done: [Text], drop: [Text
     next.drop(id)
   }
 
+  next.mark_free_work(self)
   next
 }
 
@@ -377,6 +379,24 @@ fn Plan.add(edit self, tables: Tables, id: Str, agreement: Agreement? = none) {
 fn Plan.finish(edit self, id: Str) {
   at = @position_of(id)
   if @tasks[at].done_by is none { @tasks[at].done_by = @change_count }
+}
+
+// Ends a change that was made to `before`. What it reports done was finished before its drops, and
+// along with anything else that it reports done.
+fn Plan.mark_free_work(edit self, before: Plan) {
+  marks = @tasks.map(task => {
+    id = task.operation.id
+    was_free = if task.done_by == @change_count {
+      before.tasks.any(outer => outer.includes.has(id))
+        or @tasks.any(outer => outer.includes.has(id) and outer.done_by == @change_count)
+    } else {
+      task.stays_free
+    }
+
+    was_free and @tasks.any(outer => outer.includes.has(id))
+  })
+
+  for at, edit task in @tasks { task.stays_free = marks[at] }
 }
 
 fn Plan.drop(edit self, id: Str) {

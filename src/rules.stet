@@ -56,6 +56,7 @@ pub proof fn finished_work_stays_free_for_the_insurer(repair: Repair, id: Text, 
 pub proof fn agreed_work_is_paid_as_agreed(repair: Repair, id: Text, agreed: Agreement) {
   require not repair.supplements.is_empty()
   require repair.history.agreement(id) == agreed
+  require not repair.history.keeps_free(repair.tables, id)
   require every outer: Text {
     if repair.history.lists(outer) and repair.tables.includes(outer, id) {
       repair.history.finished_before(id, outer)
@@ -69,10 +70,11 @@ pub proof fn agreed_work_is_paid_as_agreed(repair: Repair, id: Text, agreed: Agr
 
 // Any other is paid all of the tables' time at its trade's rate, or the minimum if that's more,
 // unless another shares time with it. Whatever was added after it was finished takes nothing off
-// it, even by including it.
+// it, even by including it, unless it was already free.
 pub proof fn other_work_is_paid_in_full(repair: Repair, id: Text, row: Operation) {
   require not repair.supplements.is_empty()
   require repair.tables.operation(id) == row, repair.history.agreement(id) is none
+  require not repair.history.keeps_free(repair.tables, id)
   require every other: Text {
     if repair.history.lists(other) and can_take_time_off(repair.tables, other, id) {
       repair.history.finished_before(id, other)
@@ -103,7 +105,7 @@ pub proof fn other_work_is_paid_in_full(repair: Repair, id: Text, row: Operation
 proof fn cut_has_a_cause(repair: Repair, at: Int, cut: Reduction) {
   require not repair.supplements.is_empty()
   require 0 <= at < repair.plan.tasks.size and at < repair.current.lines.size
-  require repair.current.lines[at].reductions.has(cut)
+  require repair.current.lines[at].reductions.has(cut), not repair.plan.tasks[at].stays_free
 
   spec task = repair.plan.tasks[at]
   claim any other in repair.plan.tasks {
@@ -237,6 +239,7 @@ pub proof fn raised_work_is_paid_the_minimum_once(repair: Repair, line: Line) {
 pub proof fn no_work_is_paid_less_than_the_minimum(repair: Repair, id: Text) {
   require not repair.supplements.is_empty()
   require repair.history.agreement(id) is none
+  require not repair.history.keeps_free(repair.tables, id)
   require every outer: Text {
     if repair.history.lists(outer) and repair.tables.includes(outer, id) {
       repair.history.finished_before(id, outer)
