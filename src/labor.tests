@@ -164,10 +164,10 @@ test "finishing a panel doesn't undo its neighbor's saving" {
   expect hours(["paint-hood", "paint-fender"], [Step { done: ["paint-hood"] }]) == [3.0, 1.6]
 }
 
-test "a panel whose paint is included in another operation saves its neighbor nothing" {
+test "a panel whose paint is included in another operation makes that one a neighbor" {
   var listing = front_end()
   listing.operations.push(row("two-tone", 5.0, ["paint-hood"], :paint))
-  expect hours_with(listing, ["paint-hood", "paint-fender", "two-tone"]) == [0, 2.0, 5.0]
+  expect hours_with(listing, ["paint-hood", "paint-fender", "two-tone"]) == [0, 2.0, 4.6]
 }
 
 // Each level has three assemblies, and each of those includes all three of the level below.
