@@ -1,5 +1,5 @@
 // Tries panels that touch in any pattern, and are found and painted at any time.
-import ./labor { billed_times }
+import ./labor { Time, billed_times }
 import ./plan { Plan }
 import ./samples { row }
 import ./tables { Listing }
@@ -25,10 +25,10 @@ fn Body.can_share_a_booth(self, x: Panel, y: Panel) -> Bool {
 }
 
 // Returns those of `among` that a painter can reach from `start`, without meeting dry paint.
-fn Body.run_from(self, start: Panel, among: [Panel]) -> List<Panel> {
+fn Body.run_from(self, start: Panel, among: [Panel], seams: [(Panel, Panel)]) -> List<Panel> {
   var run: List<Panel> = [start]
   for _ in Panel.all {
-    for (x, y) in @seams {
+    for (x, y) in seams {
       if not among.has(x) or not among.has(y) or not @can_share_a_booth(x, y) { continue }
       if run.has(x) { run.push_unique(y) }
       if run.has(y) { run.push_unique(x) }
@@ -38,13 +38,7 @@ fn Body.run_from(self, start: Panel, among: [Panel]) -> List<Panel> {
   run
 }
 
-// Returns each panel on the estimate after some visits, in order, and whether its time was cut.
-fn Body.lines_after(self, visits: Int) -> List<(Panel, Bool)> {
-  tables = Tables(Listing {
-    operations: Panel.all.map(panel => row(panel.name, 2, trade: :paint)),
-    neighbors: @seams.map(((x, y)) => (copy x.name, copy y.name)),
-  })
-
+fn Body.work_after(self, tables: Tables, visits: Int) -> Plan {
   var work = Plan(tables, [])
   for visit in 1..=visits {
     found = Panel.all.filter(panel => @found(panel) == visit).map(panel => copy panel.name)
@@ -52,6 +46,17 @@ fn Body.lines_after(self, visits: Int) -> List<(Panel, Bool)> {
     work = work.revised(tables, found, painted, [])
   }
 
+  work
+}
+
+// Returns each panel on the estimate after some visits, in order, and whether its time was cut.
+fn Body.lines_after(self, visits: Int) -> List<(Panel, Bool)> {
+  tables = Tables(Listing {
+    operations: Panel.all.map(panel => row(panel.name, 2, trade: :paint)),
+    neighbors: @seams.map(((x, y)) => (copy x.name, copy y.name)),
+  })
+
+  work = @work_after(tables, visits)
   var lines = List<(Panel, Bool)>()
   for at, time in billed_times(tables, work.tasks) {
     panel = Panel.from_name(work.tasks[at].operation.id) else panic("only panels are listed")
@@ -64,7 +69,8 @@ fn Body.lines_after(self, visits: Int) -> List<(Panel, Bool)> {
 test "a panel saves time just when its run has an earlier panel" (body: Body) {
   lines = body.lines_after(3)
   for at, (panel, is_cut) in lines {
-    run = body.run_from(panel, Panel.all.filter(other => body.can_share_a_booth(panel, other)))
+    wet = Panel.all.filter(other => body.can_share_a_booth(panel, other))
+    run = body.run_from(panel, wet, body.seams)
     expect is_cut == lines[..at].any(((earlier, _)) => run.has(earlier))
   }
 }
@@ -72,7 +78,7 @@ test "a panel saves time just when its run has an earlier panel" (body: Body) {
 test "every run of panels is paid its masking and mixing at least once" (body: Body) {
   lines = body.lines_after(3)
   for panel in Panel.all {
-    run = body.run_from(panel, Panel.all)
+    run = body.run_from(panel, Panel.all, body.seams)
     expect lines.any(((other, is_cut)) => run.has(other) and not is_cut)
   }
 }
@@ -83,5 +89,59 @@ test "a later finding never changes the time of a panel that's painted" (body: B
     if body.painted(panel) is some(painted) and painted <= visit {
       expect at_the_end.has((panel, is_cut))
     }
+  }
+}
+
+// A body whose paint operations include each other, and some trim that isn't paint.
+data Shell {
+  body: Body,
+  inclusions: [(Panel, Panel); 3],  // The first includes the second, if that's an earlier letter.
+  has_trim: [Bool; 5],
+}
+
+fn Shell.parts_of(self, outer: Panel) -> List<Panel> {
+  @inclusions.filter(((x, y)) => x == outer and y.name < x.name).map(pair => pair.1)
+}
+
+fn Shell.panels_in(self, outer: Panel) -> List<Panel> {
+  @parts_of(outer).flat_map(inner => @panels_in(inner)) + [outer]
+}
+
+fn Shell.touch(self, x: Panel, y: Panel) -> Bool {
+  (own, other) = (@panels_in(x), @panels_in(y))
+  if own.any(panel => other.has(panel)) { return @body.seams.has((x, y)) }
+  @body.seams.any(seam => own.has(seam.0) and other.has(seam.1))
+}
+
+fn Shell.tables(self) -> Tables {
+  panels = Panel.all.map(panel => {
+    var includes = @parts_of(panel).map(inner => copy inner.name)
+    if @has_trim[Int(panel)] { includes.push("trim") }
+    row(panel.name, 2, includes, :paint)
+  })
+
+  Tables(Listing {
+    operations: panels + [row("trim", 0.5)],
+    neighbors: @body.seams.map(((x, y)) => (copy x.name, copy y.name)),
+  })
+}
+
+test "operations are painted together just when the panels inside them touch" (shell: Shell) {
+  tables = shell.tables()
+  work = shell.body.work_after(tables, 3)
+  var lines = List<(Panel, Time)>()
+  for at, time in billed_times(tables, work.tasks) {
+    panel = Panel.from_name(work.tasks[at].operation.id) else panic("only panels are found")
+    if not time.is_included() { lines.push((panel, time)) }
+  }
+
+  billed = lines.map(line => line.0)
+  seams = billed.flat_map(x => billed.filter(y => shell.touch(x, y)).map(y => (x, y)))
+  for (panel, time) in lines {
+    wet = billed.filter(other => shell.body.can_share_a_booth(panel, other))
+    run = shell.body.run_from(panel, wet, seams)
+    first = billed.first_where(other => run.has(other)) else panic("it's in its own run")
+    expect time.reductions.map(cut => cut.reason).filter(reason => reason is :painted_with(_))
+      == if first == panel { [] } else { [:painted_with(first.name)] }
   }
 }
