@@ -100,7 +100,11 @@
 - In a run of touching panels, the first on the estimate takes its full paint time, and each other
   takes the saving once. A panel saves nothing beside one that was painted before it was added,
   and no run passes between those two.
-- Only paint operations that are billed on their own line count as neighbors.
+- Only paint operations that are billed on their own line are in a run. Two of them touch if a panel
+  that one is or includes, at any depth, is a neighbor of a panel that the other is or includes. Two
+  that have a panel in common touch only if they're listed as neighbors themselves. Work that isn't
+  paint is no panel.
+- A run goes by when its billed operations were added and finished, and not the panels inside them.
 - A part that leaves the estimate and is added back by the same change costs no fee. That's how to
   give it a new price, or move it to another operation.
 - A part stays on the estimate when its operation becomes included in another.

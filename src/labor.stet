@@ -49,6 +49,7 @@ pub fn billed_times(tables: Tables, tasks: [Task]) -> List<Time> {
   }
 
   panels = billed_panels(tasks)
+  seams = paint.seams_among(tables, panels)
   var times = List<Time>(), earlier = BilledWork()
   for at, task in tasks {
     invariant times.size == at
@@ -79,7 +80,7 @@ pub fn billed_times(tables: Tables, tasks: [Task]) -> List<Time> {
         )
       }
 
-      if paint.painted_with(tables, panels, task) is some(first) {
+      if paint.painted_with(seams, panels, task) is some(first) {
         time.reduce(:painted_with(first), tables.neighbor_saving)
       }
     }
@@ -155,7 +156,7 @@ spec fn is_painted_with(tables: Tables, tasks: [Task], at: Int, first: Str) -> B
     and any i, other in tasks {
       i != at
         and is_billed_panel(tasks, other)
-        and tables.touch(tasks[at].operation.id, other.operation.id)
+        and paint.paints_beside(tables, tasks[at].operation.id, other.operation.id)
         and paint.are_wet_together(tasks[at], other)
     }
 }

@@ -3,10 +3,58 @@ import graph
 import ./plan { Task }
 import ./tables { Tables }
 
+// For each billed paint operation, the ones that it touches.
+pub type Seams = Map<Text, List<Text>>
+
+// `panels`, here and below, has the billed paint operations, by id.
+pub fn seams_among(tables: Tables, panels: Map<Text, Task>) -> Seams {
+  claim every id, others in result {
+    every other in others { paints_beside(tables, id, other) }
+  }
+
+  var painters = Map<Text, List<Text>>()
+  for id, _ in panels {
+    for work in tables.work_in(id) { painters.get_or_insert(work, []).push(id) }
+  }
+
+  Map.of(panels.keys(), id => (id, touched_by(tables, painters, id)))
+}
+
+// `painters` has the billed paint operations that each panel is, or is included in.
+fn touched_by(tables: Tables, painters: Map<Text, List<Text>>, id: Str) -> List<Text> {
+  var beside = Set<Text>(), on_same_panel = Set<Text>()
+  for panel in tables.work_in(id) {
+    if tables.operation(panel)?.trade != :paint { continue }
+    on_same_panel.extend(painters.get(panel) else [])
+    for neighbor in tables.neighbors_of(panel) { beside.extend(painters.get(neighbor) else []) }
+  }
+
+  // A panel in common is already paid for once, and that's not a seam between the two.
+  listed = Set.of(tables.neighbors_of(id))
+  beside.keys().filter(other => listed.has(other) or not on_same_panel.has(other))
+}
+
+// Whether a panel that one operation is or includes is a neighbor of one that the other is or
+// includes. Two that have a panel in common have to be neighbors themselves.
+pub spec fn paints_beside(tables: Tables, a: Str, b: Str) -> Bool {
+  has_common_panel = any panel: Text {
+    tables.takes(a, panel) and tables.takes(b, panel) and tables.operation(panel)?.trade == :paint
+  }
+
+  if has_common_panel { return tables.touch(a, b) }
+  any own: Text, other: Text {
+    tables.takes(a, own) and tables.takes(b, other) and tables.touch(own, other)
+  }
+}
+
+spec fn has_seam(seams: Seams, a: Str, b: Str) -> Bool {
+  seams.get(a) is some(others) and any id in others { id == b }
+}
+
 // Returns the panel that takes the full time for this one's run of touching panels, or none if
 // that's this panel. It's the first of the run in `panels`, so a run saves the same time whatever
-// order its panels were found in. `panels` has the billed paint operations, by id.
-pub fn painted_with(tables: Tables, panels: Map<Text, Task>, panel: Task) -> Text? {
+// order its panels were found in.
+pub fn painted_with(seams: Seams, panels: Map<Text, Task>, panel: Task) -> Text? {
   // Nothing is saved without an earlier panel, and a neighbor that's wet at the same time.
   claim if result is some(first) {
     any at, id in panels.keys() {
@@ -18,19 +66,19 @@ pub fn painted_with(tables: Tables, panels: Map<Text, Task>, panel: Task) -> Tex
   claim if result is not none {
     any id, other in panels {
       id != panel.operation.id
-        and tables.touch(panel.operation.id, id)
+        and has_seam(seams, panel.operation.id, id)
         and are_wet_together(panel, other)
     }
   }
 
-  run = graph.reachable([panel.operation.id], id => next_in_run(tables, panels, panel, id))
+  run = graph.reachable([panel.operation.id], id => next_in_run(seams, panels, panel, id))
 
   // A run that goes anywhere goes first to a neighbor.
   spec reached = run.keys()
   prove reached[0] == panel.operation.id
   prove if reached.size > 1 {
     reached[1] != panel.operation.id
-      and tables.touch(panel.operation.id, reached[1])
+      and has_seam(seams, panel.operation.id, reached[1])
       and panels.get(reached[1]) is some(next)
       and are_wet_together(panel, next)
   }
@@ -47,15 +95,16 @@ pub fn painted_with(tables: Tables, panels: Map<Text, Task>, panel: Task) -> Tex
 
 // Returns the neighbors that carry `panel`'s run on from `id`. Each has to suit both of those, or
 // the run could cross a seam where one side was dry before the other was found.
-fn next_in_run(tables: Tables, panels: Map<Text, Task>, panel: Task, id: Str) -> List<Text> {
+fn next_in_run(seams: Seams, panels: Map<Text, Task>, panel: Task, id: Str) -> List<Text> {
   claim every neighbor in result {
-    tables.touch(id, neighbor)
+    has_seam(seams, id, neighbor)
       and panels.get(neighbor) is some(next)
       and are_wet_together(panel, next)
   }
 
   last = panels.get(id) else return []
-  tables.neighbors_of(id).filter(neighbor => {
+  touching = seams.get(id) else panic("each panel has a list of seams")
+  touching.filter(neighbor => {
     panels.get(neighbor) is some(next)
       and can_be_painted_together(last, next)
       and can_be_painted_together(panel, next)

@@ -5,6 +5,7 @@ import ./bill { Bill, Difference, Line, billed_for, differences, is_for, listed_
 import ./coverage { Policy, Split, TotalLoss }
 import ./history { History }
 import ./labor { Reduction }
+import ./paint
 import ./parts { AllowedPart, Part, Parts, PartsError }
 import ./plan { AgreedOperation, Agreement, Plan, PlanError }
 import ./pricing { Rates }
