@@ -29,6 +29,10 @@ It exits with 1 if the job is refused, 2 if it can't be read, and 3 if the outpu
 Mark a negotiated operation in the estimate with `"agreed": true`, and it keeps its approved hours
 and amount. Without the mark, the first supplement corrects it to the tables and the rates.
 
+A job can't say what an agreed figure already allows for. If an overlap or a neighbor's saving is
+already out of an agreed line, and the line that it's shared with comes later, it comes off that one
+as well. To avoid that, list the agreed line second, or agree both.
+
 A part that one change drops and adds back with the same id is listed as changed if its description,
 price or betterment differs, and costs no return fee. To send a part back, give its replacement a
 new id.

@@ -693,3 +693,28 @@ test "two operations with a panel in common touch only if they're listed as neig
   listed = with_paint(operations, wing + `["paint-left", "paint-right"], `, changes)
   expect line_for(listed, "paint-right") == (1.20, 78.00)
 }
+
+// A job can't say what an agreed figure already allows for. README.md gives both ways around that.
+test "an overlap that's already out of an agreed line comes off a later one, unless that's agreed" {
+  apron = `{ "id": "apron", "hours": 3.0, "amount": 240, "agreed": true }`
+  support = `{ "id": "support", "hours": 6.0, "amount": 360 }`
+  both_agreed = apron + ", " + support.replace(" }", `, "agreed": true }`)
+  source = job_with(`"estimate": { "operations": [LINES], "total": 600 }, "changes": [{}]`)
+  expect totals_to_date(source.replace("LINES", apron + ", " + support)) == [540.00]
+  expect totals_to_date(source.replace("LINES", support + ", " + apron)) == [600.00]
+  expect totals_to_date(source.replace("LINES", both_agreed)) == [600.00]
+}
+
+test "a saving that's already out of an agreed panel comes off a later one, unless that's agreed" {
+  fender = `{ "id": "paint-fender", "hours": 1.6, "amount": 104, "agreed": true }`
+  hood = `{ "id": "paint-hood", "hours": 3.0, "amount": 195 }`
+  both_agreed = fender + ", " + hood.replace(" }", `, "agreed": true }`)
+  source = job_with(`
+    "estimate": { "operations": [LINES], "materials": 184, "tax": 15.18, "total": 498.18 },
+    "changes": [{}]
+    `)
+
+  expect totals_to_date(source.replace("LINES", fender + ", " + hood)) == [454.86]
+  expect totals_to_date(source.replace("LINES", hood + ", " + fender)) == [498.18]
+  expect totals_to_date(source.replace("LINES", both_agreed)) == [498.18]
+}
