@@ -59,6 +59,62 @@ pub spec fn History.is_recorded_in(self, plan: Plan, tables: Tables) -> Bool {
     }
 }
 
+// A change marks just the tasks that the history keeps free.
+pub proof fn free_work_is_recorded(history: History, plan: Plan, tables: Tables, change: Change) {
+  require history.is_recorded_in(plan, tables)
+
+  spec after = history.then(change)
+  claim if plan.revised(
+    tables, change.add_operations, change.done, change.drop_operations,
+  ) returns next {
+    every task in next.tasks {
+      task.stays_free == after.keeps_free(tables, task.operation.id)
+    }
+  }
+
+  if plan.revised(tables, change.add_operations, change.done, change.drop_operations) returns next {
+    prove after.changes[..after.changes.size - 1] == history.changes
+    prove every id: Text { next.has(id) == after.lists(id) }
+    prove every task in next.tasks {
+      task.is_from(tables)
+        and task.done_by != 0
+        and (task.done_by else 0) == first_report(after.changes, task.operation.id)
+    }
+
+    prove every task in next.tasks {
+      next.keeps_free(plan, task) == after.keeps_free(tables, task.operation.id)
+    } by {
+      id = task.operation.id
+      prove every outer in next.tasks {
+        if outer.includes.has(id) and outer.done_by == next.change_count {
+          tables.includes(outer.operation.id, id) and change.done.has(outer.operation.id)
+        }
+      }
+
+      prove every outer: Text {
+        if change.done.has(outer) and not history.lists(outer) {
+          any each in next.tasks {
+            each.operation.id == outer and each.done_by == next.change_count
+          }
+        }
+      }
+
+      prove (plan.tasks.any(outer => outer.includes.has(id))
+          or next.tasks.any(outer => outer.includes.has(id) and outer.done_by == next.change_count))
+        == any outer: Text {
+          tables.includes(outer, id) and (history.lists(outer) or change.done.has(outer))
+        }
+
+      prove plan.tasks.any(outer => outer.includes.has(id))
+        == any outer: Text { tables.includes(outer, id) and history.lists(outer) }
+      prove next.tasks.any(outer => outer.includes.has(id))
+        == any outer: Text { tables.includes(outer, id) and after.lists(outer) }
+      prove plan.tasks.any(was => was.stays_free and was.operation.id == id)
+        == history.keeps_free(tables, id)
+    }
+  }
+}
+
 spec fn latest_agreement(approved: [ApprovedOperation], changes: [Change], id: Str) -> Agreement? {
   last = changes.last() else {
     marked = try approved.first_where(operation => operation.id == id and operation.agreed)
@@ -89,6 +145,8 @@ spec fn is_kept_free(
   changes: [Change],
   id: Str,
 ) -> Bool {
+  claim if result { first_report(changes, id) > 0 }
+
   last = changes.last() else return false
   earlier = changes[..changes.size - 1]
   was_free = if first_report(changes, id) == changes.size {
@@ -113,7 +171,7 @@ spec fn last_addition(changes: [Change], id: Str) -> Int {
 
 // The first change that reported an operation as done, or 0 if none did.
 spec fn first_report(changes: [Change], id: Str) -> Int {
-  claim result >= 0
+  claim 0 <= result <= changes.size
 
   last = changes.last() else return 0
   earlier = first_report(changes[..changes.size - 1], id)

@@ -14,7 +14,11 @@ pub fn seams_among(tables: Tables, panels: Map<Text, Task>) -> Seams {
 
   var painters = Map<Text, List<Text>>()
   for id, _ in panels {
-    for work in tables.work_in(id) { painters.get_or_insert(work, []).push(id) }
+    for work in tables.work_in(id) {
+      invariant are_painters(painters, tables)
+
+      painters.get_or_insert(work, []).push(id)
+    }
   }
 
   Map.of(panels.keys(), id => (id, touched_by(tables, painters, id)))
@@ -22,33 +26,49 @@ pub fn seams_among(tables: Tables, panels: Map<Text, Task>) -> Seams {
 
 // `painters` has the billed paint operations that each panel is, or is included in.
 fn touched_by(tables: Tables, painters: Map<Text, List<Text>>, id: Str) -> List<Text> {
-  var beside = Set<Text>(), on_same_panel = Set<Text>()
-  for panel in tables.work_in(id) {
-    if tables.operation(panel)?.trade != :paint { continue }
-    on_same_panel.extend(painters.get(panel) else [])
-    for neighbor in tables.neighbors_of(panel) { beside.extend(painters.get(neighbor) else []) }
+  proved require are_painters(painters, tables)
+  claim every other in result { paints_beside(tables, id, other) }
+
+  own = tables.work_in(id).filter(work => tables.operation(work)?.trade == :paint)
+  var beside = Set<Text>()
+  for panel in own {
+    for neighbor in tables.neighbors_of(panel) {
+      invariant every other in beside { have_a_seam(tables, id, other) }
+
+      beside.extend(painters.get(neighbor) else [])
+    }
   }
 
-  // A panel in common is already paid for once, and that's not a seam between the two.
   listed = Set.of(tables.neighbors_of(id))
-  beside.keys().filter(other => listed.has(other) or not on_same_panel.has(other))
+  beside.keys().filter(other => listed.has(other) or not own.has_any(tables.work_in(other)))
+}
+
+spec fn are_painters(painters: Map<Text, List<Text>>, tables: Tables) -> Bool {
+  every work: Text, id: Text {
+    if is_under(painters, work, id) { tables.takes(id, work) }
+  }
 }
 
 // Whether a panel that one operation is or includes is a neighbor of one that the other is or
 // includes. Two that have a panel in common have to be neighbors themselves.
 pub spec fn paints_beside(tables: Tables, a: Str, b: Str) -> Bool {
   has_common_panel = any panel: Text {
-    tables.takes(a, panel) and tables.takes(b, panel) and tables.operation(panel)?.trade == :paint
+    tables.takes(a, panel) and tables.takes(b, panel) and is_panel(tables, panel)
   }
 
-  if has_common_panel { return tables.touch(a, b) }
+  if has_common_panel { tables.touch(a, b) } else { have_a_seam(tables, a, b) }
+}
+
+spec fn is_panel(tables: Tables, id: Str) -> Bool { tables.operation(id)?.trade == :paint }
+
+spec fn have_a_seam(tables: Tables, a: Str, b: Str) -> Bool {
   any own: Text, other: Text {
     tables.takes(a, own) and tables.takes(b, other) and tables.touch(own, other)
   }
 }
 
-spec fn has_seam(seams: Seams, a: Str, b: Str) -> Bool {
-  seams.get(a) is some(others) and any id in others { id == b }
+spec fn is_under(lists: Map<Text, List<Text>>, key: Str, id: Str) -> Bool {
+  lists.get(key) is some(ids) and any each in ids { each == id }
 }
 
 // Returns the panel that takes the full time for this one's run of touching panels, or none if
@@ -66,7 +86,7 @@ pub fn painted_with(seams: Seams, panels: Map<Text, Task>, panel: Task) -> Text?
   claim if result is not none {
     any id, other in panels {
       id != panel.operation.id
-        and has_seam(seams, panel.operation.id, id)
+        and is_under(seams, panel.operation.id, id)
         and are_wet_together(panel, other)
     }
   }
@@ -78,7 +98,7 @@ pub fn painted_with(seams: Seams, panels: Map<Text, Task>, panel: Task) -> Text?
   prove reached[0] == panel.operation.id
   prove if reached.size > 1 {
     reached[1] != panel.operation.id
-      and has_seam(seams, panel.operation.id, reached[1])
+      and is_under(seams, panel.operation.id, reached[1])
       and panels.get(reached[1]) is some(next)
       and are_wet_together(panel, next)
   }
@@ -97,7 +117,7 @@ pub fn painted_with(seams: Seams, panels: Map<Text, Task>, panel: Task) -> Text?
 // the run could cross a seam where one side was dry before the other was found.
 fn next_in_run(seams: Seams, panels: Map<Text, Task>, panel: Task, id: Str) -> List<Text> {
   claim every neighbor in result {
-    has_seam(seams, id, neighbor)
+    is_under(seams, id, neighbor)
       and panels.get(neighbor) is some(next)
       and are_wet_together(panel, next)
   }

@@ -115,6 +115,10 @@ pub fn Plan.revised(self, tables: Tables, add: [Text], done: [Text], drop: [Text
     every task in result.tasks { task.follows(self, tables, add, done) }
   }
 
+  claim if succeeds {
+    every task in result.tasks { task.stays_free == result.keeps_free(self, task) }
+  }
+
   // Shared time comes off the later line, so this keeps a new finding from cutting finished work.
   claim if succeeds and @has_finished_work_first() { result.has_finished_work_first() }
 
@@ -183,8 +187,23 @@ pub fn Plan.revised(self, tables: Tables, add: [Text], done: [Text], drop: [Text
     next.drop(id)
   }
 
-  next.mark_free_work(self)
+  marks = next.tasks.map(task => next.keeps_free(self, task))
+  for at, edit task in next.tasks { task.stays_free = marks[at] }
   next
+}
+
+// Whether the change that made this plan from `before` leaves a task finished and free. What it
+// reports done was finished before its drops, and along with anything else that it reports done.
+pub fn Plan.keeps_free(self, before: Plan, task: Task) -> Bool {
+  id = task.operation.id
+  was_free = if (task.done_by else return false) == @change_count {
+    before.tasks.any(outer => outer.includes.has(id))
+      or @tasks.any(outer => outer.includes.has(id) and outer.done_by == @change_count)
+  } else {
+    before.tasks.any(was => was.stays_free and was.operation.id == id)
+  }
+
+  was_free and @tasks.any(outer => outer.includes.has(id))
 }
 
 // Returns the plan with the insurer's answer, which comes after a change's additions and drops.
@@ -295,7 +314,11 @@ spec fn Task.is_done_as_reported(self, done: [Text], change: Int) -> Bool {
 }
 
 pub spec fn Task.is_new(self, tables: Tables, change: Int) -> Bool {
-  @is_from(tables) and @added_by == change and @done_by is none and not @is_denied
+  @is_from(tables)
+    and @added_by == change
+    and @done_by is none
+    and not @stays_free
+    and not @is_denied
 }
 
 // Whether this task has the tables' row for its operation, and includes what they say it does.
@@ -379,24 +402,6 @@ fn Plan.add(edit self, tables: Tables, id: Str, agreement: Agreement? = none) {
 fn Plan.finish(edit self, id: Str) {
   at = @position_of(id)
   if @tasks[at].done_by is none { @tasks[at].done_by = @change_count }
-}
-
-// Ends a change that was made to `before`. What it reports done was finished before its drops, and
-// along with anything else that it reports done.
-fn Plan.mark_free_work(edit self, before: Plan) {
-  marks = @tasks.map(task => {
-    id = task.operation.id
-    was_free = if task.done_by == @change_count {
-      before.tasks.any(outer => outer.includes.has(id))
-        or @tasks.any(outer => outer.includes.has(id) and outer.done_by == @change_count)
-    } else {
-      task.stays_free
-    }
-
-    was_free and @tasks.any(outer => outer.includes.has(id))
-  })
-
-  for at, edit task in @tasks { task.stays_free = marks[at] }
 }
 
 fn Plan.drop(edit self, id: Str) {

@@ -7,7 +7,7 @@ import ./history { History }
 import ./labor { Reduction }
 import ./paint
 import ./parts { AllowedPart, Part, Parts, PartsError }
-import ./plan { AgreedOperation, Agreement, Plan, PlanError }
+import ./plan { AgreedOperation, Agreement, Plan, PlanError, Task }
 import ./pricing { Rates }
 import ./tables { Operation, Tables }
 import ./units { Amount, Hours, TooLarge }
@@ -238,6 +238,7 @@ pub fn Repair.revise(edit self, change: Change) -> Supplement
     }
   }
 
+  proof history.free_work_is_recorded(@history, @plan, @tables, change)
   plan = @plan.revised(@tables, change.add_operations, change.done, change.drop_operations)
     .answered(change.agree, change.deny_operations, change.cover_operations)
   parts = @parts.revised(@plan, plan, change.add_parts, change.ordered, change.drop_parts)

@@ -42,13 +42,27 @@ pub proof fn finished_work_stays_free(repair: Repair, id: Text) {
 }
 
 // It's free in the covered repair too, if any operation that includes it isn't denied.
-pub proof fn finished_work_stays_free_for_the_insurer(repair: Repair, id: Text, outer: Text) {
-  require repair.history.keeps_free(repair.tables, id), repair.tables.includes(outer, id)
-  require repair.history.lists(outer), not repair.history.denies(outer)
+pub proof fn finished_work_stays_free_for_the_insurer(repair: Repair, id: Text) {
+  require repair.history.keeps_free(repair.tables, id)
+  require any outer: Text {
+    repair.tables.includes(outer, id)
+      and repair.history.lists(outer)
+      and not repair.history.denies(outer)
+  }
 
-  spec covered = pricing.covered_repair(repair.tables, repair.rates, repair.plan, repair.parts)
-  claim every line in covered.lines {
-    if is_for(line, id) { line.hours == 0 and line.amount == 0 }
+  claim if pricing.covered_repair(
+    repair.tables, repair.rates, repair.plan, repair.parts,
+  ) returns covered {
+    every line in covered.lines {
+      if is_for(line, id) { line.hours == 0 and line.amount == 0 }
+    }
+  }
+
+  tasks = repair.plan.covered().tasks
+  prove any task in repair.plan.tasks { task.includes.has(id) and not task.is_denied }
+  prove any task in tasks { task.includes.has(id) }
+  prove every task in tasks {
+    if task.operation.id == id { task.stays_free and labor.is_included(tasks, task) }
   }
 }
 
@@ -168,6 +182,13 @@ proof fn reordering_gives_the_same_plan(plan: Plan, tables: Tables, a: Change, b
       second_ids = second.tasks.map(task => task.operation.id)
       prove every id: Text { first_ids.has(id) == second_ids.has(id) }
       same_members_sorted(first_ids, second_ids, (x, y) => plan.puts_ahead(tables, a.done, x, y))
+      prove first.tasks.size == second.tasks.size and every at, task in first.tasks {
+        identical(Task { ..second.tasks[at], stays_free: task.stays_free }, task)
+      }
+
+      prove every at, task in first.tasks {
+        first.keeps_free(plan, task) == second.keeps_free(plan, second.tasks[at])
+      }
     }
   }
 }
