@@ -48,7 +48,8 @@
   and return fees have no minimum.
 - A line has `minimum` true only while it's raised, so not if it comes to exactly the minimum.
 - An agreed line takes no cut for shared labor or a neighboring panel. Every other operation is
-  priced as if it weren't agreed. Agreed paint hours earn materials.
+  priced as if it weren't agreed, so a job is refused if the cuts that it would then take are too
+  large to work out. Agreed paint hours earn materials.
 - While an agreed line is included in another operation, it's free, and its agreed hours are shown
   as cut. The agreed figures come back if that operation is dropped.
 - An insurer's answer applies after its change's additions and drops, to anything that's then on the

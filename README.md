@@ -151,7 +151,9 @@ covered one, are proved for the hours that are left after the cuts.
 
 1. An operation that's included in another, directly or through others, has no labor charge, unless
    it was finished first. That means it was reported done before or in the change that added the
-   other. If one change is the first to report both done, the included one stays free.
+   other. If one change is the first to report both done, the included one stays free. Work that was
+   finished while it was included also stays free, so long as each change leaves some operation that
+   includes it (rule 18). It's free in the covered repair too, if one of those isn't denied.
 2. Over the original and all supplements, the deductible is charged exactly once. It's less only if
    less remains of the repair after betterment and what's not covered.
 3. The original plus its supplements equals the current total to the cent, and so does each share.
@@ -164,12 +166,13 @@ covered one, are proved for the hours that are left after the cuts.
 7. A repair is flagged exactly when it reaches the threshold, or the car's value less its salvage.
 8. An operation that isn't agreed is paid all of the tables' time, unless another on the estimate
    includes it, shares time with it or touches it. Work that's added after it was finished takes
-   nothing off it. Where time does come off:
+   nothing off it, unless it's free by rule 1. Where time does come off:
    - The line's hours and its listed cuts add up to the tables' time.
    - Each cut for shared labor is for work on an earlier billed line. Taken alone, it's no longer
      than the tables say.
    - There's at most one cut for paint, of at most the tables' saving, and it needs a neighbor
-     that's painted along with it.
+     that's painted along with it. Two operations touch through any panels that they include, unless
+     they have one in common.
 9. A part stays on the estimate until it or its operation is dropped. If it was ordered, and that
    change doesn't add a part with the same id, it then costs one fee, at its own percentage or else
    the usual one. No other part costs any, and a fee is never taken back.
@@ -192,7 +195,7 @@ covered one, are proved for the hours that are left after the cuts.
 15. With a minimum of 0, no line is raised, so labor that isn't agreed is just its hours at its
     trade's rate.
 
-Rules 1, 5, 8 and 10 to 15 are stated in src/rules.stet, and the rest start in src/repair.stet.
+Rules 1, 5, 8, 10 to 15 and 18 are stated in src/rules.stet, and the rest start in src/repair.stet.
 
 These are proved too:
 
@@ -223,8 +226,9 @@ These are proved too:
   generated input (src/overlaps.tests and src/paint.tests). The times in those tables add up.
 - The two bounds on a cut where the times don't add up, and rules 16 and 17: operations that share
   labor are paid at least the hours of the longest, and the order of the tables' lists changes no
-  line's hours (src/uneven.tests).
-- That an agreement leaves every other operation's price as it would have been (src/model.tests).
+  line's hours (src/uneven.tests, and src/paint.tests for neighbors).
+- That an agreement leaves every other operation's price as it would have been (src/model.tests
+  and src/uneven.tests).
 - That a denial or a limit leaves every cut in the whole repair as it was (src/model.tests).
 - That the minimum leaves every line's hours as they would have been (src/model.tests), and that a
   job without one prints the report that it did before there was such a setting.

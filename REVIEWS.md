@@ -1,5 +1,9 @@
 # Reviews
 
+Each review says what the program did at its commit. The two bugs below have since been fixed, and
+so have the first review's case 2 and the second's case 6. README.md gives the second's case 1 as a
+limit.
+
 ## 2027-01-09, after the minimum charge (2a6bce1)
 
 One bug was found. Everything below was seen in the built command.

@@ -1,5 +1,6 @@
-// Rules 1, 5, 8 and 10 to 15 as the shop and the insurer see them. They speak only of the tables,
-// what was approved, the changes, the covered repair, and the estimate after any supplement.
+// Rules 1, 5, 8, 10 to 15 and 18 as the shop and the insurer see them. They speak only of the
+// tables, what was approved, the changes, the covered repair, and the estimate after any
+// supplement.
 part of repair
 
 // Each operation that's on the estimate has one line, and no other has any. That takes in every
