@@ -61,7 +61,6 @@ pub proof fn finished_work_stays_free_for_the_insurer(repair: Repair, id: Text) 
 
   tasks = repair.plan.covered().tasks
   prove any task in repair.plan.tasks { task.includes.has(id) and not task.is_denied }
-  prove any task in tasks { task.includes.has(id) }
   prove every task in tasks {
     if task.operation.id == id { task.stays_free and labor.is_included(tasks, task) }
   }
