@@ -63,6 +63,7 @@ pub fn billed_times(tables: Tables, tasks: [Task]) -> List<Time> {
     }
 
     invariant every i in 0..at { are_fair_cuts(tables, tasks, i, times[i].reductions) }
+    invariant every i in 0..at { accounts_for(times[i].hours, times[i].reductions, tasks[i]) }
 
     var time = Time { hours: task.agreement?.hours else task.operation.hours }
     if including_task(tasks, task) is some(outer) {
@@ -73,6 +74,7 @@ pub fn billed_times(tables: Tables, tasks: [Task]) -> List<Time> {
     } else {
       for share in earlier.add(tables, task.operation.id) {
         invariant every cut in time.reductions { is_shared_labor(tables, tasks, at, cut) }
+        invariant accounts_for(time.hours, time.reductions, task)
 
         time.reduce(
           if share.is_repeat() { :repeats(share.own) } else { :overlaps(share.earlier) },
@@ -81,10 +83,14 @@ pub fn billed_times(tables: Tables, tasks: [Task]) -> List<Time> {
       }
 
       if paint.painted_with(seams, panels, task) is some(first) {
+        prove is_painted_with(tables, tasks, at, first)
         time.reduce(:painted_with(first), tables.neighbor_saving)
       }
     }
 
+    // The claims can be proved without the steps in this loop, but it takes four times as long.
+    prove accounts_for(time.hours, time.reductions, task)
+    prove are_fair_cuts(tables, tasks, at, time.reductions)
     times.push(time)
   }
 
