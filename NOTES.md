@@ -1,11 +1,5 @@
 # Notes
 
-## Open questions about the spec
-- Does a denial end finished work's time as free, in the covered repair? It's taken not to, since
-  denied work stays on the estimate. Finish a grille inside a bumper job, deny the bumper, and later
-  add a support that includes both. The covered repair counts the grille while only the bumper
-  includes it, and has it free again under the support, as if the support had come first.
-
 ## Rules that must always hold
 1. An operation that's included in another is never billed separately, unless it was finished
    before the change.
@@ -78,6 +72,9 @@
 - Such work stays free so long as each change leaves some operation that includes it, whichever one
   that is, and in the covered repair too. Once a change leaves none, it's billed, and is like any
   other finished work from then on.
+- A denial doesn't end finished work's time as free, since denied work stays on the estimate. The
+  covered repair counts the finished work while only denied operations include it, and has it free
+  again once a covered one does.
 - Work that a change reports as done was finished while included if an operation that the same
   change drops includes it.
 - Work that was part of a finished operation isn't paid again if it's done again. A support that
