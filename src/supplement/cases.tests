@@ -18,92 +18,6 @@ fn printed(source: Str) -> List<List<Text>> {
   supplements
 }
 
-test "an agreed time stays, and one without the mark is corrected" {
-  source = job_with(`
-    "estimate": {
-      "operations": [{ "id": "fender", "hours": 5.0, "amount": 300, "agreed": true }],
-      "total": 300
-    },
-    "changes": [{ "done": ["fender"], "add_operations": ["lamp"] }]
-    `)
-
-  lamp = "added Remove and refit headlamp 0.50 30.00"
-  expect printed(source) == [[lamp, "total 30.00"]]
-  expect job.run(source).supplements[0].to_date.split.total == 330.00
-  expect printed(source.replace(`, "agreed": true`, each("", `, "agreed": false`)))
-    == [["changed Repair fender -3.00 -180.00", lamp, "total -150.00"]]
-}
-
-test "an agreed line takes no cut for shared labor, and dropping it ends the agreement" {
-  source = job_with(`
-    "estimate": {
-      "operations": [
-        { "id": "support", "hours": 6.0, "amount": 360 },
-        { "id": "apron", "hours": 3.5, "amount": 297.50, "agreed": true }
-      ],
-      "total": 657.50
-    },
-    "changes": [
-      {},
-      { "drop_operations": ["support"] },
-      { "drop_operations": ["apron"] },
-      { "add_operations": ["apron"] }
-    ]
-    `)
-
-  expect printed(source) == [
-    ["No line has changed.", "total 0.00"],
-    ["removed Replace radiator support -6.00 -360.00", "total -360.00"],
-    ["removed Replace apron -3.50 -297.50 agreed", "total -297.50"],
-    ["added Replace apron 4.00 320.00", "total 320.00"],
-  ]
-}
-
-fn agreed_lamp_then(changes: Str) -> Text {
-  lamp = `{ "id": "lamp", "hours": 0.8, "amount": 48, "agreed": true }`
-  job_with(`"estimate": { "operations": [` + lamp + `], "total": 48 }, "changes": ` + changes)
-}
-
-test "an agreed line is free while it's included, and then comes back as agreed" {
-  changes = `[{ "add_operations": ["support"] }, { "drop_operations": ["support"] }]`
-  expect printed(agreed_lamp_then(changes)) == [
-    [
-      "changed Remove and refit headlamp -0.80 -48.00 0.80 h off, included in support; agreed",
-      "added Replace radiator support 6.00 360.00",
-      "total 312.00",
-    ],
-    [
-      "changed Remove and refit headlamp 0.80 48.00 agreed",
-      "removed Replace radiator support -6.00 -360.00",
-      "total -312.00",
-    ],
-  ]
-}
-
-test "an agreed line that was finished first stays billed" {
-  expect printed(agreed_lamp_then(`[{ "done": ["lamp"], "add_operations": ["support"] }]`))
-    == [["added Replace radiator support 6.00 360.00", "total 360.00"]]
-}
-
-test "an agreed panel earns materials for its hours, and saves its neighbor time" {
-  source = job_with(`
-    "estimate": {
-      "operations": [{ "id": "paint-hood", "hours": 3.5, "amount": 227.50, "agreed": true }],
-      "materials": 140, "tax": 11.55, "total": 379.05
-    },
-    "changes": [{ "add_operations": ["paint-fender"] }]
-    `)
-
-  expect printed(source) == [
-    [
-      "added Paint fender 1.60 104.00 0.40 h off, painted with paint-hood",
-      "changed Paint materials 64.00",
-      "changed Tax 5.28",
-      "total 173.28",
-    ],
-  ]
-}
-
 fn nothing_approved_then(change: Str) -> Text {
   job_with(`"estimate": { "total": 0 }, "changes": [` + change + "]")
 }
@@ -153,22 +67,6 @@ test "a part that's swapped for another at the same price is listed, and costs n
   expect printed(cover_swapped_for("Bumper cover, aftermarket"))
     == [["changed Part: Bumper cover, aftermarket 0.00", "total 0.00"]]
   expect printed(cover_swapped_for("Bumper cover")) == [["No line has changed.", "total 0.00"]]
-}
-
-test "an answer agrees a time, and a later one replaces it even if the work is finished" {
-  source = example_estimate_then(`
-    { "add_operations": ["fender"], "agree": [{ "id": "fender", "hours": 3.5, "amount": 210 }] },
-    { "done": ["fender"], "agree": [{ "id": "fender", "hours": 5.0, "amount": 300 }] },
-    { "agree": [{ "id": "bumper", "hours": 1.2, "amount": 72 }] }
-    `)
-
-  expect printed(source) == [
-    ["added Repair fender 3.50 210.00 agreed", "total 210.00"],
-    ["changed Repair fender 1.50 90.00 agreed", "total 90.00"],
-    ["changed Replace front bumper 0.00 0.00 agreed", "total 0.00"],
-  ]
-
-  expect not report.text(job.run(source)).contains("Not covered")
 }
 
 // Returns each supplement's two rows of shares, without their padding. Their columns are the total,
@@ -449,14 +347,6 @@ fn refusal_of(change: Str) -> Text {
   "accepted"
 }
 
-test "an agreement has to name an operation that's on the estimate, once" {
-  lamp = `{ "id": "lamp", "hours": 1, "amount": 60 }`
-  expect refusal_of(`{ "drop_operations": ["lamp"], "agree": [` + lamp + "] }")
-    == "change 1: operation lamp isn't on the estimate"
-  expect refusal_of(`{ "agree": [` + lamp + ", " + lamp + "] }")
-    == "change 1: operation lamp is in one list of the answer twice"
-}
-
 test "a denial has to name an operation that's on the estimate, once, and not cover it too" {
   list = each(`"deny_operations"`, `"cover_operations"`)
   expect refusal_of("\{" + list + `: ["apron"] }`)
@@ -692,29 +582,4 @@ test "two operations with a panel in common touch only if they're listed as neig
 
   listed = with_paint(operations, wing + `["paint-left", "paint-right"], `, changes)
   expect line_for(listed, "paint-right") == (1.20, 78.00)
-}
-
-// A job can't say what an agreed figure already allows for. README.md gives both ways around that.
-test "an overlap that's already out of an agreed line comes off a later one, unless that's agreed" {
-  apron = `{ "id": "apron", "hours": 3.0, "amount": 240, "agreed": true }`
-  support = `{ "id": "support", "hours": 6.0, "amount": 360 }`
-  both_agreed = apron + ", " + support.replace(" }", `, "agreed": true }`)
-  source = job_with(`"estimate": { "operations": [LINES], "total": 600 }, "changes": [{}]`)
-  expect totals_to_date(source.replace("LINES", apron + ", " + support)) == [540.00]
-  expect totals_to_date(source.replace("LINES", support + ", " + apron)) == [600.00]
-  expect totals_to_date(source.replace("LINES", both_agreed)) == [600.00]
-}
-
-test "a saving that's already out of an agreed panel comes off a later one, unless that's agreed" {
-  fender = `{ "id": "paint-fender", "hours": 1.6, "amount": 104, "agreed": true }`
-  hood = `{ "id": "paint-hood", "hours": 3.0, "amount": 195 }`
-  both_agreed = fender + ", " + hood.replace(" }", `, "agreed": true }`)
-  source = job_with(`
-    "estimate": { "operations": [LINES], "materials": 184, "tax": 15.18, "total": 498.18 },
-    "changes": [{}]
-    `)
-
-  expect totals_to_date(source.replace("LINES", fender + ", " + hood)) == [454.86]
-  expect totals_to_date(source.replace("LINES", hood + ", " + fender)) == [498.18]
-  expect totals_to_date(source.replace("LINES", both_agreed)) == [498.18]
 }

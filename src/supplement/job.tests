@@ -1,3 +1,4 @@
+import supplements { AgreedOperation, AllowedPart, ApprovedOperation, Part }
 import ./samples { example_job, job_with }
 
 fn refusal_with(from: Str, to: Str, source: Str = example_job) -> Text {
@@ -12,6 +13,59 @@ test "the example's figures are the ones worked out by hand" {
     == [(1235.61, 60.00), (900.32, 0)]
   expect results.supplements.map(each => each.to_date.total_loss) == [none, :reaches_threshold]
   expect results.lines.sum(line => line.amount.units) == 3055_83
+}
+
+// Most cases write their jobs as records, so this is where the fields' JSON is spelled out.
+test "a job's fields are read by their names, and some can be left out" {
+  job = json.decode_strict<Job>(`
+    { "tables": { "operations": [] },
+      "rates": { "body": 1, "frame": 2, "mechanical": 3, "paint": 4, "materials": 5,
+        "tax_percent": 6, "restocking_percent": 7, "minimum_charge": 8 },
+      "policy": { "deductible": 0, "vehicle_value": 9000, "total_loss_percent": 75 },
+      "estimate": {
+        "operations": [
+          { "id": "a", "hours": 5.0, "amount": 300, "agreed": true },
+          { "id": "b", "hours": 1, "amount": 60, "agreed": false },
+          { "id": "c", "hours": 1, "amount": 60 }
+        ],
+        "total": 420
+      },
+      "changes": [
+        {},
+        { "done": ["a"], "ordered": ["b"], "add_operations": ["c"], "drop_operations": ["d"],
+          "add_parts": [{ "id": "e", "description": "E", "price": 9, "restocking_percent": 100 }],
+          "drop_parts": ["f"], "agree": [{ "id": "g", "hours": 3.5, "amount": 210 }],
+          "deny_operations": ["h"], "cover_operations": ["i"],
+          "allow_parts": [{ "id": "j" }, { "id": "k", "price": 0 }] }
+      ] }
+    `)
+
+  expect job.tables == Listing { operations: [], overlaps: [], neighbors: [] }
+  expect (job.rates.minimum_charge, job.policy.salvage_value) == (8, 0)
+  expect job.estimate == Estimate {
+    operations: [
+      ApprovedOperation { id: "a", hours: 5.0, amount: 300, agreed: true },
+      ApprovedOperation { id: "b", hours: 1, amount: 60, agreed: false },
+      ApprovedOperation { id: "c", hours: 1, amount: 60, agreed: false },
+    ],
+    total: 420,
+  }
+
+  expect job.changes == [
+    Change {},
+    Change {
+      done: ["a"],
+      ordered: ["b"],
+      add_operations: ["c"],
+      drop_operations: ["d"],
+      add_parts: [Part { id: "e", description: "E", price: 9, restocking_percent: 100 }],
+      drop_parts: ["f"],
+      agree: [AgreedOperation { id: "g", hours: 3.5, amount: 210 }],
+      deny_operations: ["h"],
+      cover_operations: ["i"],
+      allow_parts: [AllowedPart { id: "j", price: none }, AllowedPart { id: "k", price: 0 }],
+    },
+  ]
 }
 
 test "a refusal says where the mistake is" {

@@ -1,0 +1,121 @@
+// An agreed line is paid its latest agreed figures, in place of the tables' and the rates'.
+import supplements { AgreedOperation, ApprovedOperation, Change }
+import ./helpers/jobs { approving, example_estimate }
+
+test "an agreed time stays, and one without the mark is corrected" {
+  fender = ApprovedOperation { id: "fender", hours: 5.0, amount: 300 }
+  change = Change { done: ["fender"], add_operations: ["lamp"] }
+  lamp = "added Remove and refit headlamp 0.50 30.00"
+
+  agreed = approving([ApprovedOperation { ..fender, agreed: true }]).then(change)
+  expect agreed.printed() == [[lamp, "total 30.00"]]
+  expect agreed.totals_to_date() == [330.00]
+  expect approving([fender]).then(change).printed()
+    == [["changed Repair fender -3.00 -180.00", lamp, "total -150.00"]]
+}
+
+test "an agreed line takes no cut for shared labor, and dropping it ends the agreement" {
+  support = ApprovedOperation { id: "support", hours: 6.0, amount: 360 }
+  apron = ApprovedOperation { id: "apron", hours: 3.5, amount: 297.50, agreed: true }
+  job = approving([support, apron])
+    .then(Change {})
+    .then(Change { drop_operations: ["support"] })
+    .then(Change { drop_operations: ["apron"] })
+    .then(Change { add_operations: ["apron"] })
+
+  expect job.printed() == [
+    ["No line has changed.", "total 0.00"],
+    ["removed Replace radiator support -6.00 -360.00", "total -360.00"],
+    ["removed Replace apron -3.50 -297.50 agreed", "total -297.50"],
+    ["added Replace apron 4.00 320.00", "total 320.00"],
+  ]
+}
+
+const agreed_lamp = ApprovedOperation { id: "lamp", hours: 0.8, amount: 48, agreed: true }
+
+test "an agreed line is free while it's included, and then comes back as agreed" {
+  job = approving([agreed_lamp])
+    .then(Change { add_operations: ["support"] })
+    .then(Change { drop_operations: ["support"] })
+
+  expect job.printed() == [
+    [
+      "changed Remove and refit headlamp -0.80 -48.00 0.80 h off, included in support; agreed",
+      "added Replace radiator support 6.00 360.00",
+      "total 312.00",
+    ],
+    [
+      "changed Remove and refit headlamp 0.80 48.00 agreed",
+      "removed Replace radiator support -6.00 -360.00",
+      "total -312.00",
+    ],
+  ]
+}
+
+test "an agreed line that was finished first stays billed" {
+  job = approving([agreed_lamp]).then(Change { done: ["lamp"], add_operations: ["support"] })
+  expect job.printed() == [["added Replace radiator support 6.00 360.00", "total 360.00"]]
+}
+
+test "an agreed panel earns materials for its hours, and saves its neighbor time" {
+  hood = ApprovedOperation { id: "paint-hood", hours: 3.5, amount: 227.50, agreed: true }
+  job = approving([hood], materials: 140, tax: 11.55)
+    .then(Change { add_operations: ["paint-fender"] })
+
+  expect job.printed() == [
+    [
+      "added Paint fender 1.60 104.00 0.40 h off, painted with paint-hood",
+      "changed Paint materials 64.00",
+      "changed Tax 5.28",
+      "total 173.28",
+    ],
+  ]
+}
+
+test "an answer agrees a time, and a later one replaces it even if the work is finished" {
+  job = example_estimate()
+    .then(Change {
+      add_operations: ["fender"],
+      agree: [AgreedOperation { id: "fender", hours: 3.5, amount: 210 }],
+    })
+    .then(Change {
+      done: ["fender"],
+      agree: [AgreedOperation { id: "fender", hours: 5.0, amount: 300 }],
+    })
+    .then(Change { agree: [AgreedOperation { id: "bumper", hours: 1.2, amount: 72 }] })
+
+  expect job.printed() == [
+    ["added Repair fender 3.50 210.00 agreed", "total 210.00"],
+    ["changed Repair fender 1.50 90.00 agreed", "total 90.00"],
+    ["changed Replace front bumper 0.00 0.00 agreed", "total 0.00"],
+  ]
+
+  expect not job.report().contains("Not covered")
+}
+
+test "an agreement has to name an operation that's on the estimate, once" {
+  lamp = AgreedOperation { id: "lamp", hours: 1, amount: 60 }
+  expect example_estimate().then(Change { drop_operations: ["lamp"], agree: [lamp] }).refusal()
+    == "change 1: operation lamp isn't on the estimate"
+  expect example_estimate().then(Change { agree: [lamp, lamp] }).refusal()
+    == "change 1: operation lamp is in one list of the answer twice"
+}
+
+// A job can't say what an agreed figure already allows for. README.md gives both ways around that.
+test "an overlap that's already out of an agreed line comes off a later one, unless that's agreed" {
+  apron = ApprovedOperation { id: "apron", hours: 3.0, amount: 240, agreed: true }
+  support = ApprovedOperation { id: "support", hours: 6.0, amount: 360 }
+  agreed_support = ApprovedOperation { ..support, agreed: true }
+  expect approving([apron, support]).then(Change {}).totals_to_date() == [540.00]
+  expect approving([support, apron]).then(Change {}).totals_to_date() == [600.00]
+  expect approving([apron, agreed_support]).then(Change {}).totals_to_date() == [600.00]
+}
+
+test "a saving that's already out of an agreed panel comes off a later one, unless that's agreed" {
+  fender = ApprovedOperation { id: "paint-fender", hours: 1.6, amount: 104, agreed: true }
+  hood = ApprovedOperation { id: "paint-hood", hours: 3.0, amount: 195 }
+  agreed_hood = ApprovedOperation { ..hood, agreed: true }
+  expect approving([fender, hood], 184, 15.18).then(Change {}).totals_to_date() == [454.86]
+  expect approving([hood, fender], 184, 15.18).then(Change {}).totals_to_date() == [498.18]
+  expect approving([fender, agreed_hood], 184, 15.18).then(Change {}).totals_to_date() == [498.18]
+}
