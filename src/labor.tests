@@ -1,4 +1,4 @@
-import ./plan { Agreement, Plan }
+import ./plan { Plan }
 import ./samples { front_end, front_end_tables, row }
 import ./tables { Listing, Operation, Overlap }
 import ./units { TooLarge }
@@ -61,13 +61,6 @@ test "an operation that two others include is paid for once" {
   expect hours(["fender", "support"]) == [2.0, 5.5]
   expect hours(["lamp", "support", "fender"]) == [0, 6.0, 1.5]
   expect hours(["lamp"], [Step { done: ["lamp"], add: ["support", "fender"] }]) == [0.5, 2.0, 5.5]
-}
-
-test "a line loses the tables' time for what it shares with an agreed one, whatever was agreed" {
-  tables = front_end_tables()
-  agreed = Agreement { hours: each(0, 0.1, 9), amount: 50 }
-  work = Plan(tables, ["fender", "support"], Map.of_pairs([("fender", agreed)]))
-  expect billed_times(tables, work.tasks).map(time => time.hours) == [agreed.hours, 5.5]
 }
 
 fn hours_with(listing: Listing, approved: List<Text>) -> List<Hours> {

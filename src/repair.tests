@@ -1,14 +1,8 @@
-import ./coverage
-import ./samples { front_end_tables, shop_rates }
+import ./samples { bumper_estimate, cheap_car, front_end_tables, shop_rates }
 import ./units { Money }
 
-const policy = Policy { deductible: 500, vehicle_value: 2000, total_loss_percent: 75 }
-const cover = Part { id: "cover", description: "Cover", price: 200, operation: "bumper" }
-const bumper = ApprovedOperation { id: "bumper", hours: 1.2, amount: 72 }
-const estimate = Estimate { operations: [bumper], parts: [cover], tax: 16.50, total: 288.50 }
-
-fn open(approved: Estimate = estimate) -> Repair {
-  Repair(front_end_tables(), shop_rates, policy, approved)
+fn open(approved: Estimate = bumper_estimate) -> Repair {
+  Repair(front_end_tables(), shop_rates, cheap_car, approved)
 }
 
 fn Supplement.amounts(self) -> List<Text> {
@@ -47,25 +41,14 @@ test "a returned part is credited with its tax, less the fee" {
 
 test "the first supplement removes labor that the approved estimate billed twice" {
   grille = ApprovedOperation { id: "grille", hours: 0.3, amount: 18 }
-  var repair = open(Estimate { ..estimate, operations: [bumper, grille], total: 306.50 })
+  var repair = open(Estimate {
+    ..bumper_estimate,
+    operations: bumper_estimate.operations + [grille],
+    total: 306.50,
+  })
+
   expect repair.original.split.total == 306.50
   expect repair.revise(Change { done: ["grille"] }).amounts() == ["grille -18.00"]
-}
-
-test "a time that isn't marked as agreed stands until the first supplement corrects it" {
-  slip = ApprovedOperation { id: "bumper", hours: 2.0, amount: 110 }
-  var repair = open(Estimate { ..estimate, operations: [slip], total: 326.50 })
-  expect (repair.approved.lines[0].hours, repair.approved.lines[0].amount) == (2.0, 110)
-  expect repair.revise(Change {}).lines.map(each => (each.action, each.hours, each.amount))
-    == [(:changed, -0.8, -38)]
-}
-
-test "an agreed amount with no hours is paid, unless the line is included" {
-  flat_fee = ApprovedOperation { id: "bumper", hours: 0, amount: 72, agreed: true }
-  var repair = open(Estimate { ..estimate, operations: [flat_fee] })
-  expect repair.revise(Change {}).amounts() == []
-  expect repair.revise(Change { add_operations: ["support"] }).amounts()
-    == ["bumper -72.00", "support 360.00"]
 }
 
 test "a part that's ordered by the change that adds it costs a fee when it goes back" {
@@ -127,7 +110,7 @@ test "a covered repair that's too large is refused, even if the whole one fits" 
 }
 
 fn open_with_minimum(minimum_charge: Amount) -> Repair {
-  Repair(front_end_tables(), Rates { ..shop_rates, minimum_charge }, policy, estimate)
+  Repair(front_end_tables(), Rates { ..shop_rates, minimum_charge }, cheap_car, bumper_estimate)
 }
 
 test "the minimum raises finished work once, but not a part or a return fee" {
@@ -160,7 +143,7 @@ test "work that's free only because of a denied operation is covered at the mini
 }
 
 test "an estimate whose lines don't add up is refused" {
-  expect open(Estimate { ..estimate, total: 288.51 }) fails WrongTotal {
+  expect open(Estimate { ..bumper_estimate, total: 288.51 }) fails WrongTotal {
     stated: 288.51,
     sum: 288.50,
   }

@@ -1,5 +1,8 @@
 // The front of a car, as the tests of several modules use it.
+import ./coverage { Policy }
+import ./parts { Part }
 import ./pricing { Rates }
+import ./repair { ApprovedOperation, Estimate }
 import ./tables { Listing, Operation, Overlap, Tables, Trade }
 import ./units { Hours }
 
@@ -39,4 +42,13 @@ pub const shop_rates = Rates {
   materials: 40,
   tax_percent: 8.25,
   restocking_percent: 15,
+}
+
+pub const cheap_car = Policy { deductible: 500, vehicle_value: 2000, total_loss_percent: 75 }
+
+pub const bumper_estimate = Estimate {
+  operations: [ApprovedOperation { id: "bumper", hours: 1.2, amount: 72 }],
+  parts: [Part { id: "cover", description: "Cover", price: 200, operation: "bumper" }],
+  tax: 16.50,
+  total: 288.50,
 }

@@ -1,6 +1,11 @@
 // An agreed line is paid its latest agreed figures, in place of the tables' and the rates'.
-import supplements { AgreedOperation, ApprovedOperation, Change }
-import ./helpers/jobs { approving, example_estimate }
+import random
+import supplements { AgreedOperation, ApprovedOperation, Change, Hours }
+import ../labor { billed_times }
+import ../plan { Agreement, Plan, Task }
+import ../samples { front_end_tables }
+import ./helpers/drawn { billed, draw_listing, draw_plan, jobs_per_seed }
+import ./helpers/jobs { approving, bumper_job, example, example_estimate }
 
 test "an agreed time stays, and one without the mark is corrected" {
   fender = ApprovedOperation { id: "fender", hours: 5.0, amount: 300 }
@@ -12,6 +17,23 @@ test "an agreed time stays, and one without the mark is corrected" {
   expect agreed.totals_to_date() == [330.00]
   expect approving([fender]).then(change).printed()
     == [["changed Repair fender -3.00 -180.00", lamp, "total -150.00"]]
+}
+
+test "a time that isn't marked as agreed stands until the first supplement corrects it" {
+  var job = bumper_job().then(Change {})
+  job.estimate.operations = [ApprovedOperation { id: "bumper", hours: 2.0, amount: 110 }]
+  job.estimate.total = 326.50
+  repair = job.repair()
+  expect (repair.approved.lines[0].hours, repair.approved.lines[0].amount) == (2.0, 110)
+  expect repair.supplements[0].lines.map(each => (each.action, each.hours, each.amount))
+    == [(:changed, -0.8, -38)]
+}
+
+test "the original estimate marks its agreed lines" {
+  var job = example()
+  job.estimate.operations[0].agreed = true
+  expect job.report().contains("approved  Replace front bumper        1.20   72.00  agreed\n")
+  expect job.report().count("agreed") == 1
 }
 
 test "an agreed line takes no cut for shared labor, and dropping it ends the agreement" {
@@ -29,6 +51,29 @@ test "an agreed line takes no cut for shared labor, and dropping it ends the agr
     ["removed Replace apron -3.50 -297.50 agreed", "total -297.50"],
     ["added Replace apron 4.00 320.00", "total 320.00"],
   ]
+}
+
+test "a line loses the tables' time for what it shares with an agreed one, whatever was agreed" {
+  tables = front_end_tables()
+  agreed = Agreement { hours: each(0, 0.1, 9), amount: 50 }
+  work = Plan(tables, ["fender", "support"], Map.of_pairs([("fender", agreed)]))
+  expect billed_times(tables, work.tasks).map(time => time.hours) == [agreed.hours, 5.5]
+}
+
+test "agreeing a line changes no other line's hours" (seed: u64, hours: u8) {
+  var rng = random.new(seed)
+  for _ in 0..jobs_per_seed {
+    listing = draw_listing(edit rng)
+    tasks = draw_plan(edit rng, listing).tasks
+    agreed = tasks.map(task => task.operation.id).filter(_ => rng.chance(0.4))
+    agreement = Agreement { hours: Hours.units(hours), amount: 0 }
+    answered = tasks.map(task => {
+      if agreed.has(task.operation.id) { Task { ..task, agreement } } else { task }
+    })
+
+    expect billed(listing, answered).filter(line => not agreed.has(line.id))
+      == billed(listing, tasks).filter(line => not agreed.has(line.id))
+  }
 }
 
 const agreed_lamp = ApprovedOperation { id: "lamp", hours: 0.8, amount: 48, agreed: true }
@@ -55,6 +100,12 @@ test "an agreed line is free while it's included, and then comes back as agreed"
 test "an agreed line that was finished first stays billed" {
   job = approving([agreed_lamp]).then(Change { done: ["lamp"], add_operations: ["support"] })
   expect job.printed() == [["added Replace radiator support 6.00 360.00", "total 360.00"]]
+}
+
+test "an agreed amount with no hours is paid, unless the line is included" {
+  var job = bumper_job().then(Change {}).then(Change { add_operations: ["support"] })
+  job.estimate.operations = [ApprovedOperation { id: "bumper", hours: 0, amount: 72, agreed: true }]
+  expect job.amounts() == [[], ["bumper -72.00", "support 360.00"]]
 }
 
 test "an agreed panel earns materials for its hours, and saves its neighbor time" {

@@ -31,12 +31,6 @@ test "a description can't forge a line of the report" {
   expect report.lines().count(line => line.starts_with("To date")) == 2
 }
 
-test "the original estimate marks its agreed lines" {
-  report = report_with(`"amount": 72.00`, `"amount": 72.00, "agreed": true`)
-  expect report.contains("approved  Replace front bumper        1.20   72.00  agreed\n")
-  expect report.count("agreed") == 1
-}
-
 test "a line's notes end with the answer, and what's not covered gets a column" {
   answer =
     `"agree": [{ "id": "lamp", "hours": 1, "amount": 60 }], "deny_operations": ["lamp", "fender"]`

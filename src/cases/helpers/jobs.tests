@@ -1,9 +1,11 @@
 // Builds jobs and reads their results. Each goes the whole way, from its JSON to the report.
 import json { Json }
 import supplements { ApprovedOperation, Change, Estimate, Listing, Money, Policy, Rates, Repair }
+import /src/samples { bumper_estimate, cheap_car, front_end, shop_rates }
 import /src/supplement/job
 import /src/supplement/report
-import /src/supplement/samples { example_job }
+
+pub const example_job: Str = embed "../../../examples/front-end.json"
 
 pub data Job is Json {
   tables: Listing,
@@ -22,6 +24,12 @@ pub fn example_estimate() -> Job { Job { ..example(), changes: [] } }
 pub fn approving(operations: List<ApprovedOperation>, materials: Money = 0, tax: Money = 0) -> Job {
   total = operations.sum(each => each.amount) + materials + tax
   Job { ..example_estimate(), estimate: Estimate { operations, materials, tax, total } }
+}
+
+// Returns a job with the tables in src/samples.tests, where each description is just the id. The
+// bumper and its cover are approved, for 288.50.
+pub fn bumper_job() -> Job {
+  Job { tables: front_end(), rates: shop_rates, policy: cheap_car, estimate: bumper_estimate }
 }
 
 pub fn Job.then(take self, change: Change) -> Job {
@@ -55,6 +63,13 @@ pub fn Job.printed(self) -> List<List<Text>> {
   }
 
   supplements
+}
+
+// Returns the description and the amount of each supplement's lines.
+pub fn Job.amounts(self) -> List<List<Text>> {
+  @repair().supplements.map(supplement => {
+    supplement.lines.map(each => "{each.line.description} {each.amount}")
+  })
 }
 
 pub fn Job.totals_to_date(self) -> List<Money> {
