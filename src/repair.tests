@@ -73,42 +73,6 @@ test "a total loss is flagged while the repair costs too much" {
   expect repair.revise(Change { drop_parts: ["engine"] }).to_date.total_loss is none
 }
 
-test "a denial takes in an operation's parts, and repeating an answer does nothing" {
-  var repair = open()
-  expect repair.revise(Change { cover_operations: ["bumper"] }).lines == []
-  expect repair.revise(Change { deny_operations: ["bumper"] }).split.not_covered == 288.50
-  expect repair.revise(Change { deny_operations: ["bumper"] }).lines == []
-  expect repair.revise(Change { cover_operations: ["bumper"] }).split.not_covered == -288.50
-}
-
-test "a return fee is covered as its part was before the change that sent it back" {
-  send_back = Change { ordered: ["cover"], drop_parts: ["cover"] }
-  var repair = open()
-  _ = repair.revise(Change { ..send_back, deny_operations: ["bumper"] })
-  expect repair.current.not_covered == 72
-
-  repair = open()
-  _ = repair.revise(Change { deny_operations: ["bumper"] })
-  _ = repair.revise(Change { ..send_back, cover_operations: ["bumper"] })
-  expect repair.current.not_covered == 30
-}
-
-test "denied work still counts toward a total loss" {
-  var repair = open()
-  engine = Part { id: "engine", description: "Engine", price: 1200, operation: "bumper" }
-  supplement = repair.revise(Change { add_parts: [engine], deny_operations: ["bumper"] })
-  expect supplement.to_date.split.insurer == 0
-  expect supplement.to_date.total_loss == :reaches_threshold
-}
-
-test "a covered repair that's too large is refused, even if the whole one fits" {
-  var repair = open()
-  priceless = AgreedOperation { id: "bumper", hours: 1, amount: Money.units(Int.max_value()) }
-  _ = repair.revise(Change { add_operations: ["support"], agree: [priceless] })
-  expect repair.revise(Change { deny_operations: ["support"] }) fails TooLarge {}
-  expect repair.revise(Change {}).lines == []
-}
-
 fn open_with_minimum(minimum_charge: Amount) -> Repair {
   Repair(front_end_tables(), Rates { ..shop_rates, minimum_charge }, cheap_car, bumper_estimate)
 }

@@ -78,88 +78,9 @@ fn shares(source: Str) -> List<Text> {
     .map(line => line.words().list().join(" "))
 }
 
-test "denied work stays on the estimate at the owner's cost, until it's covered" {
-  (changes, _) = example_job.cut_last(']')
-  source = changes + `
-    , { "done": ["fender"], "deny_operations": ["fender", "paint-fender"] },
-    { "cover_operations": ["fender"] }]}
-    `
-
-  expect printed(source)[2..] == [
-    [
-      "changed Repair fender 0.00 0.00 denied",
-      "changed Paint fender 0.00 0.00 0.40 h off, painted with paint-hood; denied",
-      "total 0.00",
-    ],
-    ["changed Repair fender 0.00 0.00", "total 0.00"],
-  ]
-
-  expect shares(source)[4..] == [
-    "Supplement 0.00 -293.28 293.28 0.00 0.00 293.28",
-    "To date 3055.83 2202.55 853.28 500.00 60.00 293.28",
-    "Supplement 0.00 120.00 -120.00 0.00 0.00 -120.00",
-    "To date 3055.83 2322.55 733.28 500.00 60.00 173.28",
-  ]
-
-  expect job.run(source).supplements[2].to_date.total_loss == :reaches_threshold
-  expect report.text(job.run(source)).starts_with(report.text(job.run(example_job)))
-}
-
-test "dropping denied work leaves its return fee with the owner, and ends the denial" {
-  source = example_estimate_then(`
-    { "add_operations": ["support"], "deny_operations": ["support"], "ordered": ["rail"],
-      "add_parts": [{ "id": "rail", "description": "Rail", "price": 540, "operation": "support" }] },
-    { "drop_operations": ["support"] },
-    { "add_operations": ["support"] }
-    `)
-
-  expect printed(source)[..2] == [
-    [
-      "changed Replace front bumper -1.20 -72.00 1.20 h off, included in support",
-      "changed Remove and refit headlamp -0.50 -30.00 0.50 h off, included in support",
-      "added Replace radiator support 6.00 360.00 denied",
-      "added Part: Rail 540.00 denied",
-      "changed Tax 44.55",
-      "total 842.55",
-    ],
-    [
-      "changed Replace front bumper 1.20 72.00",
-      "changed Remove and refit headlamp 0.50 30.00",
-      "added Return fee: Rail 81.00 denied",
-      "changed Tax -44.55",
-      "removed Replace radiator support -6.00 -360.00 denied",
-      "removed Part: Rail -540.00 denied",
-      "total -761.55",
-    ],
-  ]
-
-  expect shares(source) == [
-    "Supplement 842.55 0.00 842.55 0.00 0.00 842.55",
-    "To date 1702.45 359.90 1342.55 500.00 0.00 842.55",
-    "Supplement -761.55 0.00 -761.55 0.00 0.00 -761.55",
-    "To date 940.90 359.90 581.00 500.00 0.00 81.00",
-    "Supplement 258.00 258.00 0.00 0.00 0.00 0.00",
-    "To date 1198.90 617.90 581.00 500.00 0.00 81.00",
-  ]
-}
-
-test "a panel that's cut only because of a denied neighbor is covered uncut" {
-  source = example_estimate_then(
-    `{ "add_operations": ["paint-fender"], "deny_operations": ["paint-hood"] }`
-  )
-  expect printed(source)[0]
-    .has("added Paint fender 1.60 104.00 0.40 h off, painted with paint-hood")
-  expect shares(source)[0] == "Supplement 173.28 -108.30 281.58 0.00 0.00 281.58"
-}
-
 fn dear_lamp_then(changes: Str) -> Text {
   lamp = `{ "id": "lamp", "hours": 9.0, "amount": 540, "agreed": true }`
   job_with(`"estimate": { "operations": [` + lamp + `], "total": 540 }, "changes": ` + changes)
-}
-
-test "the insurer pays only for the whole repair, if the covered one would cost more" {
-  source = dear_lamp_then(`[{ "add_operations": ["support"], "deny_operations": ["support"] }]`)
-  expect shares(source)[1] == "To date 360.00 0.00 360.00 360.00 0.00"
 }
 
 const battery =
@@ -345,18 +266,6 @@ test "a raised line loses its mark when it's agreed or included" {
 fn refusal_of(change: Str) -> Text {
   _ = job.run(example_estimate_then(change)) catch refusal { return refusal.message }
   "accepted"
-}
-
-test "a denial has to name an operation that's on the estimate, once, and not cover it too" {
-  list = each(`"deny_operations"`, `"cover_operations"`)
-  expect refusal_of("\{" + list + `: ["apron"] }`)
-    == "change 1: operation apron isn't on the estimate"
-  expect refusal_of(`{ "drop_operations": ["lamp"], ` + list + `: ["lamp"] }`)
-    == "change 1: operation lamp isn't on the estimate"
-  expect refusal_of("\{" + list + `: ["lamp", "lamp"] }`)
-    == "change 1: operation lamp is in one list of the answer twice"
-  expect refusal_of(`{ "deny_operations": ["lamp"], "cover_operations": ["lamp"] }`)
-    == "change 1: operation lamp is both denied and covered"
 }
 
 test "a limit has to name a part that's on the estimate, once" {

@@ -65,6 +65,15 @@ pub fn Job.printed(self) -> List<List<Text>> {
   supplements
 }
 
+// Returns each supplement's two rows of shares, without their padding. Their columns are the total,
+// the insurer, the owner, the deductible, the betterment, and perhaps what's not covered.
+pub fn Job.shares(self) -> List<Text> {
+  @report()
+    .lines()
+    .filter(line => line.starts_with("Supplement") or line.starts_with("To date"))
+    .map(line => line.words().list().join(" "))
+}
+
 // Returns the description and the amount of each supplement's lines.
 pub fn Job.amounts(self) -> List<List<Text>> {
   @repair().supplements.map(supplement => {
