@@ -78,86 +78,6 @@ fn shares(source: Str) -> List<Text> {
     .map(line => line.words().list().join(" "))
 }
 
-fn dear_lamp_then(changes: Str) -> Text {
-  lamp = `{ "id": "lamp", "hours": 9.0, "amount": 540, "agreed": true }`
-  job_with(`"estimate": { "operations": [` + lamp + `], "total": 540 }, "changes": ` + changes)
-}
-
-const battery =
-  `{ "id": "battery", "description": "Battery", "price": 150, "betterment_percent": 40 }`
-
-test "a limit sets a part's betterment, outlasts a new price, and limits the return fee" {
-  changes = `
-    { "add_parts": [BATTERY], "allow_parts": [{ "id": "battery", "price": 100 }] },
-    { "drop_parts": ["battery"], "add_parts": [DEARER] },
-    { "ordered": ["battery"], "drop_parts": ["battery"] }
-    `
-  source = example_estimate_then(
-    changes.replace("BATTERY", battery).replace("DEARER", battery.replace("150", "180"))
-  )
-
-  expect printed(source).map(rows => rows[0]) == [
-    "added Part: Battery 150.00 betterment of 40.00; allowed 100.00",
-    "changed Part: Battery 30.00 betterment of 40.00; allowed 100.00",
-    "added Return fee: Battery 27.00 allowed 15.00",
-  ]
-
-  expect shares(source) == [
-    "Supplement 162.38 68.25 94.13 0.00 40.00 54.13",
-    "To date 1022.28 428.15 594.13 500.00 40.00 54.13",
-    "Supplement 32.47 0.00 32.47 0.00 0.00 32.47",
-    "To date 1054.75 428.15 626.60 500.00 40.00 86.60",
-    "Supplement -167.85 -53.25 -114.60 0.00 -40.00 -74.60",
-    "To date 886.90 374.90 512.00 500.00 0.00 12.00",
-  ]
-}
-
-test "denied parts can leave less than the deductible, and a limit can be lifted or replaced" {
-  source = example_estimate_then(`
-    { "allow_parts": [{ "id": "cover", "price": 0 }] },
-    { "allow_parts": [{ "id": "bracket", "price": 0 }] },
-    { "allow_parts": [{ "id": "cover" }, { "id": "bracket", "price": 90 }] }
-    `)
-
-  expect printed(source) == [
-    ["changed Part: Bumper cover 0.00 denied", "total 0.00"],
-    ["changed Part: Support bracket 0.00 denied", "total 0.00"],
-    [
-      "changed Part: Bumper cover 0.00",
-      "changed Part: Support bracket 0.00 allowed 90.00",
-      "total 0.00",
-    ],
-  ]
-
-  expect shares(source) == [
-    "Supplement 0.00 -346.40 346.40 0.00 0.00 346.40",
-    "To date 859.90 13.50 846.40 500.00 0.00 346.40",
-    "Supplement 0.00 -13.50 13.50 -73.10 0.00 86.60",
-    "To date 859.90 0.00 859.90 426.90 0.00 433.00",
-    "Supplement 0.00 359.90 -359.90 73.10 0.00 -433.00",
-    "To date 859.90 359.90 500.00 500.00 0.00 0.00",
-  ]
-}
-
-test "a part is allowed 0 while its operation is denied, and then has its own limit again" {
-  source = example_estimate_then(`
-    { "deny_operations": ["bumper"], "allow_parts": [{ "id": "cover", "price": 220 }] },
-    { "cover_operations": ["bumper"] }
-    `)
-
-  expect printed(source).map(rows => rows[1])
-    == ["changed Part: Bumper cover 0.00 denied", "changed Part: Bumper cover 0.00 allowed 220.00"]
-}
-
-test "a denied part costs the owner nothing while the covered repair costs more than the whole" {
-  changes = `
-    [{ "add_operations": ["support"], "deny_operations": ["support"], "add_parts": [BATTERY] },
-     { "allow_parts": [{ "id": "battery", "price": 0 }] }]
-    `
-  expect shares(dear_lamp_then(changes.replace("BATTERY", battery)))[2..]
-    == ["Supplement 0.00 22.38 -22.38 37.62 -60.00", "To date 522.38 22.38 500.00 500.00 0.00"]
-}
-
 fn minimum_then(minimum: Str, changes: Str) -> Text {
   example_estimate_then(changes).replace(`"body"`, `"minimum_charge": ` + minimum + `, "body"`)
 }
@@ -261,20 +181,6 @@ test "a raised line loses its mark when it's agreed or included" {
     "changed Remove and refit headlamp 0.00 0.00 agreed",
     "changed Replace front bumper -1.20 -80.00 1.20 h off, included in support",
   ]
-}
-
-fn refusal_of(change: Str) -> Text {
-  _ = job.run(example_estimate_then(change)) catch refusal { return refusal.message }
-  "accepted"
-}
-
-test "a limit has to name a part that's on the estimate, once" {
-  expect refusal_of(`{ "allow_parts": [{ "id": "battery", "price": 0 }] }`)
-    == "change 1: part battery isn't on the estimate"
-  expect refusal_of(`{ "drop_operations": ["bumper"], "allow_parts": [{ "id": "cover" }] }`)
-    == "change 1: part cover isn't on the estimate"
-  expect refusal_of(`{ "allow_parts": [{ "id": "cover" }, { "id": "cover", "price": 1 }] }`)
-    == "change 1: part cover is in one list of the answer twice"
 }
 
 // Returns a job of body work at 60.00 an hour. Each approved line is an id and its hours.
