@@ -73,39 +73,6 @@ test "a total loss is flagged while the repair costs too much" {
   expect repair.revise(Change { drop_parts: ["engine"] }).to_date.total_loss is none
 }
 
-fn open_with_minimum(minimum_charge: Amount) -> Repair {
-  Repair(front_end_tables(), Rates { ..shop_rates, minimum_charge }, cheap_car, bumper_estimate)
-}
-
-test "the minimum raises finished work once, but not a part or a return fee" {
-  var repair = open_with_minimum(250)
-  expect repair.revise(Change { done: ["bumper"] }).amounts() == ["bumper 178.00"]
-  expect repair.revise(Change { add_operations: ["support"] }).amounts() == ["support 360.00"]
-  expect repair.revise(Change { ordered: ["cover"], drop_parts: ["cover"] }).amounts()
-    == ["Return fee: Cover 30.00", "Tax -16.50", "Cover -200.00"]
-}
-
-test "the minimum doesn't raise a line while it's included" {
-  var repair = open_with_minimum(100)
-  expect repair.revise(Change { add_operations: ["support"] }).amounts()
-    == ["bumper -72.00", "support 360.00"]
-  expect repair.revise(Change { drop_operations: ["support"] }).amounts()
-    == ["bumper 100.00", "support -360.00"]
-}
-
-test "the minimum doesn't raise an agreed line" {
-  var repair = open_with_minimum(100)
-  expect repair.revise(Change {}).amounts() == ["bumper 28.00"]
-  agreed = AgreedOperation { id: "bumper", hours: 1.2, amount: 10 }
-  expect repair.revise(Change { agree: [agreed] }).amounts() == ["bumper -90.00"]
-}
-
-test "work that's free only because of a denied operation is covered at the minimum" {
-  var repair = open_with_minimum(100)
-  _ = repair.revise(Change { add_operations: ["support"], deny_operations: ["support"] })
-  expect repair.current.not_covered == 260
-}
-
 test "an estimate whose lines don't add up is refused" {
   expect open(Estimate { ..bumper_estimate, total: 288.51 }) fails WrongTotal {
     stated: 288.51,

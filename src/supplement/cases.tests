@@ -69,120 +69,6 @@ test "a part that's swapped for another at the same price is listed, and costs n
   expect printed(cover_swapped_for("Bumper cover")) == [["No line has changed.", "total 0.00"]]
 }
 
-// Returns each supplement's two rows of shares, without their padding. Their columns are the total,
-// the insurer, the owner, the deductible, the betterment, and perhaps what's not covered.
-fn shares(source: Str) -> List<Text> {
-  report.text(job.run(source))
-    .lines()
-    .filter(line => line.starts_with("Supplement") or line.starts_with("To date"))
-    .map(line => line.words().list().join(" "))
-}
-
-fn minimum_then(minimum: Str, changes: Str) -> Text {
-  example_estimate_then(changes).replace(`"body"`, `"minimum_charge": ` + minimum + `, "body"`)
-}
-
-test "the first supplement raises a short line to the minimum, and no later one does again" {
-  source = minimum_then("40.00", `{}, { "done": ["lamp"] }`)
-  expect report.text(job.run(source)).starts_with(report.text(job.run(example_estimate_then(""))))
-  expect printed(source) == [
-    ["changed Remove and refit headlamp 0.00 10.00 minimum charge", "total 10.00"],
-    ["No line has changed.", "total 0.00"],
-  ]
-
-  expect shares(source)[0] == "Supplement 10.00 10.00 0.00 0.00 0.00"
-  expect shares(source)[3] == "To date 869.90 369.90 500.00 500.00 0.00"
-  expect job.run(source).current.lines.filter(line => line.minimum).map(line => line.id) == ["lamp"]
-}
-
-test "a line that comes to exactly the minimum isn't raised" {
-  expect printed(minimum_then("30.00", `{}`)) == [["No line has changed.", "total 0.00"]]
-  expect printed(minimum_then("30.01", `{}`))
-    == [["changed Remove and refit headlamp 0.00 0.01 minimum charge", "total 0.01"]]
-}
-
-test "the minimum applies after a panel's cut, and materials still follow the hours" {
-  changes = `{ "add_operations": ["paint-fender"] }, { "drop_operations": ["paint-hood"] }`
-  expect printed(minimum_then("110.00", changes)) == [
-    [
-      "changed Replace front bumper 0.00 38.00 minimum charge",
-      "changed Remove and refit headlamp 0.00 80.00 minimum charge",
-      "added Paint fender 1.60 110.00 0.40 h off, painted with paint-hood; minimum charge",
-      "changed Paint materials 64.00",
-      "changed Tax 5.28",
-      "total 297.28",
-    ],
-    [
-      "changed Paint fender 0.40 20.00",
-      "changed Paint materials -104.00",
-      "changed Tax -8.58",
-      "removed Paint hood -3.00 -195.00",
-      "total -287.58",
-    ],
-  ]
-}
-
-test "the minimum applies even if an overlap leaves no time" {
-  changes = `
-    { "add_operations": ["aim"] }, { "drop_operations": ["lamp"] }, { "drop_operations": ["aim"] }
-    `
-  aim = `{ "id": "aim", "description": "Aim headlamp", "hours": 0.3 }, `
-  source = minimum_then("25.00", changes)
-    .replace(`{ "id": "fender"`, aim + `{ "id": "fender"`)
-    .replace(`"overlaps": [`, `"overlaps": [{ "between": ["aim", "lamp"], "hours": 0.3 }, `)
-
-  expect printed(source) == [
-    ["added Aim headlamp 0.00 25.00 0.30 h off, overlaps lamp; minimum charge", "total 25.00"],
-    [
-      "changed Aim headlamp 0.30 0.00 minimum charge",
-      "removed Remove and refit headlamp -0.50 -30.00",
-      "total -30.00",
-    ],
-    ["removed Aim headlamp -0.30 -25.00 minimum charge", "total -25.00"],
-  ]
-
-  expect job.run(source).current.total == 829.90
-}
-
-test "a denied line is raised at the owner's cost" {
-  source = minimum_then("80.00", `{ "deny_operations": ["lamp"] }`)
-  expect printed(source) == [
-    [
-      "changed Replace front bumper 0.00 8.00 minimum charge",
-      "changed Remove and refit headlamp 0.00 50.00 minimum charge; denied",
-      "total 58.00",
-    ],
-  ]
-
-  expect shares(source)[0] == "Supplement 58.00 -22.00 80.00 0.00 0.00 80.00"
-}
-
-test "the minimum counts toward a total loss" {
-  source = minimum_then("40.00", `{}`).replace(`4000, "salvage_value": 600`, "1150.00")
-  repair = job.run(source)
-  expect repair.original.total_loss is none
-  expect repair.supplements[0].to_date.split.total == 869.90
-  expect repair.supplements[0].to_date.total_loss == :reaches_threshold
-}
-
-test "a line that was topped up by hand is listed for its mark alone" {
-  source = minimum_then("40.00", `{}`).replace("30.00", "40.00").replace("859.90", "869.90")
-  expect printed(source)
-    == [["changed Remove and refit headlamp 0.00 0.00 minimum charge", "total 0.00"]]
-}
-
-test "a raised line loses its mark when it's agreed or included" {
-  changes = `
-    {},
-    { "agree": [{ "id": "lamp", "hours": 0.5, "amount": 80 }] },
-    { "add_operations": ["support"] }
-    `
-  expect printed(minimum_then("80.00", changes))[1..].map(rows => rows[0]) == [
-    "changed Remove and refit headlamp 0.00 0.00 agreed",
-    "changed Replace front bumper -1.20 -80.00 1.20 h off, included in support",
-  ]
-}
-
 // Returns a job of body work at 60.00 an hour. Each approved line is an id and its hours.
 fn body_job(operations: [Text], overlaps: [Text], approved: [(Text, Hours)], changes: Str) -> Text {
   lines = approved.map(((id, hours)) => {

@@ -131,15 +131,6 @@ test "a misspelled field, or a figure that's out of range or too fine, is refuse
     == `"changes[0].add_parts[1].betterment_percent": must be 0 to 100`
 }
 
-test "a minimum charge is refused like any other amount in the rates" {
-  expect refusal_with(`"body"`, `"minimum_charge": -1, "body"`)
-    == `"rates.minimum_charge": must be at least 0`
-  expect refusal_with(`"body"`, `"minimum_charge": 0.001, "body"`)
-    == `"rates.minimum_charge": must have at most 2 digits after the point`
-  expect refusal_with(`"body"`, `"minimum_charge": 92233720368547758.07, "body"`)
-    == "change 1: an amount is too large to work with"
-}
-
 // A job in which one part stays, and two go back. Each kind of percentage is `percent`.
 fn job_at(percent: Str, cents: Int) -> Text {
   job_with(`

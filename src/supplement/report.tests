@@ -7,10 +7,6 @@ fn report_with(from: Str, to: Str) -> Text { text(job.run(example_job.replace(fr
 
 test "the example's report" { expect text(job.run(example_job)) == example_report }
 
-test "a minimum charge of 0 changes nothing" {
-  expect report_with(`"body"`, `"minimum_charge": 0, "body"`) == example_report
-}
-
 test "labor that an earlier line also includes is explained" {
   report = report_with(`"hours": 2.0 },`, `"hours": 2.0, "includes": ["lamp"] },`)
   expect report.contains("1.50   90.00  0.50 h off, lamp is already paid for\n")

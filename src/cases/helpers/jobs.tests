@@ -6,6 +6,7 @@ import /src/supplement/job
 import /src/supplement/report
 
 pub const example_job: Str = embed "../../../examples/front-end.json"
+pub const example_report: Str = embed "../../../examples/front-end.txt"
 
 pub data Job is Json {
   tables: Listing,
@@ -42,6 +43,12 @@ pub fn Job.source(self) -> Text { json.encode(self) }
 pub fn Job.repair(self) -> Repair { job.run(@source()) }
 
 pub fn Job.report(self) -> Text { report.text(@repair()) }
+
+// Returns a job's JSON with some of its text replaced, for what a record can't say.
+pub fn edited(source: Str, from: Str, to: Str) -> Text {
+  expect source.contains(from)
+  source.replace(from, to)
+}
 
 // Returns why a job is refused, or else "accepted".
 pub fn refusal_of(source: Str) -> Text {
