@@ -1,48 +1,7 @@
-import ./plan { Plan }
-import ./samples { front_end, front_end_tables, row }
+import ./cases/helpers/times { Step, hours, hours_with, times_after }
+import ./samples { front_end, row }
 import ./tables { Listing, Operation, Overlap }
 import ./units { TooLarge }
-
-data Step { add: List<Text> = [], done: List<Text> = [], drop: List<Text> = [] }
-
-fn times_after(tables: Tables, approved: List<Text>, steps: List<Step>) -> List<Time> {
-  var current = Plan(tables, approved)
-  for step in steps {
-    current = current.revised(tables, step.add, step.done, step.drop)
-  }
-
-  billed_times(tables, current.tasks)
-}
-
-fn hours(approved: List<Text>, steps: List<Step> = []) -> List<Hours> {
-  times_after(front_end_tables(), approved, steps).map(time => time.hours)
-}
-
-test "an included operation isn't billed, however deep it is and whichever came first" {
-  expect hours(["bumper"], [Step { add: ["support"] }]) == [0, 6.0]
-  expect hours(["support"], [Step { add: ["grille"] }]) == [6.0, 0]
-  expect times_after(front_end_tables(), ["grille", "bumper"], [])[0].reductions
-    == [Reduction { reason: :included_in("bumper"), hours: 0.3 }]
-}
-
-test "an operation that was finished before the change stays billed" {
-  expect hours(["bumper"], [Step { done: ["bumper"], add: ["support"] }]) == [1.2, 6.0]
-  expect hours(["bumper"], [Step { done: ["bumper"] }, Step { add: ["support"] }]) == [1.2, 6.0]
-  expect hours([], [Step { done: ["bumper"], add: ["support", "bumper"] }]) == [1.2, 6.0]
-}
-
-test "finishing an operation that's already included doesn't get it billed" {
-  expect hours(["bumper"], [Step { add: ["support"] }, Step { done: ["bumper"] }]) == [0, 6.0]
-  expect hours(["grille", "bumper"], [Step { done: ["grille"], add: ["support"] }]) == [0, 0, 6.0]
-}
-
-test "operations that are reported done together aren't both billed" {
-  expect hours(["bumper"], [Step { add: ["support"], done: ["bumper", "support"] }]) == [0, 6.0]
-}
-
-test "an operation is billed again when the one that included it is dropped" {
-  expect hours(["bumper", "support"], [Step { drop: ["support"] }]) == [1.2]
-}
 
 test "an overlap comes off the later line, and returns if the earlier one is dropped" {
   expect hours(["apron", "support"]) == [4.0, 5.0]
@@ -61,10 +20,6 @@ test "an operation that two others include is paid for once" {
   expect hours(["fender", "support"]) == [2.0, 5.5]
   expect hours(["lamp", "support", "fender"]) == [0, 6.0, 1.5]
   expect hours(["lamp"], [Step { done: ["lamp"], add: ["support", "fender"] }]) == [0.5, 2.0, 5.5]
-}
-
-fn hours_with(listing: Listing, approved: List<Text>) -> List<Hours> {
-  times_after(Tables(listing), approved, []).map(time => time.hours)
 }
 
 test "what two assemblies share isn't taken again for their parts" {

@@ -24,11 +24,6 @@ test "new work goes after the approved lines in the tables' order, and what's do
     == ["radiator", "fender", "apron", "paint-door", "lamp", "paint-hood"]
 }
 
-test "finished work can't be dropped, even by the change that reports it" {
-  expect approved().then(done: ["bumper"]).then(drop: ["bumper"]) fails :already_finished("bumper")
-  expect approved().then(done: ["bumper"], drop: ["bumper"]) fails :already_finished("bumper")
-}
-
 test "a change has to name the right operations" {
   expect approved().then(add: ["roof"]) fails :not_in_tables("roof")
   expect approved().then(add: ["lamp", "lamp"]) fails :already_on_estimate("lamp")

@@ -22,33 +22,11 @@ test "the deductible is used up across supplements, and comes back if the repair
   expect repair.current.total == 408.50
 }
 
-test "an operation that becomes included is credited, unless it was already done" {
-  var repair = open()
-  expect repair.revise(Change { add_operations: ["support"] }).amounts()
-    == ["bumper -72.00", "support 360.00"]
-
-  repair = open()
-  expect repair.revise(Change { done: ["bumper"], add_operations: ["support"] }).amounts()
-    == ["support 360.00"]
-}
-
 test "a returned part is credited with its tax, less the fee" {
   var repair = open()
   expect repair.revise(Change { ordered: ["cover"], drop_operations: ["bumper"] }).amounts()
     == ["Return fee: Cover 30.00", "Tax -16.50", "bumper -72.00", "Cover -200.00"]
   expect repair.revise(Change {}).amounts() == []
-}
-
-test "the first supplement removes labor that the approved estimate billed twice" {
-  grille = ApprovedOperation { id: "grille", hours: 0.3, amount: 18 }
-  var repair = open(Estimate {
-    ..bumper_estimate,
-    operations: bumper_estimate.operations + [grille],
-    total: 306.50,
-  })
-
-  expect repair.original.split.total == 306.50
-  expect repair.revise(Change { done: ["grille"] }).amounts() == ["grille -18.00"]
 }
 
 test "a part that's ordered by the change that adds it costs a fee when it goes back" {
@@ -57,12 +35,6 @@ test "a part that's ordered by the change that adds it costs a fee when it goes 
   _ = repair.revise(Change { add_parts: [hose], ordered: ["hose"] })
   expect repair.revise(Change { drop_parts: ["hose"] }).amounts()
     == ["Return fee: Hose 6.00", "Tax -3.30", "Hose -40.00"]
-}
-
-test "a second report of finished work doesn't change when it was finished" {
-  var repair = open()
-  _ = repair.revise(Change { done: ["bumper"], add_operations: ["support"] })
-  expect repair.revise(Change { done: ["bumper"] }).amounts() == []
 }
 
 test "a total loss is flagged while the repair costs too much" {

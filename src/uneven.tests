@@ -3,7 +3,7 @@
 import graph
 import random
 import ./cases/helpers/drawn {
-  billed, draw_change, draw_listing, draw_plan, in_both, jobs_per_seed, longest, work_in,
+  billed, draw_listing, draw_plan, in_both, jobs_per_seed, longest, work_in,
 }
 import ./tables { Listing }
 import ./units { Hours }
@@ -89,22 +89,5 @@ test "the order of the tables' lists never changes a line's hours" (seed: u64) {
     var same_draws = copy rng
     expect billed(twin, draw_plan(edit same_draws, twin).tasks)
       == billed(listing, draw_plan(edit rng, listing).tasks)
-  }
-}
-
-test "finished work is billed just if it was before, or nothing now includes it" (seed: u64) {
-  var rng = random.new(seed)
-  for _ in 0..jobs_per_seed {
-    listing = draw_listing(edit rng)
-    before = draw_plan(edit rng, listing)
-    after = draw_change(edit rng, listing, before)
-    (was_billed, is_billed) = (billed(listing, before.tasks), billed(listing, after.tasks))
-    for task in before.tasks {
-      if task.done_by is none { continue }
-      id = task.operation.id
-      is_alone = not after.tasks.any(outer => outer.includes.has(id))
-      expect is_billed.any(line => line.id == id)
-        == (was_billed.any(line => line.id == id) or is_alone)
-    }
   }
 }

@@ -186,54 +186,10 @@ test "a line loses all of its longest overlap, in any order" {
     == [["added apron 3.40 204.00 0.60 h off, overlaps fender", "total 204.00"]]
 }
 
-// The first two changes add the grille, which the approved bumper includes, and report it done.
-fn grille_finished_then(changes: Str) -> Text {
-  example_estimate_then(`{ "add_operations": ["grille"] }, { "done": ["grille"] }, ` + changes)
-}
-
 fn line_for(source: Str, id: Str) -> (Hours, Money) {
   lines = job.run(source).current.lines
   line = lines.first_where(each => each.id == id) else panic("it's on the estimate")
   (line.hours, line.amount)
-}
-
-test "finished work stays free when its assembly is dropped for a larger one" {
-  source = grille_finished_then(
-    each(
-      `{ "add_operations": ["support"], "drop_operations": ["bumper"] }`,
-      `{ "add_operations": ["support"] }, { "drop_operations": ["bumper"] }`,
-    )
-  )
-
-  expect line_for(source, "grille") == (0, 0)
-  expect totals_to_date(source).last() == 771.50
-}
-
-test "work stays free if the change that reports it done also replaces its assembly" {
-  source = example_estimate_then(`
-    { "add_operations": ["grille"] },
-    { "done": ["grille"], "add_operations": ["support"], "drop_operations": ["bumper"] }
-    `)
-
-  expect totals_to_date(source) == [859.90, 771.50]
-}
-
-test "finished work stays free in the covered repair when its first assembly is denied" {
-  source = grille_finished_then(
-    each(
-      `{ "add_operations": ["support"] }, { "deny_operations": ["bumper"] }`,
-      `{ "deny_operations": ["bumper"] }, { "add_operations": ["support"] }`,
-    )
-  )
-
-  split = job.run(source).supplements[3].to_date.split
-  expect (split.total, split.not_covered) == (1117.90, 346.40)
-}
-
-test "finished work is billed once a change leaves nothing that includes it, and stays billed" {
-  changes = `{ "drop_operations": ["bumper"] }, { "add_operations": ["support"] }`
-  expect totals_to_date(grille_finished_then(changes)) == [859.90, 859.90, 459.50, 789.50]
-  expect line_for(grille_finished_then(changes), "grille") == (0.3, 18.00)
 }
 
 // Returns the example's estimate and these changes, with more paint in its tables.

@@ -1,6 +1,8 @@
 // Builds jobs and reads their results. Each goes the whole way, from its JSON to the report.
 import json { Json }
-import supplements { ApprovedOperation, Change, Estimate, Listing, Money, Policy, Rates, Repair }
+import supplements {
+  ApprovedOperation, Change, Estimate, Hours, Listing, Money, Policy, Rates, Repair,
+}
 import /src/samples { bumper_estimate, cheap_car, front_end, shop_rates }
 import /src/supplement/job
 import /src/supplement/report
@@ -90,4 +92,11 @@ pub fn Job.amounts(self) -> List<List<Text>> {
 
 pub fn Job.totals_to_date(self) -> List<Money> {
   @repair().supplements.map(each => each.to_date.split.total)
+}
+
+// Returns the hours and the amount of a line on the estimate as it now stands.
+pub fn Job.line_for(self, id: Str) -> (Hours, Money) {
+  lines = @repair().current.lines
+  line = lines.first_where(each => each.id == id) else panic("it's on the estimate")
+  (line.hours, line.amount)
 }
