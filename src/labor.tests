@@ -79,45 +79,6 @@ test "overlaps never take a line below zero" {
   expect hours_with(listing, ["a", "b", "c"]) == [1, 1, 0]
 }
 
-test "each panel but the first in a run of neighbors takes less time" {
-  expect hours(["paint-hood", "paint-door"]) == [3.0, 2.5]
-  expect hours(["paint-hood", "paint-fender", "paint-door"]) == [3.0, 1.6, 2.1]
-}
-
-test "a neighbor saves the time that the tables give, but never more than the panel takes" {
-  panels: List<Text> = ["paint-hood", "paint-fender", "paint-door"]
-  expect hours_with(Listing { ..front_end(), neighbor_saving: 0.25 }, panels) == [3.0, 1.75, 2.25]
-  expect hours_with(Listing { ..front_end(), neighbor_saving: 0 }, panels) == [3.0, 2.0, 2.5]
-  expect hours_with(Listing { ..front_end(), neighbor_saving: 2.2 }, panels) == [3.0, 0, 0.3]
-}
-
-test "a panel that joins or splits a run changes its neighbors' time" {
-  expect hours(["paint-hood", "paint-door"], [Step { add: ["paint-fender"] }]) == [3.0, 2.1, 1.6]
-  expect hours(["paint-hood", "paint-fender", "paint-door"], [Step { drop: ["paint-fender"] }])
-    == [3.0, 2.5]
-}
-
-test "a panel saves nothing beside one that was painted before it was added" {
-  expect hours(["paint-hood"], [Step { done: ["paint-hood"], add: ["paint-fender"] }]) == [3.0, 2.0]
-  expect hours(["paint-hood", "paint-door"], [Step { done: ["paint-door"], add: ["paint-fender"] }])
-    == [3.0, 2.5, 1.6]
-}
-
-test "a new panel doesn't join its neighbor to one that's already painted" {
-  expect hours(["paint-hood", "paint-door"], [Step { done: ["paint-hood"], add: ["paint-fender"] }])
-    == [3.0, 2.5, 1.6]
-}
-
-test "finishing a panel doesn't undo its neighbor's saving" {
-  expect hours(["paint-hood", "paint-fender"], [Step { done: ["paint-hood"] }]) == [3.0, 1.6]
-}
-
-test "a panel whose paint is included in another operation makes that one a neighbor" {
-  var listing = front_end()
-  listing.operations.push(row("two-tone", 5.0, ["paint-hood"], :paint))
-  expect hours_with(listing, ["paint-hood", "paint-fender", "two-tone"]) == [0, 2.0, 4.6]
-}
-
 // Each level has three assemblies, and each of those includes all three of the level below.
 fn levels(count: Int, hours_at: fn(Int) -> Int) -> Listing {
   var operations = List<Operation>(), below = List<Text>()

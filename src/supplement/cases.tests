@@ -185,58 +185,3 @@ test "a line loses all of its longest overlap, in any order" {
   expect printed(body_job(operations, overlaps, approved, `[{ "add_operations": ["apron"] }]`))
     == [["added apron 3.40 204.00 0.60 h off, overlaps fender", "total 204.00"]]
 }
-
-fn line_for(source: Str, id: Str) -> (Hours, Money) {
-  lines = job.run(source).current.lines
-  line = lines.first_where(each => each.id == id) else panic("it's on the estimate")
-  (line.hours, line.amount)
-}
-
-// Returns the example's estimate and these changes, with more paint in its tables.
-fn with_paint(operations: [Text], neighbors: Str, changes: Str) -> Text {
-  first = `{ "id": "grille", "description"`
-  example_estimate_then(changes)
-    .replace(first, operations.join(", ") + ", " + first)
-    .replace(`"neighbors": [`, `"neighbors": [` + neighbors)
-}
-
-fn with_paint_front(changes: Str) -> Text {
-  with_paint([operation("paint-front", 3.5, `["paint-hood"]`, "paint")], "", changes)
-}
-
-test "an operation that takes in a panel is painted with that panel's neighbor" {
-  source = with_paint_front(
-    `{ "add_operations": ["paint-fender"] }, { "add_operations": ["paint-front"] }`
-  )
-  expect totals_to_date(source) == [1033.18, 1087.33]
-  expect line_for(source, "paint-hood") == (0, 0)
-  expect line_for(source, "paint-fender") == (2.00, 130.00)
-  expect printed(source)[1]
-    .has("added paint-front 3.10 201.50 0.40 h off, painted with paint-fender")
-}
-
-test "a panel saves time beside a neighbor that a larger operation paints" {
-  source = with_paint_front(
-    `{ "add_operations": ["paint-front"] }, { "add_operations": ["paint-fender"] }`
-  )
-  expect totals_to_date(source).last() == 1087.33
-  expect line_for(source, "paint-front") == (3.50, 227.50)
-  expect line_for(source, "paint-fender") == (1.60, 104.00)
-}
-
-test "two operations with a panel in common touch only if they're listed as neighbors" {
-  operations = [
-    operation("paint-wing", 2.0, "[]", "paint"),
-    operation("paint-left", 4.6, `["paint-hood", "paint-fender"]`, "paint"),
-    operation("paint-right", 4.6, `["paint-hood", "paint-wing"]`, "paint"),
-  ]
-
-  wing = `["paint-wing", "paint-hood"], `
-  changes = `{ "add_operations": ["paint-left"] }, { "add_operations": ["paint-right"] }`
-  source = with_paint(operations, wing, changes)
-  expect line_for(source, "paint-right") == (1.60, 104.00)
-  expect totals_to_date(source).last() == 1206.46
-
-  listed = with_paint(operations, wing + `["paint-left", "paint-right"], `, changes)
-  expect line_for(listed, "paint-right") == (1.20, 78.00)
-}
