@@ -52,3 +52,15 @@ pub const bumper_estimate = Estimate {
   tax: 16.50,
   total: 288.50,
 }
+
+// Each level has three assemblies, and each of those includes all three of the level below.
+pub fn levels(count: Int, hours_at: fn(Int) -> Int) -> Listing {
+  var operations = List<Operation>(), below = List<Text>()
+  for level in 0..count {
+    ids = ["left", "middle", "right"].map(side => "{side}-{level}")
+    operations += ids.map(id => row(id, Hours.units(100 * hours_at(level)), below))
+    below = ids
+  }
+
+  Listing { operations }
+}

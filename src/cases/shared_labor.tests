@@ -1,7 +1,8 @@
-import ./cases/helpers/times { Step, hours, hours_with, times_after }
-import ./samples { front_end, row }
-import ./tables { Listing, Operation, Overlap }
-import ./units { TooLarge }
+// Time that two lines share comes off the later one, once. ../overlaps.tests compares that with a
+// model, and uneven_times.tests has the tables whose times don't add up.
+import supplements { Overlap, Tables }
+import ../samples { front_end, levels, row }
+import ./helpers/times { Step, hours, hours_with, times_after }
 
 test "an overlap comes off the later line, and returns if the earlier one is dropped" {
   expect hours(["apron", "support"]) == [4.0, 5.0]
@@ -67,42 +68,6 @@ test "time that two repeated operations share with each other comes off once" {
   expect hours_with(listing, ["left-rail", "right-rail"]) == [10.0, 2.5]  // 6 + 2, less the lamp
 }
 
-test "overlaps never take a line below zero" {
-  listing = Listing {
-    operations: [row("a", 1), row("b", 1), row("c", 1)],
-    overlaps: [
-      Overlap { between: ("a", "c"), hours: 0.7 },
-      Overlap { between: ("b", "c"), hours: 0.7 },
-    ],
-  }
-
-  expect hours_with(listing, ["a", "b", "c"]) == [1, 1, 0]
-}
-
-// Each level has three assemblies, and each of those includes all three of the level below.
-fn levels(count: Int, hours_at: fn(Int) -> Int) -> Listing {
-  var operations = List<Operation>(), below = List<Text>()
-  for level in 0..count {
-    ids = ["left", "middle", "right"].map(side => "{side}-{level}")
-    operations += ids.map(id => row(id, Hours.units(100 * hours_at(level)), below))
-    below = ids
-  }
-
-  Listing { operations }
-}
-
 test "tables with many levels of assemblies that share their parts are priced in time" {
   expect hours_with(levels(30, level => 3 * level + 1), ["left-29", "right-29"]) == [88, 1]
-}
-
-test "a listed time counts as it's written, even where its parts' times come to more" {
-  var listing = front_end()
-  listing.operations.push(row("fascia", 2.0, ["grille", "lamp"]))
-  listing.overlaps.push(Overlap { between: ("fascia", "support"), hours: 0.6 })
-  expect hours_with(listing, ["support", "fascia"]) == [6.0, 1.4]  // though both parts take 0.8
-  expect hours_with(levels(3, level => level + 1), ["left-2", "right-2"]) == [3, 1]
-}
-
-test "times that fall short of their parts' at every level are refused before they overflow" {
-  expect hours_with(levels(70, _ => 1), ["left-69", "right-69"]) fails TooLarge {}
 }
