@@ -1,3 +1,5 @@
+import ./cases/helpers/jobs { approving }
+import ./repair { Change }
 import ./samples { front_end_tables }
 
 fn Plan.then(self, add: List<Text> = [], done: List<Text> = [], drop: List<Text> = []) -> Plan {
@@ -22,6 +24,25 @@ test "new work goes after the approved lines in the tables' order, and what's do
     .then(add: ["paint-door", "apron", "paint-hood", "lamp"], done: ["paint-door", "apron"])
   expect plan.tasks.map(task => task.operation.id)
     == ["radiator", "fender", "apron", "paint-door", "lamp", "paint-hood"]
+}
+
+test "findings are priced in the tables' order, with finished work first" {
+  found = Change { add_operations: each<List<Text>>(["apron", "support"], ["support", "apron"]) }
+  expect approving([]).then(found).printed() == [
+    [
+      "added Replace radiator support 6.00 360.00",
+      "added Replace apron 3.00 240.00 1.00 h off, overlaps support",
+      "total 600.00",
+    ],
+  ]
+
+  expect approving([]).then(Change { ..found, done: ["apron"] }).printed() == [
+    [
+      "added Replace apron 4.00 320.00",
+      "added Replace radiator support 5.00 300.00 1.00 h off, overlaps apron",
+      "total 620.00",
+    ],
+  ]
 }
 
 test "a change has to name the right operations" {

@@ -5,10 +5,6 @@ fn open(approved: Estimate = bumper_estimate) -> Repair {
   Repair(front_end_tables(), shop_rates, cheap_car, approved)
 }
 
-fn Supplement.amounts(self) -> List<Text> {
-  @lines.map(each => "{each.line.description} {each.amount}")
-}
-
 fn Supplement.shares(self) -> (Money, Money) { (@split.insurer, @split.owner) }
 
 test "the deductible is used up across supplements, and comes back if the repair shrinks" {
@@ -20,21 +16,6 @@ test "the deductible is used up across supplements, and comes back if the repair
   expect repair.revise(Change { drop_operations: ["paint-hood", "apron"] }).shares()
     == (-553.40, -91.50)
   expect repair.current.total == 408.50
-}
-
-test "a returned part is credited with its tax, less the fee" {
-  var repair = open()
-  expect repair.revise(Change { ordered: ["cover"], drop_operations: ["bumper"] }).amounts()
-    == ["Return fee: Cover 30.00", "Tax -16.50", "bumper -72.00", "Cover -200.00"]
-  expect repair.revise(Change {}).amounts() == []
-}
-
-test "a part that's ordered by the change that adds it costs a fee when it goes back" {
-  var repair = open()
-  hose = Part { id: "hose", description: "Hose", price: 40 }
-  _ = repair.revise(Change { add_parts: [hose], ordered: ["hose"] })
-  expect repair.revise(Change { drop_parts: ["hose"] }).amounts()
-    == ["Return fee: Hose 6.00", "Tax -3.30", "Hose -40.00"]
 }
 
 test "a total loss is flagged while the repair costs too much" {

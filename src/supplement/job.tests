@@ -1,4 +1,5 @@
 import supplements { AgreedOperation, AllowedPart, ApprovedOperation, Part }
+import ../cases/helpers/jobs { edited, example_estimate, refusal_of }
 import ./samples { example_job, job_with }
 
 fn refusal_with(from: Str, to: Str, source: Str = example_job) -> Text {
@@ -129,6 +130,14 @@ test "a misspelled field, or a figure that's out of range or too fine, is refuse
     == `"changes[0].add_parts[0].price": must have at most 2 digits after the point`
   expect refusal_with(`_percent": 40`, `_percent": 101`)
     == `"changes[0].add_parts[1].betterment_percent": must be 0 to 100`
+}
+
+test "a tax rate can have four decimal places, but not five" {
+  var job = example_estimate().then(Change {})
+  job.rates.tax_percent = 8.1875
+  expect job.printed() == [["changed Tax -0.32", "total -0.32"]]
+  expect refusal_of(edited(job.source(), "8.1875", "8.18755"))
+    == `"rates.tax_percent": must have at most 4 digits after the point`
 }
 
 // A job in which one part stays, and two go back. Each kind of percentage is `percent`.

@@ -1,4 +1,10 @@
-import ./samples { front_end_tables }
+// A part stays until it or its operation is dropped, and then costs a fee if it was ordered.
+import ../parts { Part, Parts, PartsError, Return }
+import ../plan { Plan }
+import ../repair { Change }
+import ../samples { front_end_tables }
+import ../units { Amount }
+import ./helpers/jobs { Job, bumper_job, example_estimate }
 
 const cover = Part { id: "cover", description: "Cover", price: 400.00, operation: "bumper" }
 const clips = Part { id: "clips", description: "Clips", price: 10.05 }
@@ -50,9 +56,36 @@ test "a returned part is charged again only if it's ordered again" {
   expect again.then(ordered: ["cover"], drop: ["cover"]).fees() == [40.00, 40.00]
 }
 
+test "a returned part is credited with its tax, less the fee" {
+  job = bumper_job()
+    .then(Change { ordered: ["cover"], drop_operations: ["bumper"] })
+    .then(Change {})
+  expect job.amounts()
+    == [["Return fee: Cover 30.00", "Tax -16.50", "bumper -72.00", "Cover -200.00"], []]
+}
+
+test "a part that's ordered by the change that adds it costs a fee when it goes back" {
+  hose = Part { id: "hose", description: "Hose", price: 40 }
+  job = bumper_job()
+    .then(Change { add_parts: [hose], ordered: ["hose"] })
+    .then(Change { drop_parts: ["hose"] })
+  expect job.amounts()[1] == ["Return fee: Hose 6.00", "Tax -3.30", "Hose -40.00"]
+}
+
+fn cover_swapped_for(description: Str) -> Job {
+  other = Part { id: "cover", description, price: 320, operation: "bumper" }
+  example_estimate().then(Change { ordered: ["cover"], drop_parts: ["cover"], add_parts: [other] })
+}
+
+test "a part that's swapped for another at the same price is listed, and costs no fee" {
+  expect cover_swapped_for("Bumper cover, aftermarket").printed()
+    == [["changed Part: Bumper cover, aftermarket 0.00", "total 0.00"]]
+  expect cover_swapped_for("Bumper cover").printed() == [["No line has changed.", "total 0.00"]]
+}
+
 test "a change has to name the right parts" {
   expect approved().then(add: [clips]) fails PartsError.already_on_estimate("clips")
   expect approved().then(drop: ["hose"]) fails PartsError.not_on_estimate("hose")
   expect approved().then(ordered: ["hose"]) fails PartsError.not_on_estimate("hose")
-  expect approved().then(add: [cover], operations: []) fails :operation_missing("cover")
+  expect approved().then(add: [cover], operations: []) fails PartsError.operation_missing("cover")
 }
