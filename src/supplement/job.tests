@@ -1,11 +1,7 @@
-import supplements { AgreedOperation, AllowedPart, ApprovedOperation, Part }
-import ../cases/helpers/jobs { edited, example_estimate, refusal_of }
-import ./samples { example_job, job_with }
+import supplements { AgreedOperation, AllowedPart, ApprovedOperation, Money, Part, Percent }
+import ../cases/helpers/jobs { approving, edited, example_estimate, example_job, refusal_of }
 
-fn refusal_with(from: Str, to: Str, source: Str = example_job) -> Text {
-  _ = run(source.replace(from, to)) catch refusal { return refusal.message }
-  "accepted"
-}
+fn refusal_with(from: Str, to: Str) -> Text { refusal_of(edited(example_job, from, to)) }
 
 test "the example's figures are the ones worked out by hand" {
   results = json.decode<Results>(results_as_json(run(example_job)))
@@ -115,11 +111,10 @@ test "tables with an operation that's shorter than one of its parts are refused"
 }
 
 test "tables with an overlap that's shorter than work on both of its sides are refused" {
-  source =
-    example_job.replace(`"frame", "hours": 4.0`, `"frame", "hours": 4.0, "includes": ["lamp"]`)
-  expect refusal_with(`"hours": 1.0`, `"hours": 0.4`, source)
+  source = edited(example_job, `"hours": 4.0`, `"hours": 4.0, "includes": ["lamp"]`)
+  expect refusal_of(edited(source, `"hours": 1.0`, `"hours": 0.4`))
     == "tables: the overlap of support and apron is shorter than lamp, which both include"
-  expect refusal_with(`"hours": 1.0`, `"hours": 0.5`, source) == "accepted"
+  expect refusal_of(edited(source, `"hours": 1.0`, `"hours": 0.5`)) == "accepted"
 }
 
 test "a misspelled field, or a figure that's out of range or too fine, is refused" {
@@ -141,29 +136,23 @@ test "a tax rate can have four decimal places, but not five" {
 }
 
 // A job in which one part stays, and two go back. Each kind of percentage is `percent`.
-fn job_at(percent: Str, cents: Int) -> Text {
-  job_with(`
-    "estimate": { "total": 0 },
-    "changes": [
-      { "add_parts": [
-          { "id": "kept", "description": "", "price": PRICE, "betterment_percent": PERCENT },
-          { "id": "usual", "description": "", "price": PRICE },
-          { "id": "own", "description": "", "price": PRICE, "restocking_percent": PERCENT }
-      ] },
-      { "ordered": ["usual", "own"], "drop_parts": ["usual", "own"] }
-    ]
-    `)
-    .replace(`_percent": 8.25`, `_percent": PERCENT`)
-    .replace(`_percent": 15`, `_percent": PERCENT`)
-    .replace(`_percent": 75`, `_percent": PERCENT`)
-    .replace("PERCENT", percent)
-    .replace("PRICE", "{cents / 100}.{(cents % 100).zero_pad(2)}")
+fn job_at(percent: Percent, cents: u32) -> jobs.Job {
+  usual = Part { id: "usual", description: "", price: Money.units(cents) }
+  kept = Part { ..usual, id: "kept", betterment_percent: percent }
+  own = Part { ..usual, id: "own", restocking_percent: percent }
+  var job = approving([])
+    .then(Change { add_parts: [kept, usual, own] })
+    .then(Change { ordered: ["usual", "own"], drop_parts: ["usual", "own"] })
+  job.rates.tax_percent = percent
+  job.rates.restocking_percent = percent
+  job.policy.total_loss_percent = percent
+  job
 }
 
 type Millionths = Int where 0 <= it <= 1_000_000
 
 test "every percentage counts to its fourth decimal place" (share: Millionths, cents: u32) {
-  repair = run(job_at("{share / 10_000}.{(share % 10_000).zero_pad(4)}", cents))
+  repair = job_at(Percent.units(share), cents).repair()
   rounded = (Int(cents) * share + 500_000) / 1_000_000
   expect repair.current.betterment.units == rounded
   expect repair.current.lines.map(line => (line.kind, line.amount.units)) == [
@@ -179,15 +168,17 @@ test "every percentage counts to its fourth decimal place" (share: Millionths, c
 }
 
 test "a fifth decimal place is refused in every percentage" {
-  field = each(
-    `"tax_percent": 1.0001`,
-    `, "restocking_percent": 1.0001` + "\n",
-    `"total_loss_percent": 1.0001`,
-    `"betterment_percent": 1.0001`,
-    `"restocking_percent": 1.0001 }`,
-  )
+  var job = job_at(1, 100)
+  marked: Percent = 1.0001
+  match each(0..5) {
+    0 => job.rates.tax_percent = marked
+    1 => job.rates.restocking_percent = marked
+    2 => job.policy.total_loss_percent = marked
+    3 => job.changes[0].add_parts[0].betterment_percent = marked
+    else => job.changes[0].add_parts[2].restocking_percent = marked
+  }
 
-  expect refusal_with(field, field.replace("1.0001", "1.00011"), job_at("1.0001", 100))
+  expect refusal_of(edited(job.source(), "1.0001", "1.00011"))
     .ends_with("must have at most 4 digits after the point")
 }
 

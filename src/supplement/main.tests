@@ -1,6 +1,6 @@
 // These tests run the real main on a simulated machine.
 import server/scenarios { CommandResult, run_command }
-import ./samples { example_job }
+import ../cases/helpers/jobs { edited, example_job }
 
 fn with_tool(scene: fn()) {
   scenarios.run(main, autostart: false, files: [("job.json", example_job)], scene)
@@ -20,8 +20,9 @@ test "--json prints the results as JSON" with scenarios {
 }
 
 test "a job with a refused change prints no supplements" with scenarios {
+  source = edited(example_job, `["apron"]`, `["fender"]`)
   with_tool(() => {
-    expect run_command("", input: example_job.replace(`["apron"]`, `["fender"]`)) == CommandResult {
+    expect run_command("", input: source) == CommandResult {
       exit_code: 1,
       stderr: "supplement: change 2: operation fender is already on the estimate\n",
     }

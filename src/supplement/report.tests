@@ -1,9 +1,9 @@
+import json { Json }
+import supplements { AgreedOperation, Change }
+import ../cases/helpers/jobs { edited, example, example_job, example_report }
 import ./job
-import ./samples { example_job }
 
-const example_report: Str = embed "../../examples/front-end.txt"
-
-fn report_with(from: Str, to: Str) -> Text { text(job.run(example_job.replace(from, to))) }
+fn report_with(from: Str, to: Str) -> Text { text(job.run(edited(example_job, from, to))) }
 
 test "the example's report" { expect text(job.run(example_job)) == example_report }
 
@@ -28,9 +28,10 @@ test "a description can't forge a line of the report" {
 }
 
 test "a line's notes end with the answer, and what's not covered gets a column" {
-  answer =
-    `"agree": [{ "id": "lamp", "hours": 1, "amount": 60 }], "deny_operations": ["lamp", "fender"]`
-  report = report_with(`"drop_parts"`, answer + `, "drop_parts"`)
+  var answered = example()
+  answered.changes[0].agree = [AgreedOperation { id: "lamp", hours: 1, amount: 60 }]
+  answered.changes[0].deny_operations = ["lamp", "fender"]
+  report = answered.report()
   expect report.contains("-30.00  1.00 h off, included in support; agreed; denied\n")
   expect report.contains("""
                   Total  Insurer   Owner  Deductible  Betterment  Not covered
@@ -39,11 +40,14 @@ test "a line's notes end with the answer, and what's not covered gets a column" 
     """)
 }
 
+type Answer = distinct Change
+
+Answer is Json
+
 const readme: Str = embed "../../README.md"
 
 test "the answer in README.md prints what it shows" {
   blocks = readme.split_text("```").list()
-  answer = blocks[1].trim_prefix("json")
-  (changes, _) = example_job.cut_last(']')
-  expect text(job.run("{changes}, {answer}]}")) == example_report + blocks[3]
+  answer = json.decode_strict<Answer>(blocks[1].trim_prefix("json"))
+  expect example().then(answer.value).report() == example_report + blocks[3]
 }
