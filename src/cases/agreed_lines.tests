@@ -123,6 +123,16 @@ test "an agreed panel earns materials for its hours, and saves its neighbor time
   ]
 }
 
+test "materials can't be agreed, even if every operation is" {
+  var job = example_estimate().then(Change {})
+  for edit operation in job.estimate.operations { operation.agreed = true }
+  job.estimate.materials = 90.00
+  job.estimate.tax = 40.43
+  job.estimate.total = 827.43
+  expect job.printed() == [["changed Paint materials 30.00", "changed Tax 2.47", "total 32.47"]]
+  expect job.totals_to_date() == [859.90]
+}
+
 test "an answer agrees a time, and a later one replaces it even if the work is finished" {
   job = example_estimate()
     .then(Change {

@@ -35,6 +35,22 @@ test "a denial takes in an operation's parts, and repeating an answer does nothi
   expect repair.revise(Change { cover_operations: ["bumper"] }).split.not_covered == -288.50
 }
 
+test "a repriced part keeps its operation's denial only if it names the operation again" {
+  denied = example_estimate().then(Change { deny_operations: ["bumper"] })
+  expect denied.repair().current.not_covered == 418.40
+
+  cover = Part { id: "cover", description: "Bumper cover", price: 330.00 }
+  unnamed = denied.then(Change { drop_parts: ["cover"], add_parts: [cover] })
+  expect unnamed.shares().last() == "To date 870.73 298.73 572.00 500.00 0.00 72.00"
+
+  named = denied.then(Change {
+    drop_parts: ["cover"],
+    add_parts: [Part { ..cover, operation: "bumper" }],
+  })
+
+  expect named.shares().last() == "To date 870.73 0.00 870.73 441.50 0.00 429.23"
+}
+
 test "dropping denied work leaves its return fee with the owner, and ends the denial" {
   job = example_estimate()
     .then(Change {

@@ -63,6 +63,27 @@ test "work stays free if the change that reports it done also replaces its assem
   expect job.totals_to_date() == [859.90, 771.50]
 }
 
+test "work is free if one change adds it, reports it done and replaces its assembly" {
+  job = example_estimate().then(Change {
+    add_operations: ["grille", "support"],
+    done: ["grille"],
+    drop_operations: ["bumper"],
+  })
+
+  expect job.printed()[0]
+    .has("added Remove and refit grille 0.00 0.00 0.30 h off, included in support")
+  expect job.totals_to_date() == [771.50]
+}
+
+test "a denial doesn't end finished work's time as free" {
+  repair = grille_finished().then(deny_bumper).then(add_support).repair()
+  denied = repair.supplements[2].to_date.split
+  expect (denied.total, denied.not_covered) == (859.90, 400.40)  // The grille's 18.00 is covered.
+
+  last = repair.supplements[3].to_date.split
+  expect (last.total, last.not_covered, last.insurer) == (1117.90, 346.40, 271.50)
+}
+
 test "finished work stays free in the covered repair when its first assembly is denied" {
   job = each(
     grille_finished().then(add_support).then(deny_bumper),

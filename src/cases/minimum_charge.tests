@@ -22,6 +22,13 @@ test "the first supplement raises a short line to the minimum, and no later one 
   expect job.repair().current.lines.filter(line => line.minimum).map(line => line.id) == ["lamp"]
 }
 
+test "a minimum can't start partway through a job, so it reprices the earlier supplements" {
+  supplements = example().with_minimum(110.00).repair().supplements
+  expect example().repair().supplements.map(each => each.split.total) == [1295.61, 900.32]
+  expect supplements.map(each => each.split.total) == [1339.61, 900.32]
+  expect supplements[1].to_date.split.total == 3099.83
+}
+
 test "a minimum charge of 0 changes nothing" {
   expect example().with_minimum(0).report() == example_report
 }

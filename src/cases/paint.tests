@@ -69,6 +69,18 @@ test "a panel saves time beside a neighbor that a larger operation paints" {
   expect job.line_for("paint-fender") == (1.60, 104.00)
 }
 
+test "a run goes by when its billed operations were finished, and not the panels inside them" {
+  job = with_paint_front().then(add_front)
+  hood_done = job.then(Change { ..add_fender, done: ["paint-hood"] })
+  expect hood_done.totals_to_date() == [914.05, 1087.33]
+  expect hood_done.printed()[1]
+    .has("added Paint fender 1.60 104.00 0.40 h off, painted with paint-front")
+
+  front_done = job.then(Change { ..add_fender, done: ["paint-front"] })
+  expect front_done.totals_to_date() == [914.05, 1130.65]
+  expect front_done.line_for("paint-fender") == (2.00, 130.00)
+}
+
 test "two operations with a panel in common touch only if they're listed as neighbors" {
   var job = example_estimate()
     .then(Change { add_operations: ["paint-left"] })

@@ -28,6 +28,19 @@ test "a limit sets a part's betterment, outlasts a new price, and limits the ret
   ]
 }
 
+test "no answer reaches the fee of a part that has gone back" {
+  special = Part { ..battery, restocking_percent: 100 }
+  job = example_estimate()
+    .then(Change { add_parts: [special], ordered: ["battery"] })
+    .then(Change { drop_parts: ["battery"] })
+
+  splits = job.repair().supplements.map(each => each.split)
+  expect splits.map(split => (split.total, split.insurer, split.owner))
+    == [(162.38, 102.38, 60.00), (-12.38, 47.62, -60.00)]
+  expect job.then(Change { allow_parts: [limit("battery", 0)] }).refusal()
+    == "change 3: part battery isn't on the estimate"
+}
+
 test "denied parts can leave less than the deductible, and a limit can be lifted or replaced" {
   job = example_estimate()
     .then(Change { allow_parts: [limit("cover", 0)] })
