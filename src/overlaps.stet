@@ -2,7 +2,7 @@
 import ./groups { Groups }
 import ./net_times { NetTimes }
 import ./tables { Tables, inclusion_is_transitive }
-import ./units { Hours, HoursChange, add_hours, subtract_hours }
+import ./units { Hours, HoursChange, HoursSum, add_hours, as_sum, at_most, subtract_hours }
 
 // Time that's in `own`, a part of one line's work, and also in `earlier`, a part of an earlier
 // line's. They're the same operation if both lines include it.
@@ -41,14 +41,14 @@ pub fn BilledWork.add(edit self, tables: Tables, id: Str) -> List<Share> {
   // to give. A line never loses more to one than that takes, or more than their group is billed.
   listed = outermost(tables, found)
   partners = @time_shared_by_line(listed, includes)
-  takes = partners.map((line, shared) => min(shared, hours_of(tables, line).units)).sum()
+  takes = partners.map((line, shared) => min(shared, as_sum(hours_of(tables, line)))).sum()
   billed = @groups.join(id, partners.keys())
   var cuts = counted_once(tables, listed, found, min(takes, billed))
 
   // They can also come to too little, and the line then loses its longest share alone. That's
   // within the group's hours, since those are at least the hours of each of its lines.
   if @longest_whole_share(id, includes, listed, found) is some(longest) {
-    if hundredths_in(cuts) < longest.hours.units { cuts = [longest] }
+    if sum_of(cuts) < as_sum(longest.hours) { cuts = [longest] }
   }
 
   var hours = hours_of(tables, id)
@@ -77,13 +77,17 @@ fn BilledWork.add_work(edit self, tables: Tables, id: Str) {
   }
 }
 
-// Returns each earlier line that has work in these shares, and their sum in hundredths of an hour.
+// Returns each earlier line that has work in these shares, and the sum of their times.
 // It leaves out the lines among `includes`, whose work is done again.
-fn BilledWork.time_shared_by_line(self, shares: [Share], includes: Set<Text>) -> Map<Text, i128> {
-  var times = Map<Text, i128>()
+fn BilledWork.time_shared_by_line(
+  self,
+  shares: [Share],
+  includes: Set<Text>,
+) -> Map<Text, HoursSum> {
+  var times = Map<Text, HoursSum>()
   for share in shares {
     for line in @containers.get(share.earlier) else panic("a share is with billed work") {
-      if not includes.has(line) { times.get_or_insert(line, 0) += share.hours.units }
+      if not includes.has(line) { times.get_or_insert(line, 0) += as_sum(share.hours) }
     }
   }
 
@@ -114,9 +118,9 @@ fn BilledWork.is_line(self, id: Str) -> Bool {
   @containers.get(id) is some(lines) and lines.has(id)
 }
 
-// Returns the `listed` shares, shortened to the time in all that were found, or to `most`
-// hundredths of an hour. Their order decides only how that time is split among them.
-fn counted_once(tables: Tables, listed: [Share], found: [Share], most: i128) -> List<Share> {
+// Returns the `listed` shares, shortened to the time in all that were found, or to `most`. Their
+// order decides only how that time is split among them.
+fn counted_once(tables: Tables, listed: [Share], found: [Share], most: HoursSum) -> List<Share> {
   claim if succeeds { are_within(result, listed) }
 
   // Some of a share's time may be in one before it, or have come off another line, in which case it
@@ -131,20 +135,20 @@ fn counted_once(tables: Tables, listed: [Share], found: [Share], most: i128) -> 
   }
 
   // Where the times don't add up, the sum of those steps depends on their order. The whole doesn't.
-  whole = i128(time_so_far.units).clamp(0, most)
-  cut_down_to(if hundredths_in(shares) >= whole { shares } else { copy listed }, whole)
+  whole = at_most(max(time_so_far, 0), most)
+  cut_down_to(if sum_of(shares) >= as_sum(whole) { shares } else { copy listed }, whole)
 }
 
-fn hundredths_in(shares: [Share]) -> i128 { shares.sum(share => i128(share.hours.units)) }
+fn sum_of(shares: [Share]) -> HoursSum { shares.sum(share => as_sum(share.hours)) }
 
 // Shortens the last of these shares, so that they come to no more than this time in all.
-fn cut_down_to(take shares: List<Share>, hundredths: i128) -> List<Share> {
+fn cut_down_to(take shares: List<Share>, whole: Hours) -> List<Share> {
   claim are_within(result, old shares)
 
-  var left = hundredths
+  var left = whole
   for edit share in shares {
-    if share.hours.units > left { share.hours = Hours.units(Int(left)) }
-    left -= share.hours.units
+    share.hours = min(share.hours, left)
+    left -= share.hours
   }
 
   shares

@@ -4,8 +4,21 @@
 pub type Money = Decimal(2)
 pub type Amount = Money where it >= 0
 
+// A difference between two times, which may be negative.
 pub type HoursChange = Decimal(2)
 pub type Hours = HoursChange where it >= 0
+
+// Many times added up, in hundredths of an hour. Such a sum only bounds a cut and is never billed,
+// so it has more room than Hours, and no job is refused for its size.
+pub type HoursSum = distinct i128
+
+pub fn as_sum(hours: Hours) -> HoursSum { HoursSum(hours.units) }
+
+pub fn at_most(hours: Hours, limit: HoursSum) -> Hours {
+  claim result <= hours
+
+  if as_sum(hours) <= limit { hours } else { Hours.units(Int(limit)) }
+}
 
 pub type Percent = Decimal(4) where 0 <= it <= 100
 
@@ -45,6 +58,12 @@ test "products are rounded to the nearest cent, and a half goes up" {
   expect cost_of(0.1, 62.44) == 6.24
   expect percent_of(100.00, 8.875) == 8.88
   expect percent_of(0.03, 15) == 0
+}
+
+test "a sum of hours has room for more than the longest time" {
+  longest = Hours.units(Int.max_value())
+  expect at_most(longest, as_sum(longest) + as_sum(longest)) == longest
+  expect at_most(longest, as_sum(1.2) + as_sum(0.3)) == 1.5
 }
 
 test "the largest amounts are refused, and never wrap" {
