@@ -1,14 +1,8 @@
 // Finds the labor that an operation would repeat from the lines billed before it.
 import ./groups { Groups }
-import ./net_times { NetTimes }
+import ./shares { Share, Shares, sum_of }
 import ./tables { Tables, inclusion_is_transitive }
-import ./units { Hours, HoursChange, HoursSum, add_hours, as_sum, at_most, subtract_hours }
-
-// Time that's in `own`, a part of one line's work, and also in `earlier`, a part of an earlier
-// line's. They're the same operation if both lines include it.
-pub data Share { own: Text, earlier: Text, hours: Hours }
-
-pub fn Share.is_repeat(self) -> Bool { @own == @earlier }
+import ./units { Hours, HoursSum, as_sum }
 
 // The work that the lines so far are billed for.
 pub type BilledWork {
@@ -33,48 +27,48 @@ pub fn BilledWork.add(edit self, tables: Tables, id: Str) -> List<Share> {
   }
 
   includes = tables.included_in(id)
-  found = @repeated_operations(tables, includes) + @listed_overlaps(tables, id, includes)
-  proof inclusion_is_transitive(tables, id)
-  prove every work, lines in @containers { @has(lines[0], work) }
+  shares = @shares_for(tables, id, includes)
+  partners = @time_shared_by_line(shares.outermost, includes)
+  billed_for_group = @groups.join(id, partners.keys())
+  cuts = bounded_cuts(
+    tables,
+    shares,
+    least: @longest_whole_share(id, includes, shares),
+    most: time_to_give(tables, partners, billed_for_group),
+  )
 
-  // Where the tables' times don't add up, the shares can come to more than the earlier lines have
-  // to give. A line never loses more to one than that takes, or more than their group is billed.
-  listed = outermost(tables, found)
-  partners = @time_shared_by_line(listed, includes)
-  takes = partners.map((line, shared) => min(shared, as_sum(hours_of(tables, line)))).sum()
-  billed = @groups.join(id, partners.keys())
-  var cuts = counted_once(tables, listed, found, min(takes, billed))
-
-  // They can also come to too little, and the line then loses its longest share alone. That's
-  // within the group's hours, since those are at least the hours of each of its lines.
-  if @longest_whole_share(id, includes, listed, found) is some(longest) {
-    if sum_of(cuts) < as_sum(longest.hours) { cuts = [longest] }
-  }
-
-  var hours = hours_of(tables, id)
-  for cut in cuts { hours -= min(cut.hours, hours) }
-  @groups.bill(id, hours)
-  @add_work(tables, id)
+  @record(tables, id, cuts)
   cuts
 }
 
-fn BilledWork.add_work(edit self, tables: Tables, id: Str) {
-  claim every line: Text, work: Text {
-    if @has(line, work) {
-      (old self).has(line, work) or line == id and tables.takes(id, work)
-    }
+// A line loses the time that it has in common with the earlier lines, kept between two bounds. They
+// matter only where the tables' times don't add up, and if they disagree, the lower bound wins.
+fn bounded_cuts(tables: Tables, shares: Shares, least: Share?, most: HoursSum) -> List<Share> {
+  cuts = shares.counted_once(tables, most)
+  if least is some(share) and sum_of(cuts) < as_sum(share.hours) { [share] } else { cuts }
+}
+
+// The lower bound is the longest share that has to come off a line in full. That's any repeated
+// operation, and an overlap that's listed for the two lines, or that no other replaces. But if
+// finished work is billed on top of the line, some of an overlap may have come off for that
+// already.
+fn BilledWork.longest_whole_share(self, id: Str, includes: Set<Text>, shares: Shares) -> Share? {
+  claim if result is some(share) { shares.all.has(share) or shares.outermost.has(share) }
+
+  var whole = shares.all.filter(share => share.is_repeat())
+  if not includes.any(inner => @is_line(inner)) {
+    whole += shares.outermost
+    whole += shares.all.filter(share => share.own == id and @is_line(share.earlier))
   }
 
-  @containers.get_or_insert(id, []).push(id)
-  for inner in tables.included_in(id) {
-    invariant every line: Text, work: Text {
-      if @has(line, work) {
-        (old self).has(line, work) or line == id and tables.takes(id, work)
-      }
-    }
+  whole.max_by(share => share.hours)
+}
 
-    @containers.get_or_insert(inner, []).push(id)
-  }
+// The upper bound is what the earlier lines have to give. Each counts for no more than its own time
+// or what it shares, and together for no more than is billed for their group.
+fn time_to_give(tables: Tables, partners: Map<Text, HoursSum>, for_group: HoursSum) -> HoursSum {
+  by_line = partners.map((line, shared) => min(shared, as_sum(hours_of(tables, line))))
+  min(by_line.sum(), for_group)
 }
 
 // Returns each earlier line that has work in these shares, and the sum of their times.
@@ -94,139 +88,17 @@ fn BilledWork.time_shared_by_line(
   times
 }
 
-// Returns the longest share that has to come off a line in full. That's any repeated operation, and
-// an overlap that's listed for the two lines, or that no other replaces. But if finished work is
-// billed on top of the line, some of an overlap may have come off for that already.
-fn BilledWork.longest_whole_share(
-  self,
-  id: Str,
-  includes: Set<Text>,
-  listed: [Share],
-  found: [Share],
-) -> Share? {
-  claim if result is some(share) { found.has(share) or listed.has(share) }
-
-  var whole = found.filter(share => share.is_repeat())
-  if not includes.any(inner => @is_line(inner)) {
-    whole += listed + found.filter(share => share.own == id and @is_line(share.earlier))
+// Returns all that an operation, with its `includes`, shares with the work so far.
+fn BilledWork.shares_for(self, tables: Tables, id: Str, includes: Set<Text>) -> Shares {
+  proved require every inner: Text { includes.has(inner) == tables.includes(id, inner) }
+  claim every share in result.outermost { result.all.has(share) }
+  claim if @follows(tables) {
+    every share in result.all { @justifies(tables, id, share) }
   }
 
-  whole.max_by(share => share.hours)
-}
-
-fn BilledWork.is_line(self, id: Str) -> Bool {
-  @containers.get(id) is some(lines) and lines.has(id)
-}
-
-// Returns the `listed` shares, shortened to the time in all that were found, or to `most`. Their
-// order decides only how that time is split among them.
-fn counted_once(tables: Tables, listed: [Share], found: [Share], most: HoursSum) -> List<Share> {
-  claim if succeeds { are_within(result, listed) }
-
-  // Some of a share's time may be in one before it, or have come off another line, in which case it
-  // wasn't found for this one. So each share is worth just what it adds to the time found so far.
-  net = NetTimes(tables, work_behind(tables, listed))
-  var shares = copy listed, counted = Set<Share>(), time_so_far: HoursChange = 0
-  for edit share in shares {
-    counted.extend(shares_inside(tables, share, found))
-    time = time_in(net, counted)
-    share.hours = subtract_hours(time, time_so_far).clamp(0, share.hours)
-    time_so_far = time
-  }
-
-  // Where the times don't add up, the sum of those steps depends on their order. The whole doesn't.
-  whole = at_most(max(time_so_far, 0), most)
-  cut_down_to(if sum_of(shares) >= as_sum(whole) { shares } else { copy listed }, whole)
-}
-
-fn sum_of(shares: [Share]) -> HoursSum { shares.sum(share => as_sum(share.hours)) }
-
-// Shortens the last of these shares, so that they come to no more than this time in all.
-fn cut_down_to(take shares: List<Share>, whole: Hours) -> List<Share> {
-  claim are_within(result, old shares)
-
-  var left = whole
-  for edit share in shares {
-    share.hours = min(share.hours, left)
-    left -= share.hours
-  }
-
-  shares
-}
-
-// Whether these are the same shares as `limits`, and none of them is any longer.
-spec fn are_within(shares: [Share], limits: [Share]) -> Bool {
-  shares.size == limits.size and every at, share in shares {
-    share.own == limits[at].own
-      and share.earlier == limits[at].earlier
-      and share.hours <= limits[at].hours
-  }
-}
-
-fn hours_of(tables: Tables, id: Str) -> Hours {
-  tables.operation(id)?.hours else panic("the tables list all work that's billed")
-}
-
-// Whether a line is billed for this work.
-pub spec fn BilledWork.has(self, line: Str, work: Str) -> Bool {
-  @containers.get(work) is some(lines) and any each in lines { each == line }
-}
-
-pub spec fn BilledWork.follows(self, tables: Tables) -> Bool {
-  every line: Text, work: Text {
-    if @has(line, work) { tables.takes(line, work) }
-  }
-}
-
-// Whether the tables put this much time, or more, both in an operation and in the work so far.
-pub spec fn BilledWork.justifies(self, tables: Tables, id: Str, share: Share) -> Bool {
-  tables.takes(id, share.own)
-    and tables.has_in_common(share.own, share.earlier, share.hours)
-    and any line: Text { @has(line, share.earlier) and not tables.includes(id, line) }
-}
-
-// What two assemblies share already counts whatever their parts share.
-fn outermost(tables: Tables, shares: [Share]) -> List<Share> {
-  claim every share in result { shares.has(share) }
-
-  var kept = copy shares
-  for outer in shares {
-    inside = Set.of(shares_inside(tables, outer, kept))
-    kept.retain(share => share == outer or not inside.has(share))
-  }
-
-  kept
-}
-
-// Returns the shares whose time is part of `outer`'s, which takes in `outer` itself.
-fn shares_inside(tables: Tables, outer: Share, shares: [Share]) -> List<Share> {
-  own = tables.work_in(outer.own)
-  earlier = tables.work_in(outer.earlier)
-  shares.filter(share => own.has(share.own) and earlier.has(share.earlier))
-}
-
-fn work_behind(tables: Tables, shares: [Share]) -> Set<Text> {
-  var work = Set<Text>()
-  for share in shares {
-    work.add_all(tables.work_in(share.own))
-    work.add_all(tables.work_in(share.earlier))
-  }
-
-  work
-}
-
-// Returns the time in all of these shares, counting nothing twice.
-fn time_in(net: NetTimes, shares: Set<Share>) -> HoursChange {
-  var repeated = Set<Text>(), overlapping: HoursChange = 0
-  for share in shares {
-    if share.is_repeat() {
-      repeated.add(share.own)
-    } else {
-      overlapping = add_hours(overlapping, net.overlap(share.own, share.earlier))
-    }
-  }
-
-  add_hours(net.time_for(repeated), overlapping)
+  proof inclusion_is_transitive(tables, id)
+  prove every work, lines in @containers { @has(lines[0], work) }
+  Shares(tables, @repeated_operations(tables, includes) + @listed_overlaps(tables, id, includes))
 }
 
 // Returns those of an operation's `includes` that an earlier line includes too. A line that's among
@@ -269,4 +141,54 @@ fn BilledWork.listed_overlaps(self, tables: Tables, id: Str, includes: Set<Text>
   }
 
   shares
+}
+
+// Records a line's work, and the hours that its cuts leave, for the lines after it.
+fn BilledWork.record(edit self, tables: Tables, id: Str, cuts: [Share]) {
+  claim every line: Text, work: Text {
+    if @has(line, work) {
+      (old self).has(line, work) or line == id and tables.takes(id, work)
+    }
+  }
+
+  var hours = hours_of(tables, id)
+  for cut in cuts { hours -= min(cut.hours, hours) }
+  @groups.bill(id, hours)
+
+  @containers.get_or_insert(id, []).push(id)
+  for inner in tables.included_in(id) {
+    invariant every line: Text, work: Text {
+      if @has(line, work) {
+        (old self).has(line, work) or line == id and tables.takes(id, work)
+      }
+    }
+
+    @containers.get_or_insert(inner, []).push(id)
+  }
+}
+
+fn BilledWork.is_line(self, id: Str) -> Bool {
+  @containers.get(id) is some(lines) and lines.has(id)
+}
+
+fn hours_of(tables: Tables, id: Str) -> Hours {
+  tables.operation(id)?.hours else panic("the tables list all work that's billed")
+}
+
+// Whether a line is billed for this work.
+pub spec fn BilledWork.has(self, line: Str, work: Str) -> Bool {
+  @containers.get(work) is some(lines) and any each in lines { each == line }
+}
+
+pub spec fn BilledWork.follows(self, tables: Tables) -> Bool {
+  every line: Text, work: Text {
+    if @has(line, work) { tables.takes(line, work) }
+  }
+}
+
+// Whether the tables put this much time, or more, both in an operation and in the work so far.
+pub spec fn BilledWork.justifies(self, tables: Tables, id: Str, share: Share) -> Bool {
+  tables.takes(id, share.own)
+    and tables.has_in_common(share.own, share.earlier, share.hours)
+    and any line: Text { @has(line, share.earlier) and not tables.includes(id, line) }
 }
