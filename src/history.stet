@@ -59,8 +59,32 @@ pub spec fn History.is_recorded_in(self, plan: Plan, tables: Tables) -> Bool {
     }
 }
 
-// A change marks just the tasks that the history keeps free.
-pub proof fn free_work_is_recorded(history: History, plan: Plan, tables: Tables, change: Change) {
+pub proof fn change_is_recorded(history: History, plan: Plan, tables: Tables, change: Change) {
+  require history.is_recorded_in(plan, tables)
+
+  spec after = history.then(change)
+  claim if plan.revised(
+    tables, change.add_operations, change.done, change.drop_operations,
+  ) returns next {
+    if next.answered(
+      change.agree, change.deny_operations, change.cover_operations,
+    ) returns answered {
+      after.is_recorded_in(answered, tables)
+    }
+  }
+
+  work_is_recorded(history, plan, tables, change)
+  if plan.revised(tables, change.add_operations, change.done, change.drop_operations) returns next {
+    prove after.changes[..after.changes.size - 1] == history.changes
+    prove every task in next.tasks {
+      task.agreement == history.agreement(task.operation.id)
+        and task.is_denied == history.denies(task.operation.id)
+    }
+  }
+}
+
+// A change leaves each task with the dates that the history gives, and free just if that says so.
+proof fn work_is_recorded(history: History, plan: Plan, tables: Tables, change: Change) {
   require history.is_recorded_in(plan, tables)
 
   spec after = history.then(change)
@@ -68,7 +92,11 @@ pub proof fn free_work_is_recorded(history: History, plan: Plan, tables: Tables,
     tables, change.add_operations, change.done, change.drop_operations,
   ) returns next {
     every task in next.tasks {
-      task.stays_free == after.keeps_free(tables, task.operation.id)
+      task.is_from(tables)
+        and task.added_by == last_addition(after.changes, task.operation.id)
+        and task.done_by != 0
+        and (task.done_by else 0) == first_report(after.changes, task.operation.id)
+        and task.stays_free == after.keeps_free(tables, task.operation.id)
     }
   }
 

@@ -1,4 +1,6 @@
 // The operations on an estimate, and when each was added and finished.
+part proofs/plan
+
 import ./tables { Operation, Tables }
 import ./units { Amount, Hours }
 
@@ -53,6 +55,11 @@ pub type Plan { pub readonly tasks: List<Task> = [], pub readonly change_count: 
       @tasks[earlier].operation.id != task.operation.id
         and @tasks[earlier].added_by <= task.added_by
     }
+  }
+
+  // Only finished work stays free, and it was finished by one of the changes so far.
+  claim every task in @tasks {
+    if task.done_by is some(change) { change <= @change_count } else { not task.stays_free }
   }
 
 pub fn Plan.new(tables: Tables, ids: [Text], agreements: Map<Text, Agreement> = Map()) -> Plan {
@@ -112,11 +119,7 @@ pub fn Plan.revised(self, tables: Tables, add: [Text], done: [Text], drop: [Text
   }
 
   claim if succeeds {
-    every task in result.tasks { task.follows(self, tables, add, done) }
-  }
-
-  claim if succeeds {
-    every task in result.tasks { task.stays_free == result.keeps_free(self, task) }
+    every task in result.tasks { task.follows(self, result, tables, add, done) }
   }
 
   // Shared time comes off the later line, so this keeps a new finding from cutting finished work.
@@ -128,87 +131,37 @@ pub fn Plan.revised(self, tables: Tables, add: [Text], done: [Text], drop: [Text
   // A change is refused only if it names the wrong operations.
   claim succeeds == @allows(tables, add, done, drop)
 
-  var next = Plan { tasks: @tasks, change_count: @change_count + 1 }
+  // An id that has no position is refused by `add_all`.
+  in_order = add.sorted_by(id => (not done.has(id), tables.position(id) else -1))
+  prove every id: Text { in_order.has(id) == add.has(id) }
+  prove in_order.all_distinct(id => id) == add.all_distinct(id => id)
 
   // Adding comes before dropping, so one change can't renew an operation to make it look newer
-  // than the finished work that it includes. An id that has no position is refused by `next.add`.
-  to_add = add.sorted_by(id => (not done.has(id), tables.position(id) else -1))
-  prove every id: Text { to_add.has(id) == add.has(id) }
-  prove to_add.all_distinct(id => id) == add.all_distinct(id => id)
-  for at, id in to_add {
-    invariant next.change_count == @change_count + 1
-    invariant every each: Text { next.has(each) == (@has(each) or to_add[..at].has(each)) }
-    invariant every each: Text { next.has_finished(each) == @has_finished(each) }
-    invariant every each in to_add[..at] { tables.operation(each) is not none and not @has(each) }
-    invariant to_add[..at].all_distinct(each => each)
-    invariant every task in next.tasks { task.follows(self, tables, to_add[..at], []) }
-    invariant if @has_finished_work_first() { next.is_in_order_for(done) }
-    invariant next.is_in_order_after(self, tables, done)
-    invariant every task in next.tasks {
-      if task.added_by == next.change_count { to_add[..at].has(task.operation.id) }
-    }
-
-    next.add(tables, id)
-  }
-
-  for at, id in done {
-    invariant next.change_count == @change_count + 1
-    invariant every each: Text { next.has(each) == (@has(each) or add.has(each)) }
-    invariant every each: Text {
-      next.has_finished(each) == (@has_finished(each) or done[..at].has(each))
-    }
-
-    invariant every task in next.tasks { task.follows(self, tables, add, done[..at]) }
-    invariant if @has_finished_work_first() { next.is_in_order_for(done) }
-    invariant next.is_in_order_after(self, tables, done)
-
-    next.finish(id)
-  }
-
-  for at, id in drop {
-    invariant next.change_count == @change_count + 1
-    invariant every each: Text {
-      next.has(each) == ((@has(each) or add.has(each)) and not drop[..at].has(each))
-    }
-
-    invariant every each: Text {
-      next.has_finished(each) == (@has_finished(each) or done.has(each))
-    }
-
-    invariant every each in drop[..at] {
-      (@has(each) or add.has(each)) and not @has_finished(each) and not done.has(each)
-    }
-
-    invariant drop[..at].all_distinct(each => each)
-    invariant every task in next.tasks { task.follows(self, tables, add, done) }
-    invariant if @has_finished_work_first() { next.has_finished_work_first() }
-    invariant next.is_in_order_after(self, tables, done)
-
-    next.drop(id)
-  }
-
-  marks = next.tasks.map(task => next.keeps_free(self, task))
-  for at, edit task in next.tasks { task.stays_free = marks[at] }
+  // than the finished work that it includes. Work is finished before the drops too.
+  var next = Plan { tasks: @tasks, change_count: @change_count + 1 }
+  next.add_all(tables, in_order)
+  spec added = next
+  next.finish_all(done)
+  spec finished = next
+  next.drop_all(drop)
+  spec kept = next
+  next.bill_what_nothing_includes()
+  proof steps_make_the_change(
+    Steps { before: self, added, finished, kept, after: next },
+    tables,
+    in_order,
+    done,
+    drop,
+  )
   next
-}
-
-// Whether the change that made this plan from `before` leaves a task finished and free. What it
-// reports done was finished before its drops, and along with anything else that it reports done.
-pub fn Plan.keeps_free(self, before: Plan, task: Task) -> Bool {
-  id = task.operation.id
-  was_free = if (task.done_by else return false) == @change_count {
-    before.tasks.any(outer => outer.includes.has(id))
-      or @tasks.any(outer => outer.includes.has(id) and outer.done_by == @change_count)
-  } else {
-    before.tasks.any(was => was.stays_free and was.operation.id == id)
-  }
-
-  was_free and @tasks.any(outer => outer.includes.has(id))
 }
 
 // Returns the plan with the insurer's answer, which comes after a change's additions and drops.
 pub fn Plan.answered(take self, agree: [AgreedOperation], deny: [Text], cover: [Text]) -> Plan {
   claim if succeeds { result.records_answer(old self, agree, deny, cover) }
+  claim if succeeds {
+    every id: Text { result.has(id) == (old self).has(id) }
+  }
 
   // An answer is refused only if it names the wrong operations.
   claim succeeds == (old self).allows_answer(agree, deny, cover)
@@ -277,9 +230,20 @@ pub spec fn Plan.allows(self, tables: Tables, add: [Text], done: [Text], drop: [
     }
 }
 
-// Whether this task is as it should be after the next change to `before`. Only the first report of
-// finished work counts.
-pub spec fn Task.follows(self, before: Plan, tables: Tables, add: [Text], done: [Text]) -> Bool {
+// Whether this task is as it should be after the change that made `after` from `before`.
+pub spec fn Task.follows(
+  self,
+  before: Plan,
+  after: Plan,
+  tables: Tables,
+  add: [Text],
+  done: [Text],
+) -> Bool {
+  @stays_free == after.keeps_free(before, self) and @is_as_reported(before, tables, add, done)
+}
+
+// Whether the rest of it is. Only the first report of finished work counts.
+spec fn Task.is_as_reported(self, before: Plan, tables: Tables, add: [Text], done: [Text]) -> Bool {
   change = before.change_count + 1
   if add.has(@operation.id) {
     @is_from(tables)
@@ -303,6 +267,21 @@ pub spec fn Task.follows(self, before: Plan, tables: Tables, add: [Text], done: 
         }
     }
   }
+}
+
+// Whether the change that made this plan from `before` leaves a task finished and free. What it
+// reports done was finished before its drops, and along with anything else that it reports done.
+pub spec fn Plan.keeps_free(self, before: Plan, task: Task) -> Bool {
+  id = task.operation.id
+  done_by = task.done_by else return false
+  was_free = if done_by == @change_count {
+    before.tasks.any(outer => outer.includes.has(id))
+      or @tasks.any(outer => outer.includes.has(id) and outer.done_by == @change_count)
+  } else {
+    before.tasks.any(was => was.stays_free and was.operation.id == id)
+  }
+
+  was_free and @tasks.any(outer => outer.includes.has(id))
 }
 
 spec fn Task.is_done_as_reported(self, done: [Text], change: Int) -> Bool {
@@ -354,21 +333,6 @@ pub spec fn Plan.has_finished_work_first(self) -> Bool {
   }
 }
 
-// The same, partway through a change that will have reported `done` by its end.
-spec fn Plan.is_in_order_for(self, done: [Text]) -> Bool {
-  every later, task in @tasks {
-    every earlier in 0..later {
-      if task.added_by < @change_count {
-        not task.was_finished_before(@tasks[earlier])
-      } else {
-        @tasks[earlier].added_by < @change_count
-          or done.has(@tasks[earlier].operation.id)
-          or not done.has(task.operation.id)
-      }
-    }
-  }
-}
-
 pub spec fn Plan.has_finished(self, id: Str) -> Bool {
   any task in @tasks { task.operation.id == id and task.done_by is not none }
 }
@@ -399,13 +363,77 @@ fn Plan.add(edit self, tables: Tables, id: Str, agreement: Agreement? = none) {
   @tasks.push(Task { operation, includes, added_by: @change_count, agreement })
 }
 
-fn Plan.finish(edit self, id: Str) {
-  at = @position_of(id)
-  if @tasks[at].done_by is none { @tasks[at].done_by = @change_count }
+fn Plan.add_all(edit self, tables: Tables, ids: [Text]) {
+  claim succeeds
+    == (ids.all_distinct(id => id)
+      and every id in ids { tables.operation(id) is not none and not (old self).has(id) })
+  claim if succeeds { @has_added(old @tasks, old @change_count, tables, ids) }
+  claim if succeeds {
+    every id: Text {
+      @has(id) == ((old self).has(id) or ids.has(id))
+        and @has_finished(id) == (old self).has_finished(id)
+    }
+  }
+
+  for at, id in ids {
+    invariant @has_added(old @tasks, old @change_count, tables, ids[..at])
+
+    @add(tables, id)
+  }
 }
 
-fn Plan.drop(edit self, id: Str) {
-  at = @position_of(id)
-  if @tasks[at].done_by is not none { fail PlanError.already_finished(id) }
-  _ = @tasks.remove(at)
+// Work stays free if it's included when it's first reported done. Only an operation that was
+// already on the estimate, or is reported done along with it, counts for that, since any other was
+// found afterward.
+fn Plan.finish_all(edit self, done: [Text]) {
+  claim succeeds == every id in done { (old self).has(id) }
+  claim if succeeds { @has_recorded_done(old self, done, done) }
+  claim if succeeds {
+    every id: Text {
+      @has(id) == (old self).has(id)
+        and @has_finished(id) == ((old self).has_finished(id) or done.has(id))
+    }
+  }
+
+  for count, id in done {
+    invariant @has_recorded_done(old self, done, done[..count])
+
+    at = @position_of(id)
+    if @tasks[at].done_by is not none { continue }
+    @tasks[at].stays_free = @was_included(id, done)
+    @tasks[at].done_by = @change_count
+  }
 }
+
+fn Plan.was_included(self, id: Str, done: [Text]) -> Bool {
+  @tasks.any(outer => {
+    outer.includes.has(id) and (outer.added_by < @change_count or done.has(outer.operation.id))
+  })
+}
+
+fn Plan.drop_all(edit self, ids: [Text]) {
+  claim succeeds
+    == (ids.all_distinct(id => id)
+      and every id in ids { (old self).has(id) and not (old self).has_finished(id) })
+  claim if succeeds { @has_dropped(old self, ids) }
+
+  for at, id in ids {
+    if ids[..at].has(id) { fail PlanError.not_on_estimate(id) }
+    if @tasks[@position_of(id)].done_by is not none { fail PlanError.already_finished(id) }
+  }
+
+  @tasks.retain(task => not ids.has(task.operation.id))
+}
+
+// Once nothing includes work that was free, it's like any other finished work.
+fn Plan.bill_what_nothing_includes(edit self) {
+  claim @has_billed_what_nothing_includes(old self)
+
+  for at in 0..@tasks.size {
+    if @tasks[at].stays_free {
+      @tasks[at].stays_free = @has_assembly_for(@tasks[at].operation.id)
+    }
+  }
+}
+
+fn Plan.has_assembly_for(self, id: Str) -> Bool { @tasks.any(outer => outer.includes.has(id)) }

@@ -238,7 +238,7 @@ pub fn Repair.revise(edit self, change: Change) -> Supplement
     }
   }
 
-  proof history.free_work_is_recorded(@history, @plan, @tables, change)
+  proof history.change_is_recorded(@history, @plan, @tables, change)
   plan = @plan.revised(@tables, change.add_operations, change.done, change.drop_operations)
     .answered(change.agree, change.deny_operations, change.cover_operations)
   parts = @parts.revised(@plan, plan, change.add_parts, change.ordered, change.drop_parts)
