@@ -1,5 +1,7 @@
 // What the shop has said about a repair's operations. Claims use this to state the rules without
 // relying on what the library recorded.
+part proofs/history
+
 import ./plan { Agreement, Plan, agreement_in }
 import ./repair { ApprovedOperation, Change }
 import ./tables { Tables }
@@ -38,6 +40,14 @@ pub spec fn History.keeps_free(self, tables: Tables, id: Str) -> Bool {
   is_kept_free(tables, @approved, @changes, id)
 }
 
+// Whether an operation is free: it stays so, or one that includes it was added before it was
+// finished.
+pub spec fn History.is_free(self, tables: Tables, id: Str) -> Bool {
+  @keeps_free(tables, id) or any outer: Text {
+    @lists(outer) and tables.includes(outer, id) and not @finished_before(id, outer)
+  }
+}
+
 // Whether a plan's tasks are the operations that are listed, with the facts that the shop gave.
 pub spec fn History.is_recorded_in(self, plan: Plan, tables: Tables) -> Bool {
   plan.change_count == @changes.size
@@ -57,90 +67,6 @@ pub spec fn History.is_recorded_in(self, plan: Plan, tables: Tables) -> Bool {
         and task.agreement == @agreement(task.operation.id)
         and task.is_denied == @denies(task.operation.id)
     }
-}
-
-pub proof fn change_is_recorded(history: History, plan: Plan, tables: Tables, change: Change) {
-  require history.is_recorded_in(plan, tables)
-
-  spec after = history.then(change)
-  claim if plan.revised(
-    tables, change.add_operations, change.done, change.drop_operations,
-  ) returns next {
-    if next.answered(
-      change.agree, change.deny_operations, change.cover_operations,
-    ) returns answered {
-      after.is_recorded_in(answered, tables)
-    }
-  }
-
-  work_is_recorded(history, plan, tables, change)
-  if plan.revised(tables, change.add_operations, change.done, change.drop_operations) returns next {
-    prove after.changes[..after.changes.size - 1] == history.changes
-    prove every task in next.tasks {
-      task.agreement == history.agreement(task.operation.id)
-        and task.is_denied == history.denies(task.operation.id)
-    }
-  }
-}
-
-// A change leaves each task with the dates that the history gives, and free just if that says so.
-proof fn work_is_recorded(history: History, plan: Plan, tables: Tables, change: Change) {
-  require history.is_recorded_in(plan, tables)
-
-  spec after = history.then(change)
-  claim if plan.revised(
-    tables, change.add_operations, change.done, change.drop_operations,
-  ) returns next {
-    every task in next.tasks {
-      task.is_from(tables)
-        and task.added_by == last_addition(after.changes, task.operation.id)
-        and task.done_by != 0
-        and (task.done_by else 0) == first_report(after.changes, task.operation.id)
-        and task.stays_free == after.keeps_free(tables, task.operation.id)
-    }
-  }
-
-  if plan.revised(tables, change.add_operations, change.done, change.drop_operations) returns next {
-    prove after.changes[..after.changes.size - 1] == history.changes
-    prove every id: Text { next.has(id) == after.lists(id) }
-    prove every task in next.tasks {
-      task.is_from(tables)
-        and task.done_by != 0
-        and (task.done_by else 0) == first_report(after.changes, task.operation.id)
-    }
-
-    prove every task in next.tasks {
-      next.keeps_free(plan, task) == after.keeps_free(tables, task.operation.id)
-    } by {
-      id = task.operation.id
-      prove every outer in next.tasks {
-        if outer.includes.has(id) and outer.done_by == next.change_count {
-          tables.includes(outer.operation.id, id) and change.done.has(outer.operation.id)
-        }
-      }
-
-      prove every outer: Text {
-        if change.done.has(outer) and not history.lists(outer) {
-          any each in next.tasks {
-            each.operation.id == outer and each.done_by == next.change_count
-          }
-        }
-      }
-
-      prove (plan.tasks.any(outer => outer.includes.has(id))
-          or next.tasks.any(outer => outer.includes.has(id) and outer.done_by == next.change_count))
-        == any outer: Text {
-          tables.includes(outer, id) and (history.lists(outer) or change.done.has(outer))
-        }
-
-      prove plan.tasks.any(outer => outer.includes.has(id))
-        == any outer: Text { tables.includes(outer, id) and history.lists(outer) }
-      prove next.tasks.any(outer => outer.includes.has(id))
-        == any outer: Text { tables.includes(outer, id) and after.lists(outer) }
-      prove plan.tasks.any(was => was.stays_free and was.operation.id == id)
-        == history.keeps_free(tables, id)
-    }
-  }
 }
 
 spec fn latest_agreement(approved: [ApprovedOperation], changes: [Change], id: Str) -> Agreement? {

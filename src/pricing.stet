@@ -1,4 +1,6 @@
 // Builds a bill from the work and the parts that a repair needs.
+part proofs/pricing
+
 import ./bill { Bill, Kind, Line }
 import ./labor { Time }
 import ./parts { Part, Parts, Return, covered_cents }
@@ -236,10 +238,6 @@ spec fn betterment_cents(plan: Plan, parts: Parts) -> Int {
 
 spec fn betterment_on(part: Part, allowed: Amount?) -> Int {
   cents_at(covered_cents(part, allowed), part.betterment_percent)
-}
-
-proof fn covered_parts_have_the_same_betterment(plan: Plan, parts: Parts) {
-  claim betterment_cents(plan.covered(), parts.covered(plan)) == betterment_cents(plan, parts)
 }
 
 spec fn taxable_cents(lines: [Line]) -> Int {

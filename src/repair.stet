@@ -1,5 +1,5 @@
 // A repair is opened with the approved estimate, and revised for each change.
-part rules
+part rules, proofs/rules
 
 import ./bill { Bill, Difference, Line, billed_for, differences, is_for, listed_for }
 import ./coverage { Policy, Split, TotalLoss }

@@ -1,6 +1,6 @@
 // Rules 1, 5, 8, 10 to 15 and 18 as the shop and the insurer see them. They speak only of the
 // tables, what was approved, the changes, the covered repair, and the estimate after any
-// supplement.
+// supplement. The steps of their proofs are in proofs/rules.stet.
 part of repair
 
 // Each operation that's on the estimate has one line, and no other has any. That takes in every
@@ -26,10 +26,7 @@ pub proof fn included_work_is_free(repair: Repair, id: Text, outer: Text) {
     if is_for(line, id) { line.hours == 0 and line.amount == 0 }
   }
 
-  prove repair.plan.has(outer)
-  prove every task in repair.plan.tasks {
-    if task.operation.id == id { labor.is_included(repair.plan.tasks, task) }
-  }
+  task_is_included(repair, id, outer)
 }
 
 // Work that was finished while it was included stays free, so long as each change leaves some
@@ -59,23 +56,14 @@ pub proof fn finished_work_stays_free_for_the_insurer(repair: Repair, id: Text) 
     }
   }
 
-  tasks = repair.plan.covered().tasks
-  prove any task in repair.plan.tasks { task.includes.has(id) and not task.is_denied }
-  prove every task in tasks {
-    if task.operation.id == id { task.stays_free and labor.is_included(tasks, task) }
-  }
+  covered_task_is_included(repair, id)
 }
 
 // An agreed line is paid exactly its latest figures, unless it's dropped or included in another.
 pub proof fn agreed_work_is_paid_as_agreed(repair: Repair, id: Text, agreed: Agreement) {
   require not repair.supplements.is_empty()
   require repair.history.agreement(id) == agreed
-  require not repair.history.keeps_free(repair.tables, id)
-  require every outer: Text {
-    if repair.history.lists(outer) and repair.tables.includes(outer, id) {
-      repair.history.finished_before(id, outer)
-    }
-  }
+  require not repair.history.is_free(repair.tables, id)
 
   claim any line in repair.current.lines {
     is_for(line, id) and line.hours == agreed.hours and line.amount == agreed.amount
@@ -105,35 +93,7 @@ pub proof fn other_work_is_paid_in_full(repair: Repair, id: Text, row: Operation
     }
   }
 
-  tasks = repair.plan.tasks
-  lines = repair.current.lines
-
-  prove every at, task in tasks {
-    if task.operation.id == id { lines[at].reductions.is_empty() }
-  } by {
-    if lines[at].reductions.first() is some(cut) { cut_has_a_cause(repair, at, cut) }
-  }
-}
-
-// A step in the proof above.
-proof fn cut_has_a_cause(repair: Repair, at: Int, cut: Reduction) {
-  require not repair.supplements.is_empty()
-  require 0 <= at < repair.plan.tasks.size and at < repair.current.lines.size
-  require repair.current.lines[at].reductions.has(cut), not repair.plan.tasks[at].stays_free
-
-  spec task = repair.plan.tasks[at]
-  claim any other in repair.plan.tasks {
-    not task.was_finished_before(other)
-      and can_take_time_off(repair.tables, other.operation.id, task.operation.id)
-  }
-
-  prove labor.are_fair_cuts(
-    repair.tables,
-    repair.plan.tasks,
-    at,
-    repair.current.lines[at].reductions,
-  )
-  prove every each in repair.plan.tasks { each.is_from(repair.tables) }
+  each_cut_has_a_cause(repair)
 }
 
 // The order in which a change lists its operations never changes a bill, or gets it refused.
@@ -147,68 +107,6 @@ pub fn order_never_changes_a_bill(repair: Repair, a: Change, b: Change) -> Bool 
   _ = first.revise(a) catch _ {}
   _ = second.revise(b) catch _ {}
   first.current == second.current and first.supplements == second.supplements
-}
-
-spec fn Change.is_reordering_of(self, other: Change) -> Bool {
-  is_permutation(@add_operations, other.add_operations)
-    and is_permutation(@done, other.done)
-    and is_permutation(@drop_operations, other.drop_operations)
-    and is_permutation(@agree, other.agree)
-    and is_permutation(@deny_operations, other.deny_operations)
-    and is_permutation(@cover_operations, other.cover_operations)
-    and (@description, @ordered) == (other.description, other.ordered)
-    and (@add_parts, @drop_parts) == (other.add_parts, other.drop_parts)
-    and @allow_parts == other.allow_parts
-}
-
-// A step in the proof above.
-proof fn reordering_gives_the_same_plan(plan: Plan, tables: Tables, a: Change, b: Change) {
-  require a.is_reordering_of(b)
-
-  claim if plan.revised(tables, a.add_operations, a.done, a.drop_operations) returns first {
-    if plan.revised(tables, b.add_operations, b.done, b.drop_operations) returns second {
-      identical(first, second)
-    }
-  }
-
-  claim plan.allows(tables, a.add_operations, a.done, a.drop_operations)
-    == plan.allows(tables, b.add_operations, b.done, b.drop_operations)
-
-  if plan.revised(tables, a.add_operations, a.done, a.drop_operations) returns first {
-    if plan.revised(tables, b.add_operations, b.done, b.drop_operations) returns second {
-      prove every id: Text { a.done.has(id) == b.done.has(id) }
-      prove every id: Text { first.has(id) == second.has(id) }
-      first_ids = first.tasks.map(task => task.operation.id)
-      second_ids = second.tasks.map(task => task.operation.id)
-      prove every id: Text { first_ids.has(id) == second_ids.has(id) }
-      same_members_sorted(first_ids, second_ids, (x, y) => plan.puts_ahead(tables, a.done, x, y))
-      prove first.tasks.size == second.tasks.size and every at, task in first.tasks {
-        identical(Task { ..second.tasks[at], stays_free: task.stays_free }, task)
-      }
-
-      prove every at, task in first.tasks {
-        first.keeps_free(plan, task) == second.keeps_free(plan, second.tasks[at])
-      }
-    }
-  }
-}
-
-// Another such step.
-proof fn reordering_gives_the_same_answer(plan: Plan, tables: Tables, a: Change, b: Change) {
-  require a.is_reordering_of(b)
-
-  claim if plan.revised(tables, a.add_operations, a.done, a.drop_operations) returns revised {
-    revised.allows_answer(a.agree, a.deny_operations, a.cover_operations)
-      == revised.allows_answer(b.agree, b.deny_operations, b.cover_operations)
-  }
-
-  claim if plan.revised(tables, a.add_operations, a.done, a.drop_operations) returns revised {
-    if revised.answered(a.agree, a.deny_operations, a.cover_operations) returns first {
-      if revised.answered(b.agree, b.deny_operations, b.cover_operations) returns second {
-        identical(first, second)
-      }
-    }
-  }
 }
 
 // An operation's line is marked as the insurer last answered, unless it has been dropped since.
@@ -260,12 +158,7 @@ pub proof fn raised_work_is_paid_the_minimum_once(repair: Repair, line: Line) {
 pub proof fn no_work_is_paid_less_than_the_minimum(repair: Repair, id: Text) {
   require not repair.supplements.is_empty()
   require repair.history.agreement(id) is none
-  require not repair.history.keeps_free(repair.tables, id)
-  require every outer: Text {
-    if repair.history.lists(outer) and repair.tables.includes(outer, id) {
-      repair.history.finished_before(id, outer)
-    }
-  }
+  require not repair.history.is_free(repair.tables, id)
 
   claim every line in repair.current.lines {
     if is_for(line, id) { line.amount >= repair.rates.minimum_charge }
@@ -289,4 +182,16 @@ spec fn can_take_time_off(tables: Tables, other: Str, id: Str) -> Bool {
         and tables.takes(other, theirs)
         and tables.has_in_common(own, theirs, hours)
     }
+}
+
+spec fn Change.is_reordering_of(self, other: Change) -> Bool {
+  is_permutation(@add_operations, other.add_operations)
+    and is_permutation(@done, other.done)
+    and is_permutation(@drop_operations, other.drop_operations)
+    and is_permutation(@agree, other.agree)
+    and is_permutation(@deny_operations, other.deny_operations)
+    and is_permutation(@cover_operations, other.cover_operations)
+    and (@description, @ordered) == (other.description, other.ordered)
+    and (@add_parts, @drop_parts) == (other.add_parts, other.drop_parts)
+    and @allow_parts == other.allow_parts
 }
