@@ -48,8 +48,8 @@ pub fn billed_times(tables: Tables, tasks: [Task]) -> List<Time> {
     every at in 0..tasks.size { are_fair_cuts(tables, tasks, at, result[at].reductions) }
   }
 
-  panels = billed_panels(tasks)
-  seams = paint.seams_among(tables, panels)
+  billed_paint = billed_paint_by_id(tasks)
+  touching = paint.touching_among(tables, billed_paint)
   var times = List<Time>(), earlier = BilledWork()
   for at, task in tasks {
     invariant times.size == at
@@ -82,7 +82,7 @@ pub fn billed_times(tables: Tables, tasks: [Task]) -> List<Time> {
         )
       }
 
-      if paint.painted_with(seams, panels, task) is some(first) {
+      if paint.painted_with(touching, billed_paint, task) is some(first) {
         prove is_painted_with(tables, tasks, at, first)
         time.reduce(:painted_with(first), tables.neighbor_saving)
       }
@@ -152,22 +152,23 @@ spec fn is_shared_labor(tables: Tables, tasks: [Task], at: Int, cut: Reduction) 
     }
 }
 
-// Whether `first` is an earlier panel, and this task touches one that's painted along with it.
+// Whether `first` is an earlier billed paint operation, and this task touches one that's painted
+// along with it.
 spec fn is_painted_with(tables: Tables, tasks: [Task], at: Int, first: Str) -> Bool {
   0 <= at < tasks.size
-    and is_billed_panel(tasks, tasks[at])
+    and is_billed_paint(tasks, tasks[at])
     and (any i in 0..at {
-      tasks[i].operation.id == first and is_billed_panel(tasks, tasks[i])
+      tasks[i].operation.id == first and is_billed_paint(tasks, tasks[i])
     })
     and any i, other in tasks {
       i != at
-        and is_billed_panel(tasks, other)
-        and paint.paints_beside(tables, tasks[at].operation.id, other.operation.id)
+        and is_billed_paint(tasks, other)
+        and paint.touch(tables, tasks[at].operation.id, other.operation.id)
         and paint.are_wet_together(tasks[at], other)
     }
 }
 
-spec fn is_billed_panel(tasks: [Task], task: Task) -> Bool {
+spec fn is_billed_paint(tasks: [Task], task: Task) -> Bool {
   task.operation.trade is :paint and not is_included(tasks, task)
 }
 
@@ -181,16 +182,17 @@ fn including_task(tasks: [Task], task: Task) -> read Task? {
   })
 }
 
-fn billed_panels(tasks: [Task]) -> Map<Text, Task> {
+// Returns the paint operations that are billed on their own line, in order.
+fn billed_paint_by_id(tasks: [Task]) -> Map<Text, Task> {
   proved require tasks.all_distinct(task => task.operation.id)
-  claim every id, panel in result {
+  claim every id, billed in result {
     any task in tasks {
-      identical(task, panel) and task.operation.id == id and is_billed_panel(tasks, task)
+      identical(task, billed) and task.operation.id == id and is_billed_paint(tasks, task)
     }
   }
 
   claim every task in tasks {
-    result.has(task.operation.id) == is_billed_panel(tasks, task)
+    result.has(task.operation.id) == is_billed_paint(tasks, task)
   }
 
   claim every i in 0..result.size, j in 0..result.size, a in 0..tasks.size, b in 0..tasks.size {
@@ -199,7 +201,7 @@ fn billed_panels(tasks: [Task]) -> Map<Text, Task> {
     }
   }
 
-  billed =
+  painted =
     tasks.filter(task => task.operation.trade is :paint and including_task(tasks, task) is none)
-  Map.of(billed, task => (task.operation.id, task))
+  Map.of(painted, task => (task.operation.id, task))
 }

@@ -176,7 +176,7 @@ pub proof fn nothing_is_raised_without_a_minimum(repair: Repair) {
 spec fn can_take_time_off(tables: Tables, other: Str, id: Str) -> Bool {
   if tables.includes(other, id) { return true }
   if other == id { return false }
-  paint.paints_beside(tables, id, other)
+  paint.touch(tables, id, other)
     or not tables.includes(id, other) and any own: Text, theirs: Text, hours: Hours {
       tables.takes(id, own)
         and tables.takes(other, theirs)

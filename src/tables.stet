@@ -205,7 +205,8 @@ pub spec fn Tables.share(self, a: Str, b: Str, hours: Hours) -> Bool {
   @overlaps.get(a) is some(others) and others.get(b) == hours
 }
 
-pub spec fn Tables.touch(self, a: Str, b: Str) -> Bool {
+// Whether two panels are listed as neighbors. paint.stet says when two operations touch.
+pub spec fn Tables.lists_neighbors(self, a: Str, b: Str) -> Bool {
   @neighbors.get(a) is some(others) and any id in others { id == b }
 }
 
@@ -216,7 +217,9 @@ spec fn Tables.has_overlaps(self, rows: [Overlap]) -> Bool {
 }
 
 spec fn Tables.has_neighbors(self, rows: [(Text, Text)]) -> Bool {
-  every a: Text, b: Text { @touch(a, b) == (rows.has((a, b)) or rows.has((b, a))) }
+  every a: Text, b: Text {
+    @lists_neighbors(a, b) == (rows.has((a, b)) or rows.has((b, a)))
+  }
 }
 
 spec fn Overlap.says(self, a: Str, b: Str, hours: Hours) -> Bool {
@@ -307,7 +310,7 @@ fn Tables.add_overlap(edit self, overlap: Overlap) {
 fn Tables.add_neighbor(edit self, id: Str, neighbor: Str) {
   claim if succeeds {
     every a: Text, b: Text {
-      @touch(a, b) == ((old self).touch(a, b) or a == id and b == neighbor)
+      @lists_neighbors(a, b) == ((old self).lists_neighbors(a, b) or a == id and b == neighbor)
     }
   }
 
