@@ -53,7 +53,7 @@ pub fn billed_times(tables: Tables, tasks: [Task]) -> List<Time> {
   var times = List<Time>(), earlier = BilledWork()
   for at, task in tasks {
     invariant times.size == at
-    invariant earlier.follows(tables)
+    invariant earlier.agrees_with(tables)
     invariant every line: Text, work: Text {
       if earlier.has(line, work) {
         any i in 0..at {

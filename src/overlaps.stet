@@ -22,7 +22,7 @@ pub fn BilledWork.add(edit self, tables: Tables, id: Str) -> List<Share> {
     }
   }
 
-  claim if succeeds and (old self).follows(tables) {
+  claim if succeeds and (old self).agrees_with(tables) {
     every share in result { (old self).justifies(tables, id, share) }
   }
 
@@ -92,7 +92,7 @@ fn BilledWork.time_shared_by_line(
 fn BilledWork.shares_for(self, tables: Tables, id: Str, includes: Set<Text>) -> Shares {
   proved require every inner: Text { includes.has(inner) == tables.includes(id, inner) }
   claim every share in result.outermost { result.all.has(share) }
-  claim if @follows(tables) {
+  claim if @agrees_with(tables) {
     every share in result.all { @justifies(tables, id, share) }
   }
 
@@ -180,7 +180,8 @@ pub spec fn BilledWork.has(self, line: Str, work: Str) -> Bool {
   @containers.get(work) is some(lines) and any each in lines { each == line }
 }
 
-pub spec fn BilledWork.follows(self, tables: Tables) -> Bool {
+// Whether each line is billed only for work that the tables put in it.
+pub spec fn BilledWork.agrees_with(self, tables: Tables) -> Bool {
   every line: Text, work: Text {
     if @has(line, work) { tables.takes(line, work) }
   }

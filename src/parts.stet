@@ -112,7 +112,7 @@ pub fn Parts.revised(
   }
 
   // A change is refused only if it names the wrong parts.
-  claim succeeds == @allows(plan, add, ordered, drop)
+  claim succeeds == @is_valid_change(plan, add, ordered, drop)
 
   for id in drop {
     if not @needed.has(id) { fail PartsError.not_on_estimate(id) }
@@ -264,7 +264,7 @@ spec fn Return.is_for(self, part: Part, usual: Percent, allowed: Amount?) -> Boo
     }
 }
 
-// What's allowed for a part.
+// What `allowed` should return, worked out apart from it.
 pub spec fn Parts.allowance(self, plan: Plan, part: Part) -> Amount? {
   if any task in plan.tasks { task.is_denied and part.operation == task.operation.id } { return 0 }
   @limits.get(part.id)
@@ -289,7 +289,14 @@ pub spec fn Parts.are_covered_of(self, whole: Parts, plan: Plan) -> Bool {
     }
 }
 
-pub spec fn Parts.allows(self, plan: Plan, add: [Part], ordered: [Text], drop: [Text]) -> Bool {
+// Whether a change names only the right parts, so that it isn't refused.
+pub spec fn Parts.is_valid_change(
+  self,
+  plan: Plan,
+  add: [Part],
+  ordered: [Text],
+  drop: [Text],
+) -> Bool {
   (every id in drop { @needed.has(id) })
     and add.all_distinct(part => part.id)
     and (every part in add { is_wanted(plan, part) and not @keeps(plan, drop, part.id) })
@@ -297,7 +304,7 @@ pub spec fn Parts.allows(self, plan: Plan, add: [Part], ordered: [Text], drop: [
 }
 
 // Whether an answer names only parts that its change leaves on the estimate, and each once.
-pub spec fn Parts.allows_answer(
+pub spec fn Parts.is_valid_answer(
   self,
   plan: Plan,
   add: [Part],

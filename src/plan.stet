@@ -129,7 +129,7 @@ pub fn Plan.revised(self, tables: Tables, add: [Text], done: [Text], drop: [Text
   claim if succeeds { result.is_in_order_after(self, tables, done) }
 
   // A change is refused only if it names the wrong operations.
-  claim succeeds == @allows(tables, add, done, drop)
+  claim succeeds == @is_valid_change(tables, add, done, drop)
 
   // An id that has no position is refused by `add_all`.
   in_order = add.sorted_by(id => (not done.has(id), tables.position(id) else -1))
@@ -164,7 +164,7 @@ pub fn Plan.answered(take self, agree: [AgreedOperation], deny: [Text], cover: [
   }
 
   // An answer is refused only if it names the wrong operations.
-  claim succeeds == (old self).allows_answer(agree, deny, cover)
+  claim succeeds == (old self).is_valid_answer(agree, deny, cover)
 
   @check_answer(agree.map(each => each.id))
   @check_answer(deny)
@@ -183,7 +183,7 @@ pub fn Plan.answered(take self, agree: [AgreedOperation], deny: [Text], cover: [
   self
 }
 
-pub spec fn Plan.allows_answer(
+pub spec fn Plan.is_valid_answer(
   self,
   agree: [AgreedOperation],
   deny: [Text],
@@ -220,7 +220,14 @@ pub spec fn agreement_in(agree: [AgreedOperation], id: Str) -> Agreement? {
   Agreement { hours: agreed.hours, amount: agreed.amount }
 }
 
-pub spec fn Plan.allows(self, tables: Tables, add: [Text], done: [Text], drop: [Text]) -> Bool {
+// Whether a change names only the right operations, so that it isn't refused.
+pub spec fn Plan.is_valid_change(
+  self,
+  tables: Tables,
+  add: [Text],
+  done: [Text],
+  drop: [Text],
+) -> Bool {
   add.all_distinct(id => id)
     and drop.all_distinct(id => id)
     and (every id in add { tables.operation(id) is not none and not @has(id) })

@@ -6,7 +6,7 @@ import ./labor { Time }
 import ./parts { Part, Parts, Return, covered_cents }
 import ./plan { Plan, Task }
 import ./tables { Tables, Trade }
-import ./units { Amount, Hours, Percent, TooLarge, cost_of, percent_of, plus }
+import ./units { Amount, Hours, Percent, add_hours, cost_of, percent_of, plus }
 
 // The first five are for one hour.
 pub data Rates {
@@ -41,16 +41,16 @@ fn labor_cost(rates: Rates, task: Task, time: Time) -> LaborCost {
 }
 
 // Prices the whole repair afresh, and works out how much of it isn't covered.
-pub fn bill_for(tables: Tables, rates: Rates, plan: Plan, parts: Parts) -> Bill {
+pub fn whole_repair(tables: Tables, rates: Rates, plan: Plan, parts: Parts) -> Bill {
   proved require every task in plan.tasks { task.is_from(tables) }
-  claim if succeeds { is_bill_for(result.lines, tables, rates, plan, parts) }
+  claim if succeeds { are_lines_for(result.lines, tables, rates, plan, parts) }
   claim if succeeds {
     result.is_covered_as(covered_repair(tables, rates, plan, parts))
   }
 
   claim if succeeds and result.not_covered > 0 { plan.has_denials() or parts.have_limits() }
 
-  var bill = rebuild(tables, rates, plan, parts)
+  var bill = price_lines(tables, rates, plan, parts)
 
   // With no limits, the covered repair is the whole one, which needn't be priced twice.
   if plan.has_denials() or parts.have_limits() {
@@ -65,18 +65,18 @@ pub fn covered_repair(tables: Tables, rates: Rates, plan: Plan, parts: Parts) ->
   proved require every task in plan.tasks { task.is_from(tables) }
   claim if succeeds { result.betterment.units == betterment_cents(plan, parts) }
   claim if succeeds {
-    is_bill_for(result.lines, tables, rates, plan.covered(), parts.covered(plan))
+    are_lines_for(result.lines, tables, rates, plan.covered(), parts.covered(plan))
   }
 
   proof covered_parts_have_the_same_betterment(plan, parts)
-  rebuild(tables, rates, plan.covered(), parts.covered(plan))
+  price_lines(tables, rates, plan.covered(), parts.covered(plan))
 }
 
-// Prices each line of a repair.
-pub fn rebuild(tables: Tables, rates: Rates, plan: Plan, parts: Parts) -> Bill {
+// Prices each line of a repair, whole or covered. It leaves `not_covered` at 0.
+pub fn price_lines(tables: Tables, rates: Rates, plan: Plan, parts: Parts) -> Bill {
   proved require every task in plan.tasks { task.is_from(tables) }
   claim if succeeds {
-    is_bill_for(result.lines, tables, rates, plan, parts) and result.not_covered == 0
+    are_lines_for(result.lines, tables, rates, plan, parts) and result.not_covered == 0
   }
 
   claim if succeeds { result.betterment.units == betterment_cents(plan, parts) }
@@ -89,9 +89,7 @@ pub fn rebuild(tables: Tables, rates: Rates, plan: Plan, parts: Parts) -> Bill {
     invariant bill.betterment == 0
 
     operation = plan.tasks[at].operation
-    if operation.trade is :paint {
-      paint_hours = paint_hours.checked_add(time.hours) else fail TooLarge {}
-    }
+    if operation.trade is :paint { paint_hours = add_hours(paint_hours, time.hours) }
 
     cost = labor_cost(rates, plan.tasks[at], time)
     bill.add(Line {
@@ -150,7 +148,7 @@ pub fn rebuild(tables: Tables, rates: Rates, plan: Plan, parts: Parts) -> Bill {
 
 // Whether these are the lines for each task, part and return, and then for materials and tax, with
 // the right amount on each and no others.
-pub spec fn is_bill_for(
+pub spec fn are_lines_for(
   lines: [Line],
   tables: Tables,
   rates: Rates,

@@ -1,5 +1,6 @@
 import ./samples { front_end_tables, row, shop_rates }
 import ./tables { Listing }
+import ./units { TooLarge }
 
 test "each trade has its rate, and tax falls on parts and materials alone" {
   tables = front_end_tables()
@@ -8,7 +9,7 @@ test "each trade has its rate, and tax falls on parts and materials alone" {
   hose = Part { id: "hose", description: "Hose", price: 30.00 }
   needed = Parts(work, [tire, hose], 15).revised(work, work, [], ["hose"], ["hose"])
 
-  priced = rebuild(tables, shop_rates, work, needed)
+  priced = price_lines(tables, shop_rates, work, needed)
   expect priced.lines.map(line => "{line.description} {line.amount}") == [
     "lamp 0.00",
     "fender 120.00",
@@ -31,5 +32,5 @@ test "paint time that adds up to more than fits is refused, even if it costs not
     Tables(Listing { operations: [row("a", longest, trade: :paint), row("b", 1, trade: :paint)] })
   free = Rates { ..shop_rates, paint: 0, materials: 0 }
   work = Plan(tables, ["a", "b"])
-  expect rebuild(tables, free, work, Parts(work, [], 15)) fails TooLarge {}
+  expect price_lines(tables, free, work, Parts(work, [], 15)) fails TooLarge {}
 }

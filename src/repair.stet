@@ -83,7 +83,7 @@ pub type Repair {
   claim if @supplements.is_empty() {
     @current == @approved and @current.not_covered == 0
   } else {
-    pricing.is_bill_for(@current.lines, @tables, @rates, @plan, @parts)
+    pricing.are_lines_for(@current.lines, @tables, @rates, @plan, @parts)
       and @current.is_covered_as(pricing.covered_repair(@tables, @rates, @plan, @parts))
       and (@current.not_covered == 0 or @plan.has_denials() or @parts.have_limits())
   }
@@ -192,19 +192,19 @@ pub fn Repair.revise(edit self, change: Change) -> Supplement
 
   // A change that names the right operations and parts is refused only for the size of an amount.
   claim if fails PlanError(_) {
-    not @plan.allows(@tables, change.add_operations, change.done, change.drop_operations)
+    not @plan.is_valid_change(@tables, change.add_operations, change.done, change.drop_operations)
       or @plan.revised(
         @tables, change.add_operations, change.done, change.drop_operations,
       ) returns plan
-        and not plan.allows_answer(change.agree, change.deny_operations, change.cover_operations)
+        and not plan.is_valid_answer(change.agree, change.deny_operations, change.cover_operations)
   }
 
   claim if fails PartsError(_) {
     if @plan.revised(
       @tables, change.add_operations, change.done, change.drop_operations,
     ) returns plan {
-      not @parts.allows(plan, change.add_parts, change.ordered, change.drop_parts)
-        or not @parts.allows_answer(plan, change.add_parts, change.drop_parts, change.allow_parts)
+      not @parts.is_valid_change(plan, change.add_parts, change.ordered, change.drop_parts)
+        or not @parts.is_valid_answer(plan, change.add_parts, change.drop_parts, change.allow_parts)
     }
   }
 
@@ -243,7 +243,7 @@ pub fn Repair.revise(edit self, change: Change) -> Supplement
     .answered(change.agree, change.deny_operations, change.cover_operations)
   parts = @parts.revised(@plan, plan, change.add_parts, change.ordered, change.drop_parts)
     .answered(change.allow_parts)
-  rebuilt = pricing.bill_for(@tables, @rates, plan, parts)
+  rebuilt = pricing.whole_repair(@tables, @rates, plan, parts)
   to_date = standing(@policy, rebuilt)
   supplement = Supplement {
     description: change.description,

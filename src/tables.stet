@@ -65,7 +65,9 @@ pub type Tables {
   pub readonly neighbor_saving: Hours,
 }
   claim every id, operation in @operations { operation.id == id }
-  claim every a: Text, b: Text, hours: Hours { @share(a, b, hours) == @share(b, a, hours) }
+  claim every a: Text, b: Text, hours: Hours {
+    @lists_overlap(a, b, hours) == @lists_overlap(b, a, hours)
+  }
 
 pub fn Tables.new(listing: Listing) -> Tables fails TablesError {
   // The tables say all that the shop listed, and nothing else.
@@ -159,7 +161,7 @@ pub spec fn Tables.has_in_common(self, a: Str, b: Str, hours: Hours) -> Bool {
   if a == b {
     @operations.get(a) is some(row) and hours <= row.hours
   } else {
-    any listed: Hours { @share(a, b, listed) and hours <= listed }
+    any listed: Hours { @lists_overlap(a, b, listed) and hours <= listed }
   }
 }
 
@@ -169,7 +171,7 @@ spec fn Tables.is_sound(self) -> Bool {
     if @includes(outer, inner) { @has_room_for(outer, inner) }
   })
     and every a: Text, b: Text, hours: Hours {
-      if @share(a, b, hours) { @covers_shared_work(a, b, hours) }
+      if @lists_overlap(a, b, hours) { @covers_shared_work(a, b, hours) }
     }
 }
 
@@ -201,7 +203,8 @@ spec fn Tables.directly_includes(self, outer: Str, inner: Str) -> Bool {
   @operations.get(outer) is some(row) and any id in row.includes { id == inner }
 }
 
-pub spec fn Tables.share(self, a: Str, b: Str, hours: Hours) -> Bool {
+// Whether two operations are listed as overlapping for just this long.
+pub spec fn Tables.lists_overlap(self, a: Str, b: Str, hours: Hours) -> Bool {
   @overlaps.get(a) is some(others) and others.get(b) == hours
 }
 
@@ -212,7 +215,7 @@ pub spec fn Tables.lists_neighbors(self, a: Str, b: Str) -> Bool {
 
 spec fn Tables.has_overlaps(self, rows: [Overlap]) -> Bool {
   every a: Text, b: Text, hours: Hours {
-    @share(a, b, hours) == any row in rows { row.says(a, b, hours) }
+    @lists_overlap(a, b, hours) == any row in rows { row.says(a, b, hours) }
   }
 }
 
@@ -289,7 +292,8 @@ fn Tables.check_shared_work(self, overlap: Overlap) {
 fn Tables.add_overlap(edit self, overlap: Overlap) {
   claim if succeeds {
     every x: Text, y: Text, hours: Hours {
-      @share(x, y, hours) == ((old self).share(x, y, hours) or overlap.says(x, y, hours))
+      @lists_overlap(x, y, hours)
+        == ((old self).lists_overlap(x, y, hours) or overlap.says(x, y, hours))
     }
   }
 

@@ -72,8 +72,8 @@ proof fn reordering_gives_the_same_plan(plan: Plan, tables: Tables, a: Change, b
     }
   }
 
-  claim plan.allows(tables, a.add_operations, a.done, a.drop_operations)
-    == plan.allows(tables, b.add_operations, b.done, b.drop_operations)
+  claim plan.is_valid_change(tables, a.add_operations, a.done, a.drop_operations)
+    == plan.is_valid_change(tables, b.add_operations, b.done, b.drop_operations)
 
   if plan.revised(tables, a.add_operations, a.done, a.drop_operations) returns first {
     if plan.revised(tables, b.add_operations, b.done, b.drop_operations) returns second {
@@ -98,8 +98,8 @@ proof fn reordering_gives_the_same_answer(plan: Plan, tables: Tables, a: Change,
   require a.is_reordering_of(b)
 
   claim if plan.revised(tables, a.add_operations, a.done, a.drop_operations) returns revised {
-    revised.allows_answer(a.agree, a.deny_operations, a.cover_operations)
-      == revised.allows_answer(b.agree, b.deny_operations, b.cover_operations)
+    revised.is_valid_answer(a.agree, a.deny_operations, a.cover_operations)
+      == revised.is_valid_answer(b.agree, b.deny_operations, b.cover_operations)
   }
 
   claim if plan.revised(tables, a.add_operations, a.done, a.drop_operations) returns revised {
