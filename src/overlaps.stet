@@ -45,6 +45,8 @@ pub fn BilledWork.add(edit self, tables: Tables, id: Str) -> List<Share> {
 // matter only where the tables' times don't add up, and if they disagree, the lower bound wins.
 fn bounded_cuts(tables: Tables, shares: Shares, least: Share?, most: HoursSum) -> List<Share> {
   cuts = shares.counted_once(tables, most)
+
+  // One share is still within the group's hours, which are at least those of each of its lines.
   if least is some(share) and sum_of(cuts) < as_sum(share.hours) { [share] } else { cuts }
 }
 

@@ -142,6 +142,7 @@ pub fn price_lines(tables: Tables, rates: Rates, plan: Plan, parts: Parts) -> Bi
     })
   }
 
+  prove bill.lines.size == plan.tasks.size + parts.needed.size + parts.returns.size
   add_materials_and_tax(edit bill, materials, percent_of(taxable, rates.tax_percent))
   bill
 }

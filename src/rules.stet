@@ -68,6 +68,8 @@ pub proof fn agreed_work_is_paid_as_agreed(repair: Repair, id: Text, agreed: Agr
   claim any line in repair.current.lines {
     is_for(line, id) and line.hours == agreed.hours and line.amount == agreed.amount
   }
+
+  task_is_billed(repair, id)
 }
 
 // Any other is paid all of the tables' time at its trade's rate, or the minimum if that's more,

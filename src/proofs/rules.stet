@@ -27,6 +27,16 @@ proof fn covered_task_is_included(repair: Repair, id: Text) {
   }
 }
 
+proof fn task_is_billed(repair: Repair, id: Text) {
+  require repair.history.lists(id), not repair.history.is_free(repair.tables, id)
+
+  claim any task in repair.plan.tasks {
+    task.operation.id == id and not labor.is_included(repair.plan.tasks, task)
+  }
+
+  prove repair.plan.has(id)
+}
+
 proof fn each_cut_has_a_cause(repair: Repair) {
   require not repair.supplements.is_empty()
 
