@@ -1,41 +1,223 @@
 # Collision estimate supplements
 
-A library, written in Stet, that revises an approved repair estimate as hidden damage appears. For
-each change it rebuilds the estimate, removes duplicated labor, cuts the paint time of neighboring
-panels and charges for returned parts. It returns a supplement, split between insurer and owner, and
-flags a likely total loss. A change can also record the insurer's answer. [NOTES.md](NOTES.md) has
-the rules that it follows where the spec is silent.
+Taking a car apart often reveals damage that the approved repair estimate missed. The body shop then
+sends the insurer a *supplement*, which lists what has changed and what it costs. This library works
+out those supplements, and comes with a small command that drives it. Both are written in Stet.
 
-## The command
+For each change, it prices the whole repair again. It takes off labor that would be billed twice,
+cuts the paint time of neighboring panels, and charges for parts that have to go back. It then
+splits the difference between the insurer and the owner, and flags a likely total loss.
 
-    stet build src/supplement/main.stet -o out/supplement
-    out/supplement examples/front-end.json          # prints examples/front-end.txt
-    out/supplement --json < examples/front-end.json
+## A first job
 
-It saves nothing. A job holds the whole history of a repair, so for the next supplement, add a change
-to the end and run it again. Leave the rest as it was, or the earlier supplements are repriced too.
+A *job* is a JSON file with the whole history of one repair. In this one, a bumper was approved, and
+the shop then finds that the support behind it is bent. Save it as job.json.
+
+```json
+{
+  "tables": {
+    "operations": [
+      { "id": "bumper", "description": "Replace bumper", "hours": 1.2 },
+      { "id": "support", "description": "Replace support", "hours": 6.0, "includes": ["bumper"] }
+    ]
+  },
+  "rates": {
+    "body": 60, "frame": 80, "mechanical": 110, "paint": 65,
+    "materials": 40, "tax_percent": 10, "restocking_percent": 15
+  },
+  "policy": { "deductible": 250, "vehicle_value": 4000, "total_loss_percent": 75 },
+  "estimate": {
+    "operations": [{ "id": "bumper", "hours": 1.2, "amount": 72.00 }],
+    "total": 72.00
+  },
+  "changes": [
+    {
+      "description": "The support is bent behind the bumper",
+      "add_operations": ["support"],
+      "add_parts": [{ "id": "support", "description": "Support", "price": 500.00 }]
+    }
+  ]
+}
+```
+
+Build the command in this project's folder, and run it on that file.
+
+```sh
+stet build src/supplement/main.stet -o out/supplement
+out/supplement job.json
+```
+
+It prints the report below. The bumper's labor is credited, since replacing the support includes it,
+and the owner pays the rest of the deductible.
+
+```
+ORIGINAL ESTIMATE
+                           Hours  Amount
+approved  Replace bumper    1.20   72.00
+approved  Paint materials           0.00
+approved  Tax                       0.00
+
+          Total  Insurer  Owner  Deductible  Betterment
+Approved  72.00     0.00  72.00       72.00        0.00
+
+SUPPLEMENT 1: The support is bent behind the bumper
+                          Hours  Amount
+changed  Replace bumper   -1.20  -72.00  1.20 h off, included in support
+added    Replace support   6.00  360.00
+added    Part: Support           500.00
+changed  Tax                      50.00
+
+             Total  Insurer   Owner  Deductible  Betterment
+Supplement  838.00   660.00  178.00      178.00        0.00
+To date     910.00   660.00  250.00      250.00        0.00
+```
+
+The command saves nothing, so for the next supplement, add a change to the end of the job and run it
+again. Leave the rest as it was, or the earlier supplements are repriced too.
+[examples/front-end.json](examples/front-end.json) is a larger job with paint, an overlap and a
+returned part, and [examples/front-end.txt](examples/front-end.txt) is its report.
+
+With `--json`, the command prints its results as JSON. If you name no file, it reads standard input.
 It exits with 1 if the job is refused, 2 if it can't be read, and 3 if the output is lost.
 
-[examples/front-end.json](examples/front-end.json) shows a job. Its parts are:
+## A job's fields
 
-| Part | What it holds | Fields |
+A field is required unless it has a default here. No figure can be negative. Amounts and hours can
+have two decimal places, and a percentage is from 0 to 100, with up to four. A job with a finer
+figure or an unknown field is refused.
+
+| In `tables` | Default | What it holds |
 |-|-|-|
-| `tables` | Labor times, what includes or overlaps what, and which panels touch | `Listing` in src/tables.stet |
-| `rates` | Hourly rates, tax, the usual return fee and a minimum | `Rates` in src/pricing.stet |
-| `policy` | The deductible, the car's value and the total loss threshold | `Policy` in src/coverage.stet |
-| `estimate` | The lines and the total, as they were approved | `Estimate` in src/repair.stet |
-| `changes` | Work done, parts ordered, findings and answers, oldest first | `Change` in src/repair.stet |
+| `operations` | | Each operation's `id`, `description` and `hours`, and the two fields below |
+| `trade`, in an operation | `"body"` | `"body"`, `"frame"`, `"mechanical"` or `"paint"` |
+| `includes`, in an operation | `[]` | The ids of the operations whose time is already part of its own |
+| `overlaps` | `[]` | Time that two operations share, as in `{ "between": ["a", "b"], "hours": 1.0 }` |
+| `neighbors` | `[]` | Pairs of paint operations whose panels meet, as in `["a", "b"]` |
+| `neighbor_saving` | 0.4 | The hours that are saved on a panel that's painted with a neighbor |
 
-Mark a negotiated operation in the estimate with `"agreed": true`, and it keeps its approved hours
-and amount. Without the mark, the first supplement corrects it to the tables and the rates.
+| In `rates` | Default | What it holds |
+|-|-|-|
+| `body`, `frame`, `mechanical`, `paint` | | Each trade's rate for an hour |
+| `materials` | | The cost of materials for each hour of paint time |
+| `tax_percent` | | The tax on parts and materials |
+| `restocking_percent` | | The usual fee for returning an ordered part, as a share of its price |
+| `minimum_charge` | 0 | The least that an operation costs, as described below |
 
-A job can't say what an agreed figure already allows for. If an overlap or a neighbor's saving is
-already out of an agreed line, and the line that it's shared with comes later, it comes off that one
-as well. To avoid that, list the agreed line second, or agree both.
+| In `policy` | Default | What it holds |
+|-|-|-|
+| `deductible` | | What the owner pays first, once for the whole repair |
+| `vehicle_value` | | The car's value before the collision |
+| `salvage_value` | 0 | What the wreck is worth |
+| `total_loss_percent` | | The share of the car's value at which a repair is a likely total loss |
 
-A part that one change drops and adds back with the same id is listed as changed if its description,
-price or betterment differs, and costs no return fee. To send a part back, give its replacement a
-new id.
+| In `estimate` | Default | What it holds |
+|-|-|-|
+| `operations` | `[]` | Each approved operation's `id`, `hours` and `amount`, and the field below |
+| `agreed`, in an operation | `false` | Whether those figures were negotiated, as described below |
+| `parts` | `[]` | The approved parts |
+| `materials`, `tax` | 0 | The amounts that were approved for those |
+| `total` | | The approved total, which has to be the sum of the lines |
+
+| In a part | Default | What it holds |
+|-|-|-|
+| `id`, `description`, `price` | | What it is and what it costs |
+| `operation` | None | The operation that it's for. The part is dropped or denied along with that one |
+| `betterment_percent` | 0 | The owner's share of a new part that replaces a worn one |
+| `restocking_percent` | The usual fee | Its own return fee, which is 100 if it can't go back |
+
+`changes` lists the changes, oldest first. It can be left out, and so can any field of a change.
+
+| In a change | What it holds |
+|-|-|
+| `description` | The supplement's title |
+| `done` | The ids of operations that were finished before this change |
+| `ordered` | The ids of parts that were bought before it |
+| `add_operations`, `drop_operations` | The ids of operations that are now needed, or no longer are |
+| `add_parts`, `drop_parts` | New parts, and the ids of those that are no longer needed |
+| `agree` | An `id`, `hours` and `amount` for each operation whose figures the insurer agrees |
+| `deny_operations` | The ids of work that stays, but that the insurer won't pay for |
+| `cover_operations` | The ids of operations whose denial is taken back |
+| `allow_parts` | An `id` and a `price` to limit each part to. 0 denies it, and no price lifts the limit |
+
+## Limits to know about
+
+- **To be paid for finished work, report it in an earlier change than the one that reports its
+  assembly done.** If one change is the first to report both, the included work is free.
+- **Materials can't be agreed.** Only an operation can, so the first supplement corrects the
+  materials to the paint hours and the rates.
+- **A job can't say what an agreed figure already allows for.** If an overlap or a neighbor's saving
+  is already out of an agreed line, and the line that it's shared with comes later, it comes off
+  that one as well. To avoid that, list the agreed line second, or agree both.
+- **A minimum charge can't start partway through a job.** Adding one reprices the supplements that
+  were already sent, and the next one won't list the difference.
+- **Limit a part before it goes back, since no answer reaches its fee.** An answer that names a
+  returned part is refused, so give the limit in an earlier change.
+- **Name the `operation` again when repricing a part, or it loses that operation's denial.** To
+  reprice a part, drop it and add it back in one change.
+- **To send a part back, give its replacement a new id.** A part that one change drops and adds back
+  with the same id costs no return fee. It's listed as changed if its description, price or
+  betterment differs.
+- **The tables are checked for only some contradictions,** and where their times don't add up, a cut
+  for shared labor is only bounded. The two sections on tables below give the details.
+
+## Agreed lines
+
+The original estimate stands as approved. The first supplement then corrects each of its operations
+to the tables and the rates, even if it's finished. Mark a negotiated operation with
+`"agreed": true`, and it keeps its approved hours and amount instead.
+
+## The insurer's answer
+
+A change carries the insurer's answer in `agree`, `deny_operations`, `cover_operations` and
+`allow_parts`, which apply after its additions and drops. An operation in `agree` becomes an agreed
+line with those figures. A denial takes in the operation's parts.
+
+The *covered repair* is the estimate without the denied operations, and with each part at no more
+than what's allowed. The owner pays whatever the whole repair costs beyond that, which each split
+gives as `not_covered`. Each line in the results has `agreed`, and `allowed` if a limit applies.
+
+Add this change to the end of examples/front-end.json.
+
+```json
+{
+  "description": "The insurer's answer",
+  "agree": [{ "id": "apron", "hours": 3.5, "amount": 280.00 }],
+  "deny_operations": ["fender"],
+  "allow_parts": [{ "id": "cover", "price": 220.00 }]
+}
+```
+
+The report then has one more supplement.
+
+```
+SUPPLEMENT 3: The insurer's answer
+                             Hours  Amount
+changed  Repair fender        0.00    0.00  denied
+changed  Replace apron        0.50   40.00  agreed
+changed  Part: Bumper cover           0.00  allowed 220.00
+
+              Total  Insurer   Owner  Deductible  Betterment  Not covered
+Supplement    40.00  -188.25  228.25        0.00        0.00       228.25
+To date     3095.83  2307.58  788.25      500.00       60.00       228.25
+
+LIKELY TOTAL LOSS: the repair reaches the policy's share of the car's value.
+```
+
+## A minimum charge
+
+Add `"minimum_charge": 40.00` to the rates, and an operation's line that would come to less is
+raised to 40.00. The minimum is the same for every trade, and applies after cuts for overlaps and
+neighboring panels, even if they leave no time. Only the amount rises, so paint materials still
+follow the hours. It counts in the covered repair and in the total loss check.
+
+The first supplement raises the original estimate's short lines. An operation that's included in
+another stays free, and an agreed line keeps its agreed amount, however small. Parts and return fees
+have no minimum.
+
+The report notes "minimum charge" on a raised line. Each line in the results has `minimum`, which is
+true only while it's raised.
+
+## Tables that are refused
 
 Tables are refused for any of these contradictions, even if the job uses none of those operations:
 
@@ -48,7 +230,7 @@ Tables are refused for any of these contradictions, even if the job uses none of
 No other contradiction is looked for. Equal times are fine, and an assembly or an overlap that's
 shorter than the sum of its parts counts as it's written.
 
-## Times that don't add up
+## Tables whose times don't add up
 
 An assembly or an overlap can be shorter than the sum of its parts, and an operation shorter than
 the sum of its overlaps. Such times can't settle the exact cut for shared labor. So a line loses the
@@ -68,178 +250,102 @@ If the two disagree, the first wins. Where the times add up, neither changes any
 billed for some time twice, or lose too much, and the total can depend on which line came first. To
 settle it, correct the tables or agree the line.
 
-## A minimum charge
+## The library
 
-Add `"minimum_charge": 40.00` to the rates, and an operation's line that would come to less is
-raised to 40.00. It's 0 if it's left out. It's the same for every trade, and applies after cuts for
-overlaps and neighboring panels, even if they leave no time. Only the amount rises, so paint
-materials still follow the hours. It counts in the covered repair and the total loss check.
+In your own project, run `stet add PATH shop/supplements`, where PATH is this project's folder. The
+library's records have the same fields as a job, and supplements.stet lists them all. This program
+prices the first job above.
 
-The original estimate stands as approved, and the first supplement raises its short lines. An
-operation that's included in another stays free, and an agreed line keeps its agreed amount, however
-small. Parts and return fees have no minimum.
+```stet
+import shop/supplements {
+  ApprovedOperation, Change, Estimate, Listing, Operation, Part, Policy, Rates, Repair, Tables,
+}
 
-The report notes "minimum charge" on a raised line. Each line in the results has `minimum`, which is
-true only if it was raised.
+fn main() {
+  listing = Listing {
+    operations: [
+      Operation { id: "bumper", description: "Replace bumper", hours: 1.2 },
+      Operation { id: "support", description: "Replace support", hours: 6.0, includes: ["bumper"] },
+    ],
+  }
 
-## The insurer's answer
+  rates = Rates {
+    body: 60, frame: 80, mechanical: 110, paint: 65,
+    materials: 40, tax_percent: 10, restocking_percent: 15,
+  }
 
-A change carries the answer in four optional lists, which apply after its additions and drops:
+  policy = Policy { deductible: 250, vehicle_value: 4000, total_loss_percent: 75 }
+  bumper = ApprovedOperation { id: "bumper", hours: 1.2, amount: 72.00 }
+  estimate = Estimate { operations: [bumper], total: 72.00 }
 
-| List | Each item | What it does |
-|-|-|-|
-| `agree` | `id`, `hours` and `amount` | Makes the operation an agreed line with these figures |
-| `deny_operations` | An id | The work stays, but the insurer won't pay for it or its parts |
-| `cover_operations` | An id | Takes back a denial |
-| `allow_parts` | `id` and `price` | Limits a part. A price of 0 denies it, and none lifts the limit |
+  var repair = Repair(Tables(listing), rates, policy, estimate)
+  supplement = repair.revise(Change {
+    add_operations: ["support"],
+    add_parts: [Part { id: "support", description: "Support", price: 500.00 }],
+  })
 
-The *covered repair* is the estimate without the denied operations, and with each part at no more
-than what's allowed. The owner pays whatever the whole repair costs beyond that, which each split
-gives as `not_covered`. Each line in the results has `agreed`, and `allowed` if a limit applies.
-
-Adding this change to the end of the example:
-
-```json
-{
-  "description": "The insurer's answer",
-  "agree": [{ "id": "apron", "hours": 3.5, "amount": 280.00 }],
-  "deny_operations": ["fender"],
-  "allow_parts": [{ "id": "cover", "price": 220.00 }]
+  Console.print("insurer {supplement.split.insurer}, owner {supplement.split.owner}")
+  Console.print("likely total loss: {supplement.to_date.total_loss is not none}")
 }
 ```
 
-prints one more supplement:
+`stet run` prints these two lines.
 
 ```
-SUPPLEMENT 3: The insurer's answer
-                             Hours  Amount
-changed  Repair fender        0.00    0.00  denied
-changed  Replace apron        0.50   40.00  agreed
-changed  Part: Bumper cover           0.00  allowed 220.00
-
-              Total  Insurer   Owner  Deductible  Betterment  Not covered
-Supplement    40.00  -188.25  228.25        0.00        0.00       228.25
-To date     3095.83  2307.58  788.25      500.00       60.00       228.25
-
-LIKELY TOTAL LOSS: the repair reaches the policy's share of the car's value.
+insurer 660.00, owner 178.00
+likely total loss: false
 ```
 
-## The library
-
-Add it to a project with `stet add PATH shop/supplements`. supplements.stet lists its types, and
-src/repair.stet is the place to start reading. Given those same records:
-
-```stet
-import shop/supplements { Change, Repair, Tables }
-
-var repair = Repair(Tables(listing), rates, policy, estimate)
-supplement = repair.revise(Change { done: ["bumper"], add_operations: ["support"] })
-insurer_pays = supplement.split.insurer
-is_likely_total_loss = supplement.to_date.total_loss is not none
-```
+`Tables`, `Repair` and `revise` each fail with a reason if what they're given is refused.
 
 ## What's proved
 
-These hold for every listing, estimate and change that the library accepts. The numbers are those of
-the rules in NOTES.md. The original estimate stands as approved, so the rules on what work costs
-apply from the first supplement on.
+These hold for all tables, estimates and changes that the library accepts. The original estimate
+stands as approved, so those on what work costs apply from the first supplement on.
 
-**How much time comes off for overlaps and neighboring panels is only tested.** Each cut is proved
-to have a reason and a limit (rule 8). It isn't proved that every cut is taken, or that a line's
-cuts add up to no more than the time that it shares. The amounts below, for the whole repair and the
-covered one, are proved for the hours that are left after the cuts.
+- The original estimate plus its supplements equals the current total to the cent, and so does each
+  payer's share. A supplement's lines add up to its total, and so do its two shares.
+- The owner pays the deductible once, or less if less remains of the repair. Besides that, they pay
+  only the betterment and what's not covered.
+- The insurer pays the covered repair less its betterment and the deductible, or nothing if those
+  come to more. It never pays more, and pays less only if the whole repair costs less than the
+  covered one.
+- An operation that's included in another is free, unless it was finished first. Work that was
+  finished while it was included stays free for as long as something includes it.
+- An agreed line that isn't free has exactly the hours and the amount that were last agreed.
+- Any other operation that isn't free costs its hours at its trade's rate, or the minimum charge if
+  that's more. Its hours are the tables' time less the cuts that its line lists. Each cut has a
+  reason in the tables, and taken alone is no longer than they say.
+- Each operation on the estimate has exactly one line, and finished work never loses its line.
+- Parts, betterment, materials and tax are right to the cent. An ordered part that goes back costs
+  one fee, and no other part costs any.
+- A repair is flagged exactly when it reaches the threshold, or the car's value less its salvage.
+- A refused change leaves the repair as it was, and no change rewrites an earlier supplement.
+- The order in which a change lists its operations never changes a bill.
 
-1. An operation that's included in another, directly or through others, has no labor charge, unless
-   it was finished first. That means it was reported done before or in the change that added the
-   other. If one change is the first to report both done, the included one stays free. Work that was
-   finished while it was included also stays free, so long as each change leaves some operation that
-   includes it (rule 18). It's free in the covered repair too, if one of those isn't denied.
-2. Over the original and all supplements, the deductible is charged exactly once. It's less only if
-   less remains of the repair after betterment and what's not covered.
-3. The original plus its supplements equals the current total to the cent, and so does each share.
-   Each operation's amounts add up in the same way, to its current line.
-4. A supplement's lines add up to its total, and so do the insurer's and the owner's shares.
-5. Each operation that was approved or added, and not dropped since, has exactly one line, and no
-   other has any. Finished work always keeps its line.
-6. A refused change leaves the repair as it was, and no change rewrites the approved estimate or an
-   earlier supplement. Editing a job's rates or tables does, since the command prices it all again.
-7. A repair is flagged exactly when it reaches the threshold, or the car's value less its salvage.
-8. An operation that isn't agreed is paid all of the tables' time, unless another on the estimate
-   includes it, shares time with it or touches it. Work that's added after it was finished takes
-   nothing off it, unless it's free by rule 1. Where time does come off:
-   - The line's hours and its listed cuts add up to the tables' time.
-   - Each cut for shared labor is for work on an earlier billed line. Taken alone, it's no longer
-     than the tables say.
-   - There's at most one cut for paint, of at most the tables' saving, and it needs a neighbor
-     that's painted along with it. Two operations touch through any panels that they include, unless
-     they have one in common.
-9. A part stays on the estimate until it or its operation is dropped. If it was ordered, and that
-   change doesn't add a part with the same id, it then costs one fee, at its own percentage or else
-   the usual one. No other part costs any, and a fee is never taken back.
-10. An agreed line has exactly the hours and amount that were last agreed, in the estimate or an
-    answer. While it's free by rule 1, its agreed hours are listed as cut. Dropping it ends the
-    agreement.
-11. Reordering a change's added, done, dropped, agreed, denied or covered operations changes neither
-    the bill nor the supplement, nor whether the change is refused.
-12. Over the original and all supplements, the insurer pays the covered repair less its betterment
-    and the deductible, or nothing if those come to more. It never pays more, and can pay less only
-    if the whole repair costs less than the covered one. The covered repair is priced by the same
-    code as the whole, from the operations that aren't denied and what's covered of each part and
-    return fee.
-13. The owner pays only that one deductible, the betterment and what's not covered. What's not
-    covered is exactly what the whole repair costs beyond the covered one, and is zero unless a line
-    shows a denial or a limit.
-14. A raised line is paid exactly the minimum, over the original and all supplements. Only an
-    operation is ever raised, and none is paid less than the minimum unless it's agreed or free by
-    rule 1.
-15. With a minimum of 0, no line is raised, so labor that isn't agreed is just its hours at its
-    trade's rate.
-
-Rules 1, 5, 8, 10 to 15 and 18 are stated in src/rules.stet, and the rest start in src/repair.stet.
-
-These are proved too:
-
-- The tables hold just the operations, overlaps, neighbors and saving that the shop listed.
-- In tables that are accepted, only paint includes paint, no operation is shorter than one that it
-  includes, and no overlap is shorter than one that both of its sides include, at any depth.
-- A change leaves the earlier operations in their order. Its new ones follow in the tables' order,
-  with those that it reports done first.
-- The original estimate has the hours and amounts that were approved, and marks its agreed lines.
-  None of its lines is raised.
-- An operation's line is marked as agreed or denied exactly when the insurer's latest word says so
-  and it hasn't been dropped since. A part's limit lasts until it's replaced or the part leaves the
-  estimate, and its line shows that limit, or 0 while its operation is denied.
-- Betterment is a percentage of what's covered of a part. A return fee is covered at its percentage
-  of what was covered of the part before the change that sent it back.
-- After a change, labor that isn't agreed or included is each line's hours at its trade's rate, or
-  the minimum if that's more. Just those raised lines are marked. Parts, betterment, fees, materials
-  and tax have the right amounts to the cent. There are no other lines.
-- When two bills are compared for a supplement, every new line is listed, and so is every line whose
-  description, hours, amount, betterment or marks have changed.
-- A change is refused only if it or its answer names the wrong operations or parts, names one twice,
-  or both denies and covers one. The one other refusal is "too large".
+`stet prove --list-claims` lists these claims and the finer ones behind them. The main ones are in
+src/rules.stet and src/repair.stet. They don't rule out a panic, and say nothing about a call that
+ends in one.
 
 ## What's only tested
 
-- That every cut for overlaps and neighboring panels is taken, at its full size, and that none for
-  labor is taken twice. They're compared with cases worked by hand, and with plain models on
-  generated input (src/overlaps.tests and src/paint.tests). The times in those tables add up.
-- The two bounds on a cut where the times don't add up, and rules 16 and 17: operations that share
-  labor are paid at least the hours of the longest, and the order of the tables' lists changes no
-  line's hours (src/uneven.tests, and src/paint.tests for neighbors).
-- That an agreement leaves every other operation's price as it would have been (src/model.tests
-  and src/uneven.tests).
-- That a denial or a limit leaves every cut in the whole repair as it was (src/model.tests).
-- That the minimum leaves every line's hours as they would have been (src/model.tests), and that a
-  job without one prints the report that it did before there was such a setting.
-- Which line of a supplement shows each change in hours, or in an amount that isn't labor.
-  src/model.tests compares those, and who pays, with a model of whole repairs.
-- That sound tables and estimates are accepted, the other reasons for refusing tables, and what a
-  refusal names. Rule 8 relies on one of those, since an operation that included itself would be
-  free.
-- That "too large" is given only for an amount, or a sum of hours, that doesn't fit.
-- Descriptions, and which of the two reasons is given for a total loss.
-- Reading a job and passing it to the library, and printing the report and the JSON.
+**How much time comes off for shared labor and neighboring panels is only tested.** It isn't proved
+that every cut is taken in full, or that none is taken twice. So the amounts above are proved only
+for the hours that are left after the cuts. The cuts are compared with cases that were worked by
+hand, and with plain models on generated input. These are only tested too:
 
-The range of each figure in a job, and overflow in a bill, are checked at run time, and refused. The
-proofs don't rule out a panic, and say nothing about a call that ends in one.
+- Where times don't add up, a cut keeps within its two bounds, and operations that share labor are
+  paid at least the hours of the longest.
+- The order of `includes`, `overlaps` and `neighbors` changes no line's hours.
+- An agreement changes no other operation's price. A denial, a limit or a minimum changes no cut in
+  the whole repair, and a minimum of 0 leaves the report as it was.
+- A supplement shows each change in hours, or in an amount that isn't labor, on the right line.
+- Sound tables and estimates are accepted, and a refusal names what's wrong. Some of the reasons for
+  refusing tables are only tested, such as an operation that includes itself, which would be free.
+- A figure is refused as "too large" only if it doesn't fit. Ranges and overflow are checked as the
+  program runs.
+- Descriptions are right, and so is the reason that's given for a total loss.
+- The command reads a job, passes it to the library, and prints the report or the JSON correctly.
+
+[NOTES.md](NOTES.md) has the rules that must always hold, and the finer ones that this page leaves
+out. [AGENTS.md](AGENTS.md) tells a programmer where things are.

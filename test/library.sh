@@ -1,5 +1,6 @@
 #!/bin/sh
-# Adds the library to a new project, as a user would, and prices a supplement from there.
+# Adds the library to a new project, as a user would, and runs README.md's example and a longer
+# one from there.
 set -eu
 
 library=$(cd "$(dirname "$0")/.." && pwd)
@@ -9,6 +10,18 @@ cd "$scratch"
 
 stet new . tool empty > /dev/null
 stet add "$library" shop/supplements
+
+# Prints the first or the second fenced block in README.md's section on the library.
+readme_block() {
+  awk -v block="$1" '
+    /^## / { in_section = $0 == "## The library" }
+    in_section && /^```/ { fences++; next }
+    in_section && fences == 2 * block - 1' "$library/README.md"
+}
+
+readme_block 1 > src/main.stet
+stet run > printed
+readme_block 2 | diff - printed
 
 cat > src/main.stet <<'END'
 import shop/supplements {

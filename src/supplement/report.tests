@@ -46,8 +46,27 @@ Answer is Json
 
 const readme: Str = embed "../../README.md"
 
+// Returns the fenced blocks in a section of README.md, without the lines that open them.
+fn blocks_under(heading: Str) -> List<Text> {
+  (_, after) = readme.cut_text("\n## {heading}\n")
+  (section, _) = (after else panic("README.md has that section")).cut_text("\n## ")
+  var blocks = List<Text>()
+  for at, piece in section.split_text("```").list() {
+    if at % 2 == 1 {
+      blocks.push(piece.cut('\n').1 else panic("a fence has its own line"))
+    }
+  }
+
+  blocks
+}
+
+test "the first job in README.md prints what it shows" {
+  blocks = blocks_under("A first job")
+  expect text(job.run(blocks[0])) == blocks[2]
+}
+
 test "the answer in README.md prints what it shows" {
-  blocks = readme.split_text("```").list()
-  answer = json.decode_strict<Answer>(blocks[1].trim_prefix("json"))
-  expect example().then(answer.value).report() == example_report + blocks[3]
+  blocks = blocks_under("The insurer's answer")
+  answer = json.decode_strict<Answer>(blocks[0])
+  expect example().then(answer.value).report() == example_report + "\n" + blocks[1]
 }
