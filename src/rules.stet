@@ -1,6 +1,7 @@
-// Rules 1, 5, 8, 10 to 15 and 18 as the shop and the insurer see them. They speak only of the
-// tables, what was approved, the changes, the covered repair, and the estimate after any
-// supplement. The steps of their proofs are in proofs/rules.stet.
+// Rules 1, 5, 8 and 10 to 14 of NOTES.md, as the shop and the insurer see them. They speak only of
+// the tables, what was approved, the changes, the covered repair, and the estimate after any
+// supplement. The other proved rules are claims in repair.stet, and the steps of these proofs are
+// in proofs/rules.stet.
 part of repair
 
 // Each operation that's on the estimate has one line, and no other has any. That takes in every
@@ -167,6 +168,7 @@ pub proof fn no_work_is_paid_less_than_the_minimum(repair: Repair, id: Text) {
   }
 }
 
+// A minimum of 0 raises no line.
 pub proof fn nothing_is_raised_without_a_minimum(repair: Repair) {
   require not repair.supplements.is_empty()
   require repair.rates.minimum_charge == 0
