@@ -43,8 +43,8 @@
 ### Finished work
 - Work is finished before a change's additions and drops, and along with all else that the change
   reports done. So it was included when it was finished if it's part of an operation that was on the
-  estimate before that change, even one that's dropped, or that's reported done with it. If not, it's
-  billed in full, and so is an operation that's added later and includes it.
+  estimate before that change, even one that's dropped, or that's reported done with it. If not,
+  it stays billed, and an operation that's added later and includes it is billed in full on top.
 - Under rule 1, any operation that includes the work keeps it free, even a denied one. The covered
   repair counts the work while only denied operations include it, and has it free again once a
   covered one does. Once nothing includes it, it's billed like any other finished work from then on.
@@ -64,9 +64,10 @@
 - The order of a list in the tables can change how a line's cut is split among its notes.
 
 ### Paint
-- Two paint operations that are billed on their own lines *touch* if a panel that one is or includes,
-  at any depth, is a neighbor of a panel that the other is or includes. Two that have a panel in
-  common touch only if they're listed as neighbors themselves. Work that isn't paint is no panel.
+- Two paint operations that are billed on their own lines *touch* if a panel that one is or
+  includes, at any depth, is a neighbor of a panel that the other is or includes. Two that have a
+  panel in common touch only if they're listed as neighbors themselves. Work that isn't paint is no
+  panel.
 - In a run of operations that touch, the first on the estimate takes its full time, and each other
   takes the saving once. One saves nothing beside another that was painted before it was added, and
   no run passes between those two. That goes by when the billed operations were added and finished,
