@@ -143,6 +143,8 @@ pub proof fn owner_pays_more_only_for_a_marked_line(repair: Repair) {
 
   claim repair.original.split.owner.units + repair.supplements.sum(each => each.split.owner.units)
     <= repair.policy.deductible.units + repair.current.betterment.units
+
+  every_answer_is_marked(repair)
 }
 
 // Over the original and all of the supplements, a raised line is paid exactly the minimum.

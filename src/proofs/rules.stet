@@ -120,3 +120,24 @@ proof fn reordering_gives_the_same_answer(plan: Plan, tables: Tables, a: Change,
     }
   }
 }
+
+proof fn every_answer_is_marked(repair: Repair) {
+  require every line in repair.current.lines { line.allowed is none }
+
+  claim repair.current.not_covered == 0
+
+  if not repair.supplements.is_empty() {
+    lines = repair.current.lines
+    parts_start = repair.plan.tasks.size
+    fees_start = parts_start + repair.parts.needed.size
+    prove every at, task in repair.plan.tasks { lines[at].allowed is none and not task.is_denied }
+    prove every at, part in repair.parts.needed.values() {
+      lines[parts_start + at].allowed is none and not repair.parts.limits.has(part.id)
+    }
+
+    prove every id: Text { not repair.parts.limits.has(id) }
+    prove every at, returned in repair.parts.returns {
+      lines[fees_start + at].allowed is none and returned.allowed is none
+    }
+  }
+}
