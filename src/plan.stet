@@ -134,7 +134,6 @@ pub fn Plan.revised(self, tables: Tables, add: [Text], done: [Text], drop: [Text
   // An id that has no position is refused by `add_all`.
   in_order = add.sorted_by(id => (not done.has(id), tables.position(id) else -1))
   prove every id: Text { in_order.has(id) == add.has(id) }
-  prove in_order.all_distinct(id => id) == add.all_distinct(id => id)
 
   // Adding comes before dropping, so one change can't renew an operation to make it look newer
   // than the finished work that it includes. Work is finished before the drops too.

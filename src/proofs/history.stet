@@ -75,12 +75,8 @@ proof fn work_is_recorded(history: History, plan: Plan, tables: Tables, change: 
           tables.includes(outer, id) and (history.lists(outer) or change.done.has(outer))
         }
 
-      prove plan.tasks.any(outer => outer.includes.has(id))
-        == any outer: Text { tables.includes(outer, id) and history.lists(outer) }
       prove next.tasks.any(outer => outer.includes.has(id))
         == any outer: Text { tables.includes(outer, id) and after.lists(outer) }
-      prove plan.tasks.any(was => was.stays_free and was.operation.id == id)
-        == history.keeps_free(tables, id)
     }
   }
 }

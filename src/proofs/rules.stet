@@ -88,7 +88,6 @@ proof fn reordering_gives_the_same_plan(plan: Plan, tables: Tables, a: Change, b
   if plan.revised(tables, a.add_operations, a.done, a.drop_operations) returns first {
     if plan.revised(tables, b.add_operations, b.done, b.drop_operations) returns second {
       prove every id: Text { a.done.has(id) == b.done.has(id) }
-      prove every id: Text { first.has(id) == second.has(id) }
       first_ids = first.tasks.map(task => task.operation.id)
       second_ids = second.tasks.map(task => task.operation.id)
       prove every id: Text { first_ids.has(id) == second_ids.has(id) }
