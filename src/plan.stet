@@ -248,7 +248,8 @@ pub spec fn Task.follows(
   @stays_free == after.keeps_free(before, self) and @is_as_reported(before, tables, add, done)
 }
 
-// Whether the rest of it is. Only the first report of finished work counts.
+// Whether every field but `stays_free` is as the change leaves it. Only the first report of
+// finished work counts.
 spec fn Task.is_as_reported(self, before: Plan, tables: Tables, add: [Text], done: [Text]) -> Bool {
   change = before.change_count + 1
   if add.has(@operation.id) {

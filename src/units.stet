@@ -14,6 +14,7 @@ pub type HoursSum = distinct i128
 
 pub fn as_sum(hours: Hours) -> HoursSum { HoursSum(hours.units) }
 
+// Returns the shorter of a time and a sum, which always fits in Hours.
 pub fn at_most(hours: Hours, limit: HoursSum) -> Hours {
   claim result <= hours
 
